@@ -1,0 +1,21 @@
+// What the controller can ask of a memory in one tick.
+
+// The address of a cell. Cells are numbered from 1, so that 0 can be nil.
+pub type Link = u32
+
+pub const nil: Link = 0
+
+// The controller's registers hold links, and are the collector's roots. They're numbered from 1.
+pub type Register = u32
+
+// This register always holds nil. It can be read, but is never written.
+pub const nil_register: Register = 0
+
+pub type Side = left | right
+
+pub type Op =
+  | idle
+  | move(to: Register, from: Register)
+  | allocate(to: Register, left: Register, right: Register)
+  | load(to: Register, cell: Register, side: Side)
+  | store(cell: Register, side: Side, from: Register)

@@ -1,0 +1,189 @@
+// The memory unit, one tick at a time.
+//
+// The controller has one port and the collecting engine has the other. In a tick, each port reads
+// one cell as it stood when the tick began, and may write to that cell. The engine never rests:
+//
+// 1. Snapshot, in one tick. Every cell in use turns white, and the registers join the mark queue.
+// 2. Mark, one queued link in each tick. A white cell turns black, and its links are queued.
+// 3. Sweep, one cell in each tick. A cell that's still white is freed.
+//
+// New cells are black. When the controller stores into a white cell, its own port does the marking:
+// the cell turns black, and both of its old links join the barrier queue. So each cell's links are
+// queued once in a collection however often they're overwritten, and stores can't prolong marking.
+// The heap sizes in sizing.stet depend on that, and on the timings above.
+import ./controller { Link, Op, Register, Side, nil, nil_register }
+
+// Links have 32 bits, and one value is nil.
+pub const max_cells = 0xffff_ffff
+
+pub type CellCount = Int where 1 <= it <= max_cells
+
+// `even` and `odd` take turns at meaning black, so a snapshot whitens every cell without an access.
+type Color = free | even | odd
+
+type Cell { links: [Link; 2], color: Color }
+
+const free_cell = Cell { links: [nil, nil], color: :free }
+
+pub type Unit {
+  pub readonly capacity: CellCount,
+  registers: List<Link>,
+  // Indexed by Link. Cells past the end have never been used, and take none of the host's memory.
+  cells: List<Cell>,
+  freed: List<Link>,
+  pub readonly mark_queue: Deque<Link>,
+  pub readonly barrier_queue: Deque<Link>,
+  black: Color,
+  white: Color,
+  swept: Size,
+}
+
+// What the engine did in a tick.
+pub type Action =
+  | snapshot
+  | mark      // It blackened a cell, and queued its links.
+  | skip      // It followed a link to a cell that was already black.
+  | give_way  // It left a white cell to the controller, which was storing into it.
+  | sweep     // It passed over a cell that was black or free.
+  | free      // It freed a white cell.
+
+// What both ports did in a tick. A port that made no access has nil for its cell.
+pub data Activity { controller_cell: Link, engine_cell: Link, action: Action }
+
+type Job = snapshot | mark(Link) | sweep(Link)
+
+// All of the cells are free, and the first tick takes a snapshot.
+pub fn Unit.new(capacity: CellCount, register_count: Size) -> Unit {
+  Unit {
+    capacity,
+    registers: List.filled(register_count + 1, nil),
+    cells: [free_cell],
+    freed: [],
+    mark_queue: Deque(),
+    barrier_queue: Deque(),
+    black: :even,
+    white: :odd,
+    swept: capacity,
+  }
+}
+
+// The number of free cells. A cell that's freed in one tick can be allocated in the next.
+pub fn Unit.reserve(self) -> Int { @capacity + 1 - @cells.size + @freed.size }
+
+pub fn Unit.would_stall(self, op: Op) -> Bool { op is :allocate(_, _, _) and @reserve() == 0 }
+
+// The caller makes sure that a load or a store doesn't go through nil.
+pub inline fn Unit.tick(edit self, op: Op) -> Activity {
+  require not @would_stall(op)
+
+  match @next_job() {
+    :snapshot => {
+      @take_snapshot()
+      Activity { controller_cell: @serve_controller(op), engine_cell: nil, action: :snapshot }
+    }
+    :mark(cell) => {
+      // The engine reads before the controller writes, since in the hardware they're simultaneous.
+      seen = @cells[cell]
+      controller_cell = @serve_controller(op)
+      is_overwritten = op is :store(_, _, _) and controller_cell == cell
+      Activity { controller_cell, engine_cell: cell, action: @mark(cell, seen, is_overwritten) }
+    }
+    :sweep(cell) => {
+      seen = if cell < @cells.size { @cells[cell] } else { free_cell }
+      controller_cell = @serve_controller(op)
+      Activity { controller_cell, engine_cell: cell, action: @sweep(cell, seen) }
+    }
+  }
+}
+
+// Once both queues are empty, the controller can't reach a white cell, so they stay empty until the
+// next snapshot.
+inline fn Unit.next_job(edit self) -> Job {
+  if @barrier_queue.pop_front() is some(cell) { return :mark(cell) }
+  if @mark_queue.pop_front() is some(cell) { return :mark(cell) }
+  if @swept == @capacity { return :snapshot }
+  @swept += 1
+  :sweep(Link(@swept))
+}
+
+fn Unit.take_snapshot(edit self) {
+  (@black, @white) = (@white, @black)
+  @swept = 0
+  for root in @registers { enqueue(edit @mark_queue, root) }
+}
+
+// Only one port may write to a cell in a tick, and the controller never waits. Its barrier has
+// queued the same links that the engine read, so the engine loses nothing by giving way.
+inline fn Unit.mark(edit self, cell: Link, seen: Cell, is_overwritten: Bool) -> Action {
+  if seen.color != @white { return :skip }
+  if is_overwritten { return :give_way }
+  @cells[cell].color = @black
+  for link in seen.links { enqueue(edit @mark_queue, link) }
+  :mark
+}
+
+inline fn Unit.sweep(edit self, cell: Link, seen: Cell) -> Action {
+  if seen.color != @white { return :sweep }
+  @cells[cell] = free_cell
+  @freed.push(cell)
+  :free
+}
+
+inline fn enqueue(edit queue: Deque<Link>, link: Link) {
+  if link != nil { queue.push_back(link) }
+}
+
+// Returns the cell that the controller's port accessed, or nil.
+inline fn Unit.serve_controller(edit self, op: Op) -> Link {
+  match op {
+    :idle => nil
+    :move(to, from) => {
+      @set_register(to, @registers[from])
+      nil
+    }
+    :allocate(to, left, right) => {
+      cell = @take_free_cell()
+      @cells[cell] = Cell { links: [@registers[left], @registers[right]], color: @black }
+      @set_register(to, cell)
+      cell
+    }
+    :load(to, holder, side) => {
+      cell = @cell_in(holder)
+      @set_register(to, @cells[cell].links[Int(side)])
+      cell
+    }
+    :store(holder, side, from) => {
+      cell = @cell_in(holder)
+      @store(cell, side, @registers[from])
+      cell
+    }
+  }
+}
+
+inline fn Unit.store(edit self, cell: Link, side: Side, link: Link) {
+  edit contents = @cells[cell]
+  if contents.color == @white {
+    contents.color = @black
+    for old_link in contents.links { enqueue(edit @barrier_queue, old_link) }
+  }
+
+  contents.links[Int(side)] = link
+}
+
+inline fn Unit.take_free_cell(edit self) -> Link {
+  if @freed.pop() is some(cell) { return cell }
+  @cells.push(free_cell)
+  Link(@cells.size - 1)
+}
+
+inline fn Unit.set_register(edit self, register: Register, link: Link) {
+  require register != nil_register
+
+  @registers[register] = link
+}
+
+inline fn Unit.cell_in(self, register: Register) -> Link {
+  cell = @registers[register]
+  if @cells[cell].color == :free { panic("the controller reached a cell that isn't in use") }
+  cell
+}
