@@ -1,0 +1,91 @@
+// Works out a heap size at which a workload that keeps to its limits can't stall.
+//
+// A collection's snapshot and marking take at most M ticks, and its sweep takes N, the heap's size.
+// A cell that the sweep passes over was live at that collection's snapshot, or was allocated since.
+// So with `swept` cells behind the engine, an allocation finds a free cell for either of two
+// reasons:
+//
+// - The heap is larger than all that was live at the previous snapshot or was allocated since.
+// - The swept part alone is larger than all that was live at this snapshot or was allocated since.
+//
+// The second comes true at some point in the sweep and then stays true, since the engine sweeps
+// faster than the controller allocates. The heap is sized so that the first lasts until then.
+import ./unit { CellCount, max_cells }
+
+// At most `allocations` in any `ticks` consecutive ticks. No heap can sustain an allocation in
+// every tick, because the engine frees at most one cell in a tick and none while it's marking.
+pub data Rate { allocations: CellCount, ticks: Int } where allocations < ticks
+
+pub data Limits { live: CellCount, rate: Rate }
+
+// The most links that marking follows: one from each register, and two from each live cell.
+pub fn max_marking_ticks(live: CellCount, register_count: Size) -> Int { register_count + 2 * live }
+
+// Returns none if the heap would need more cells than a link can address.
+pub fn safe_heap(limits: Limits, register_count: Size) -> CellCount? {
+  claim if result is some(cells) {
+    every swept in 0..cells { has_free_cell(limits, register_count, cells, swept) }
+  }
+
+  before_sweep = 1 + max_marking_ticks(limits.live, register_count)
+  turning_point = try cells_to_outlast(limits, before_sweep + 1)
+  cells_to_outlast(limits, 2 * before_sweep + turning_point)
+}
+
+// Finds the fewest cells that hold the live data and all that can be allocated while they're swept,
+// and for `other_ticks` more. The ticks without an allocation have to make up for the live data and
+// the other ticks, and each window that it takes to collect those brings its allocations with it.
+fn cells_to_outlast(limits: Limits, other_ticks: Int) -> CellCount? {
+  require 0 <= other_ticks <= 1 << 60
+  claim if result is some(cells) {
+    every swept in cells..=max_cells { outlasts(limits, swept, swept + other_ticks) }
+  }
+
+  claim if result is some(cells) {
+    every ticks in 0..=cells + other_ticks { outlasts(limits, cells, ticks) }
+  }
+
+  rate = limits.rate
+  windows = (limits.live + other_ticks).ceil_div(rate.ticks - rate.allocations)
+  allocated = try windows.checked_mul(rate.allocations)
+  if allocated > max_cells - limits.live { return none }
+  cells = limits.live + allocated
+
+  prove every swept in cells..=max_cells { outlasts(limits, swept, swept + other_ticks) } by {
+    leaves_quiet_ticks(rate, windows, limits.live + other_ticks, swept + other_ticks)
+  }
+
+  prove every ticks in 0..=cells + other_ticks { outlasts(limits, cells, ticks) } by {
+    fits_windows(rate, windows, ticks)
+  }
+
+  cells
+}
+
+// The most allocations that the rate allows in a run of consecutive ticks.
+spec fn most_allocations(rate: Rate, ticks: Int) -> Int {
+  ticks / rate.ticks * rate.allocations + min(ticks % rate.ticks, rate.allocations)
+}
+
+// The two reasons at the top of this file. Each count includes the allocation that needs the cell.
+spec fn has_free_cell(limits: Limits, register_count: Int, cells: Int, swept: Int) -> Bool {
+  before_sweep = 1 + register_count + 2 * limits.live
+  since_snapshot = before_sweep + swept + 1
+  since_previous = before_sweep + cells + since_snapshot
+  outlasts(limits, cells, since_previous) or outlasts(limits, swept, since_snapshot)
+}
+
+spec fn outlasts(limits: Limits, cells: Int, ticks: Int) -> Bool {
+  cells >= limits.live + most_allocations(limits.rate, ticks)
+}
+
+proof fn fits_windows(rate: Rate, windows: Int, ticks: Int) {
+  require 0 <= ticks <= windows * rate.ticks
+  claim most_allocations(rate, ticks) <= windows * rate.allocations
+}
+
+proof fn leaves_quiet_ticks(rate: Rate, windows: Int, quiet: Int, ticks: Int) {
+  require windows >= 0, 0 <= quiet <= windows * (rate.ticks - rate.allocations)
+  require ticks >= quiet + windows * rate.allocations
+  claim ticks - most_allocations(rate, ticks) >= quiet
+}
