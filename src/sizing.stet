@@ -16,6 +16,18 @@ import ./unit { CellCount, max_cells }
 // every tick, because the engine frees at most one cell in a tick and none while it's marking.
 pub data Rate { allocations: CellCount, ticks: Int } where allocations < ticks
 
+// A rate is written as A/W.
+pub Rate is Shown, FromText {
+  fn text(self) -> Text { "{@allocations}/{@ticks}" }
+
+  fn read(text: Str) -> Rate? {
+    (before, after) = text.cut('/')
+    allocations = try CellCount.of(try before.parse_digits(10))
+    ticks = try (try after).parse_digits(10)
+    if allocations < ticks { Rate { allocations, ticks } } else { none }
+  }
+}
+
 pub data Limits { live: CellCount, rate: Rate }
 
 // The most links that marking follows: one from each register, and two from each live cell.

@@ -1,0 +1,153 @@
+// Reads a workload's text. README.md describes the language.
+import ./controller { Op, Register, Side, nil_register }
+import ./sizing { Rate }
+import ./unit { CellCount }
+import ./workload { Count, Instruction, Step, Workload }
+
+pub table Problem | message: Str {
+  unknown_line    | "expected a limit, an assignment, wait, repeat or end"
+  bad_name        | "a register's name is letters, digits and _, and isn't a number or a keyword"
+  bad_side        | "a cell's links are .left and .right"
+  bad_count       | "expected a whole number from 0 to 9223372036854775807"
+  bad_live        | "the live limit must be from 1 to 4294967295 cells"
+  bad_rate        | "a rate is A/W, with A from 1 to 4294967295 allocations, and W > A ticks"
+  limit_twice     | "that limit has already been declared"
+  limit_in_loop   | "a limit can't be declared inside a repeat"
+  never_set       | "this reads a register that no line sets"
+  stray_end       | "this end has no repeat"
+  missing_end     | "this repeat has no end"
+  too_long        | "the workload lasts for more ticks than can be counted"
+}
+
+pub data SyntaxError { line: Int, problem: Problem }
+
+const keywords: List<Text> = ["nil", "new", "wait", "repeat", "end", "live", "rate"]
+
+type Name { register: Register, first_line: Int, is_set: Bool }
+
+type OpenLoop { line: Int, start: Size, passes: Int, ticks_before: Int }
+
+type Parser {
+  workload: Workload = Workload {},
+  names: Map<Text, Name> = Map(),
+  loops: List<OpenLoop> = [],
+  line: Int = 0,
+  // The length so far of one pass of the innermost loop, or else of the whole workload.
+  ticks: Int = 0,
+}
+
+pub fn parse(text: Str) -> Workload fails SyntaxError {
+  var parser = Parser {}, words = List<Str>()
+  for line in text.trim_prefix("\u{feff}").split('\n') {
+    parser.line += 1
+    words.clear()
+    for word in line.cut('#').0.words() { words.push(word) }
+    parser.add_line(words) catch problem { fail SyntaxError { line: parser.line, problem } }
+  }
+
+  if parser.loops.last() is some(open) {
+    fail SyntaxError { line: open.line, problem: :missing_end }
+  }
+
+  for text_of_name, name in parser.names {
+    if not name.is_set {
+      fail SyntaxError { line: name.first_line, problem: :never_set }
+    }
+
+    parser.workload.register_names.push(text_of_name)
+  }
+
+  take parser.workload
+}
+
+fn Parser.add_line(edit self, words: [Str]) fails Problem {
+  match words {
+    [] => {}
+    [target, "=", "new"] => @add_step(:allocate(@target(target), nil_register, nil_register), 1)
+    [target, "=", "new", left, right] =>
+      @add_step(:allocate(@target(target), @source(left), @source(right)), 1)
+    [target, "=", source] => @add_step(@assignment(target, source), 1)
+    ["wait", ticks] => if Count.of(parse_count(ticks)) is some(count) { @add_step(:idle, count) }
+    ["repeat", passes] => @open_loop(parse_count(passes))
+    ["end"] => @close_loop()
+    ["live", cells] => {
+      @check_declaration(@workload.live is not none)
+      @workload.live = parse_live(cells) else fail Problem.bad_live
+    }
+    ["rate", rate] => {
+      @check_declaration(@workload.rate is not none)
+      @workload.rate = Rate.read(rate) else fail Problem.bad_rate
+    }
+    else => fail Problem.unknown_line
+  }
+}
+
+fn Parser.assignment(edit self, target: Str, source: Str) -> Op fails Problem {
+  if target.cut('.') is (holder, some(side)) {
+    return :store(@register(holder), parse_side(side), @source(source))
+  }
+
+  if source.cut('.') is (holder, some(side)) {
+    return :load(@target(target), @register(holder), parse_side(side))
+  }
+
+  :move(@target(target), @source(source))
+}
+
+fn Parser.add_step(edit self, op: Op, ticks: Count) fails Problem {
+  @ticks = @ticks.checked_add(ticks) else fail Problem.too_long
+  @workload.code.push(:step(Step { op, ticks, line: @line }))
+}
+
+fn Parser.open_loop(edit self, passes: Int) {
+  @loops.push(OpenLoop { line: @line, start: @workload.code.size, passes, ticks_before: @ticks })
+  @ticks = 0
+  if Count.of(passes) is some(count) { @workload.code.push(:repeat(count)) }
+}
+
+fn Parser.close_loop(edit self) fails Problem {
+  open = @loops.pop() else fail Problem.stray_end
+  ticks = @ticks.checked_mul(open.passes) else fail Problem.too_long
+  @ticks = open.ticks_before.checked_add(ticks) else fail Problem.too_long
+  if ticks == 0 {
+    @workload.code.truncate(open.start)
+  } else {
+    @workload.code.push(:end(open.start + 1))
+  }
+}
+
+fn Parser.check_declaration(self, is_declared: Bool) fails Problem {
+  if is_declared { fail Problem.limit_twice }
+  if not @loops.is_empty() { fail Problem.limit_in_loop }
+}
+
+fn Parser.target(edit self, word: Str) -> Register fails Problem {
+  register = @register(word)
+  @names[word].is_set = true
+  register
+}
+
+fn Parser.source(edit self, word: Str) -> Register fails Problem {
+  if word == "nil" { nil_register } else { @register(word) }
+}
+
+fn Parser.register(edit self, word: Str) -> Register fails Problem {
+  if @names.get(word) is some(name) { return name.register }
+  if not is_name(word) { fail Problem.bad_name }
+  register = Register(@names.size + 1)
+  @names[word] = Name { register, first_line: @line, is_set: false }
+  register
+}
+
+fn is_name(word: Str) -> Bool {
+  first = word.get(0) else return false
+  not first.is_digit()
+    and word.bytes.all(byte => byte.is_letter() or byte.is_digit() or byte == '_')
+    and not keywords.any(keyword => keyword == word)
+}
+
+fn parse_side(word: Str) -> Side fails Problem { Side.from_name(word) else fail Problem.bad_side }
+
+fn parse_count(word: Str) -> Int fails Problem { word.parse_digits(10) else fail Problem.bad_count }
+
+fn parse_live(word: Str) -> CellCount? { CellCount.of(try word.parse_digits(10)) }

@@ -1,0 +1,77 @@
+fn steps(text: Str) -> List<Step> {
+  var taken = List<Step>()
+  parse(text).each_step(step => taken.push(step))
+  taken
+}
+
+fn lines_run(text: Str) -> List<Int> { steps(text).map(step => step.line) }
+
+fn error_in(text: Str) -> (Int, Problem)? {
+  _ = parse(text) catch e { return (e.line, e.problem) }
+  none
+}
+
+const every_kind_of_line = """
+  live 10  # A comment
+  rate 2/7
+
+  a = new
+  b = new a nil
+  repeat 1
+    a = b.left
+    b.right = a
+  end
+  b.left = nil
+  a = b
+  a = nil
+  wait 5
+  """
+
+test "each kind of line is read" {
+  workload = parse(every_kind_of_line)
+  expect workload.live == 10 and workload.rate == Rate { allocations: 2, ticks: 7 }
+  expect workload.register_names == ["a", "b"]
+  expect steps(every_kind_of_line) == [
+    Step { op: :allocate(1, 0, 0), ticks: 1, line: 4 },
+    Step { op: :allocate(2, 1, 0), ticks: 1, line: 5 },
+    Step { op: :load(1, 2, :left), ticks: 1, line: 7 },
+    Step { op: :store(2, :right, 1), ticks: 1, line: 8 },
+    Step { op: :store(2, :left, 0), ticks: 1, line: 10 },
+    Step { op: :move(1, 2), ticks: 1, line: 11 },
+    Step { op: :move(1, 0), ticks: 1, line: 12 },
+    Step { op: :idle, ticks: 5, line: 13 },
+  ]
+}
+
+test lines_run {
+  ""                               => []
+  "\u{feff}wait 1\r\n\twait 1\r\n" => [1, 2]
+  "repeat 2\nwait 1\nrepeat 3\nwait 1\nend\nend\nwait 1" => [2, 4, 4, 4, 2, 4, 4, 4, 7]
+  "repeat 2\nrepeat 0\nwait 1\nend\nwait 1\nend" => [5, 5]
+  "repeat 9223372036854775807\nwait 0\nend\nwait 1" => [4]
+}
+
+test error_in {
+  "jump"                                    => (1, :unknown_line)
+  "a = new a"                               => (1, :unknown_line)
+  "nil = new"                               => (1, :bad_name)
+  "a = 5"                                   => (1, :bad_name)
+  "a = nil.left"                            => (1, :bad_name)
+  "a.left = new"                            => (1, :bad_name)
+  "a = new\na.left = a.right"               => (2, :bad_name)
+  "a = a.next"                              => (1, :bad_side)
+  "wait -1"                                 => (1, :bad_count)
+  "repeat 9223372036854775808\nend"         => (1, :bad_count)
+  "live 0"                                  => (1, :bad_live)
+  "live 4294967296"                         => (1, :bad_live)
+  "rate 4/4"                                => (1, :bad_rate)
+  "rate 0/4"                                => (1, :bad_rate)
+  "rate 4"                                  => (1, :bad_rate)
+  "live 1\nlive 1"                          => (2, :limit_twice)
+  "repeat 2\nrate 1/2\nend"                 => (2, :limit_in_loop)
+  "head = new\n\ntail = haed"               => (3, :never_set)
+  "end"                                     => (1, :stray_end)
+  "wait 1\nrepeat 2\nrepeat 2\nend"         => (2, :missing_end)
+  "wait 9223372036854775807\nwait 1"        => (2, :too_long)
+  "repeat 4611686018427387904\nwait 2\nend" => (3, :too_long)
+}
