@@ -1,0 +1,58 @@
+// A plain memory for tests to compare with. It never reuses a cell, and traces whenever it's asked.
+import random
+import ./controller { Op, Register, Side }
+
+pub data PlainMemory { registers: List<Int?>, cells: List<[Int?; 2]> = [] }
+
+pub fn PlainMemory.new(register_count: Size) -> PlainMemory {
+  PlainMemory { registers: List.filled(register_count + 1, none) }
+}
+
+// Returns false, and changes nothing, if the operation goes through nil.
+pub fn PlainMemory.apply(edit self, op: Op) -> Bool {
+  match op {
+    :idle => {}
+    :move(to, from) => @registers[to] = @registers[from]
+    :allocate(to, left, right) => {
+      @cells.push([@registers[left], @registers[right]])
+      @registers[to] = @cells.size - 1
+    }
+    :load(to, holder, side) => {
+      cell = @registers[holder] else return false
+      @registers[to] = @cells[cell][Int(side)]
+    }
+    :store(holder, side, from) => {
+      cell = @registers[holder] else return false
+      @cells[cell][Int(side)] = @registers[from]
+    }
+  }
+
+  true
+}
+
+pub fn PlainMemory.live(self) -> Int {
+  var reached = Set<Int>(), pending = copy @registers
+  while pending.pop() is some(link) {
+    if link is some(cell) and not reached.has(cell) {
+      reached.add(cell)
+      pending.extend(@cells[cell])
+    }
+  }
+
+  reached.size
+}
+
+// Favors the operations that build linked structures over those that drop them.
+pub fn random_op(edit rng: random.Rng, register_count: Size) -> Op {
+  named = Register(rng.between(1, register_count))
+  first = Register(rng.between(0, register_count))
+  second = Register(rng.between(1, register_count))
+  side = Side.all[rng.below(2)]
+  match rng.below(10) {
+    0 => :idle
+    1 => :move(named, first)
+    2..=4 => :allocate(named, first, second)
+    5..=6 => :load(named, second, side)
+    else => :store(named, side, first)
+  }
+}
