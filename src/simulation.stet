@@ -1,0 +1,103 @@
+// Runs a workload on the unit, and keeps the figures that the report shows.
+import ./controller { Op, nil }
+import ./unit { Activity, CellCount, Unit }
+import ./workload { Step, Workload }
+
+// The ticks in which both ports accessed the same cell.
+pub data Conflicts {
+  stores_while_marking: Int = 0,
+  loads_while_marking: Int = 0,
+  while_sweeping: Int = 0,
+}
+
+pub fn Conflicts.total(self) -> Int {
+  @stores_while_marking + @loads_while_marking + @while_sweeping
+}
+
+// The tick in which an allocation found no free cell.
+pub data Stall { tick: Int, line: Int }
+
+// Depths and reserves are measured at the end of each tick.
+pub data Run {
+  ticks: Int = 0,
+  allocations: Int = 0,
+  freed: Int = 0,
+  collections: Int = 0,
+  longest_marking: Int = 0,
+  deepest_mark_queue: Int = 0,
+  deepest_barrier_queue: Int = 0,
+  conflicts: Conflicts = Conflicts {},
+  smallest_reserve: Int,
+  // The first tick that left so small a reserve, or 0 if nothing was allocated.
+  smallest_reserve_tick: Int = 0,
+  stall: Stall? = none,
+}
+
+type Stopped {}
+
+// Runs until the workload ends or stalls, or `last_tick` has passed. No step up to that tick may go
+// through nil. `observe` is called at the end of each tick.
+pub inline fn run(
+  workload: Workload,
+  capacity: CellCount,
+  last_tick: Int,
+  observe: fn(Int, Step, Activity, Unit),
+) -> Run {
+  var memory = Unit(capacity, workload.register_names.size)
+  var totals = Run { smallest_reserve: capacity }, snapshot_tick = 0
+  workload.each_step(
+    step => for _ in 0..step.ticks {
+      if totals.ticks == last_tick { fail Stopped {} }
+      if memory.would_stall(step.op) {
+        totals.stall = Stall { tick: totals.ticks + 1, line: step.line }
+        fail Stopped {}
+      }
+
+      activity = memory.tick(step.op)
+      totals.ticks += 1
+      totals.record_engine(activity, memory, edit snapshot_tick)
+      totals.record_controller(step.op, activity, memory)
+      observe(totals.ticks, step, activity, memory)
+    }
+  ) catch _ {}
+
+  totals
+}
+
+inline fn Run.record_engine(edit self, activity: Activity, memory: Unit, edit snapshot_tick: Int) {
+  match activity.action {
+    :snapshot => {
+      @collections += 1
+      snapshot_tick = @ticks
+    }
+    :mark | :skip | :give_way => @longest_marking = max(@longest_marking, @ticks - snapshot_tick)
+    :sweep => {}
+    :free => @freed += 1
+  }
+
+  @deepest_mark_queue = max(@deepest_mark_queue, memory.mark_queue.size)
+  @deepest_barrier_queue = max(@deepest_barrier_queue, memory.barrier_queue.size)
+}
+
+inline fn Run.record_controller(edit self, op: Op, activity: Activity, memory: Unit) {
+  if op is :allocate(_, _, _) {
+    @allocations += 1
+    if memory.reserve() < @smallest_reserve {
+      @smallest_reserve = memory.reserve()
+      @smallest_reserve_tick = @ticks
+    }
+  }
+
+  if not is_conflict(activity) { return }
+  if activity.action is :sweep | :free {
+    @conflicts.while_sweeping += 1
+  } else if op is :store(_, _, _) {
+    @conflicts.stores_while_marking += 1
+  } else {
+    @conflicts.loads_while_marking += 1
+  }
+}
+
+pub fn is_conflict(activity: Activity) -> Bool {
+  activity.controller_cell != nil and activity.controller_cell == activity.engine_cell
+}
