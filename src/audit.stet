@@ -26,6 +26,8 @@ fn RateMeter.admit(edit self, tick: Int) -> Int? {
   none
 }
 
+type Reached {}
+
 type Auditor {
   max_live: Int,
   meter: RateMeter,
@@ -36,8 +38,14 @@ type Auditor {
   most_live: Int = 0,
 }
 
-// Live cells are counted in batches of at least `min_batch` steps, which only affects the speed.
-pub fn audit(workload: Workload, limits: Limits, min_batch: Size = 4096) -> Audit {
+// Looks no further than the step that includes `last_tick`. Live cells are counted in batches of at
+// least `min_batch` steps, which only affects the speed.
+pub fn audit(
+  workload: Workload,
+  limits: Limits,
+  last_tick: Int = Int.max_value(),
+  min_batch: Size = 4096,
+) -> Audit {
   var auditor = Auditor {
     max_live: limits.live,
     meter: RateMeter { rate: limits.rate },
@@ -46,9 +54,10 @@ pub fn audit(workload: Workload, limits: Limits, min_batch: Size = 4096) -> Audi
 
   {
     workload.each_step(step => {
+      if auditor.elapsed >= last_tick { fail Reached {} }
       auditor.take_step(step)
       if auditor.uncounted.size >= max(min_batch, auditor.most_live) { auditor.count_live() }
-    })
+    }) catch Reached(_) {}
 
     auditor.count_live()
   } catch offense {

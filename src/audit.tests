@@ -75,3 +75,10 @@ test "the audit agrees with judging every tick" (seed: u64) {
   workload = Workload { register_names: ["a", "b", "c"], code: steps.map(step => :step(step)) }
   expect audit(workload, limits, min_batch: rng.between(1, 50)) == plain_audit(steps, 3, limits)
 }
+
+test "an audit can stop short of the end" {
+  workload = parser.parse("repeat 9\na = new a a\nwait 9\nend")
+  limits = Limits { live: 5, rate: Rate { allocations: 1, ticks: 10 } }
+  expect audit(workload, limits, last_tick: 20) == Audit { most_live: 2, offense: none }
+  expect audit(workload, limits, last_tick: 21) == Audit { most_live: 3, offense: none }
+}

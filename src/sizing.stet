@@ -18,6 +18,8 @@ pub data Rate { allocations: CellCount, ticks: Int } where allocations < ticks
 
 // A rate is written as A/W.
 pub Rate is Shown, FromText {
+  misfit = "must be A/W, with A from 1 to 4294967295 allocations, and W > A ticks"
+
   fn text(self) -> Text { "{@allocations}/{@ticks}" }
 
   fn read(text: Str) -> Rate? {

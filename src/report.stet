@@ -1,0 +1,82 @@
+// Words the outcome of a run for the designer.
+import ./audit { Offense }
+import ./simulation { Run, Stall }
+import ./sizing { Limits, max_marking_ticks }
+import ./unit { CellCount }
+
+// `heap` is the size that was run, and `safe_heap` is the one that's recommended.
+pub data Design { limits: Limits, register_count: Size, safe_heap: CellCount, heap: CellCount }
+
+pub fn describe_design(design: Design) -> Text {
+  rate = design.limits.rate
+  section("Design", [
+    ("live limit", cells(design.limits.live)),
+    ("rate limit", "{rate.allocations.with_noun("allocation")} in any {ticks(rate.ticks)}"),
+    ("registers", design.register_count.with_commas()),
+    ("safe heap", cells(design.safe_heap)),
+  ])
+}
+
+pub fn describe_run(design: Design, run: Run, most_live: Int) -> Text {
+  marking_bound = max_marking_ticks(design.limits.live, design.register_count)
+  conflicts = run.conflicts
+  reserve_tick = run.smallest_reserve_tick
+  when = if reserve_tick == 0 { "" } else { ", at tick {reserve_tick.with_commas()}" }
+  section("Run with {cells(design.heap)}", [
+    ("ticks", run.ticks.with_commas()),
+    ("allocated", cells(run.allocations)),
+    ("freed", cells(run.freed)),
+    ("most live", cells(most_live)),
+    ("collections begun", run.collections.with_commas()),
+    (
+      "longest marking",
+      "{ticks(run.longest_marking)}, of {marking_bound.with_commas()} allowed for",
+    ),
+    ("deepest mark queue", run.deepest_mark_queue.with_noun("link")),
+    ("deepest barrier queue", run.deepest_barrier_queue.with_noun("link")),
+    ("port conflicts", conflicts.total().with_commas()),
+    ("  store while marking", conflicts.stores_while_marking.with_commas()),
+    ("  load while marking", conflicts.loads_while_marking.with_commas()),
+    ("  while sweeping", conflicts.while_sweeping.with_commas()),
+    ("smallest free reserve", "{cells(run.smallest_reserve)}{when}"),
+  ])
+}
+
+pub fn describe_verdict(design: Design, stall: Stall?, offense: Offense?) -> Text {
+  var verdict = ""
+  if stall is some(found) {
+    verdict.add("STALL at {place(found.tick, found.line)}: no cell is free. ")
+    verdict.add("The safe heap is {cells(design.safe_heap)}.\n")
+  }
+
+  if offense is some(found) { verdict.add("{describe_offense(found, design.limits)}\n") }
+  if verdict.is_empty() {
+    "OK: the workload kept to its limits, and never stalled.\n"
+  } else {
+    verdict
+  }
+}
+
+fn describe_offense(offense: Offense, limits: Limits) -> Text {
+  at = place(offense.tick, offense.line)
+  match offense.fault {
+    :too_many_live => "LIVE LIMIT EXCEEDED at {at}: {cells(limits.live + 1)} are live."
+    :too_fast(since) => {
+      count = (limits.rate.allocations + 1).with_noun("allocation")
+      "RATE LIMIT EXCEEDED at {at}: {count} in {ticks(offense.tick - since + 1)}."
+    }
+    :through_nil => "NIL LINK at {at}: the register doesn't hold a cell."
+  }
+}
+
+fn section(title: Str, rows: [(Str, Text)]) -> Text {
+  var text = "{title}\n"
+  for (label, value) in rows { text.add("  {label.pad_end(23)}{value}\n") }
+  text + "\n"
+}
+
+fn place(tick: Int, line: Int) -> Text { "tick {tick.with_commas()}, line {line}" }
+
+fn cells(count: Int) -> Text { count.with_noun("cell") }
+
+fn ticks(count: Int) -> Text { count.with_noun("tick") }
