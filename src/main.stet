@@ -7,18 +7,22 @@ import system
 import ./audit { audit }
 import ./parser
 import ./report { Design }
-import ./simulation
+import ./simulation { Run }
 import ./sizing { Limits, Rate }
+import ./trace { TickRange }
 import ./unit { CellCount, max_cells }
 import ./workload { Workload }
+
+const trace_buffer_bytes = 1 << 16
 
 // Sizes the heap of a two-port collecting memory, and runs a workload in it tick by tick. It reads
 // standard input if no workload is named.
 data Options {
   workload: cli.File?,
-  live: CellCount?,  // the most live cells, in place of the workload's own limit
-  rate: Rate?,       // at most A allocations in any W ticks, in place of the workload's own limit
-  heap: CellCount?,  // run with this many cells, in place of the safe size
+  live: CellCount?,   // the most live cells, in place of the workload's own limit
+  rate: Rate?,        // at most A allocations in any W ticks, in place of the workload's own limit
+  heap: CellCount?,   // run with this many cells, in place of the safe size
+  trace: TickRange?,  // show what both ports do in these ticks
 }
 
 Options is cli.Cli {
@@ -61,13 +65,33 @@ fn choose_design(options: Options, workload: Workload) -> Design fails Refusal {
   Design { limits, register_count, safe_heap, heap: options.heap else safe_heap }
 }
 
-fn simulate_and_report(workload: Workload, design: Design) -> Exit {
+fn run_with_trace(workload: Workload, heap: CellCount, last_tick: Int, shown: TickRange) -> Run {
+  var buffer = trace.heading()
+  run = simulation.run(workload, heap, last_tick, (tick, step, activity, memory) => {
+    if shown.first <= tick <= shown.last {
+      buffer.add(trace.line(workload.register_names, tick, step, activity, memory))
+      if buffer.size >= trace_buffer_bytes or tick == shown.last {
+        io.write_stdout(buffer)
+        buffer.clear()
+      }
+    }
+  })
+
+  io.write_stdout(buffer + "\n")
+  run
+}
+
+fn simulate_and_report(workload: Workload, design: Design, traced: TickRange?) -> Exit {
   io.write_stdout(report.describe_design(design))
 
   // The unit promises nothing once a limit is broken, so the run ends just before that tick.
   whole = audit(workload, design.limits)
   last_tick = if whole.offense is some(offense) { offense.tick - 1 } else { Int.max_value() }
-  run = simulation.run(workload, design.heap, last_tick, (_, _, _, _) => {})
+  run = if traced is some(shown) {
+    run_with_trace(workload, design.heap, last_tick, shown)
+  } else {
+    simulation.run(workload, design.heap, last_tick, (_, _, _, _) => {})
+  }
 
   most_live = if run.stall is none {
     whole.most_live
@@ -88,7 +112,7 @@ fn main() -> u8 {
   options = cli.read<Options>("nostall") catch e { return cli.report(e) }
   {
     workload = read_workload(options.workload)
-    simulate_and_report(workload, choose_design(options, workload)).code
+    simulate_and_report(workload, choose_design(options, workload), options.trace).code
   } catch failure {
     match failure {
       Refusal(refusal) => complain(:refused, refusal.message)

@@ -37,12 +37,12 @@ type Stopped {}
 
 // Runs until the workload ends or stalls, or `last_tick` has passed. No step up to that tick may go
 // through nil. `observe` is called at the end of each tick.
-pub inline fn run(
+pub inline fn run<E>(
   workload: Workload,
   capacity: CellCount,
   last_tick: Int,
-  observe: fn(Int, Step, Activity, Unit),
-) -> Run {
+  observe: fn(Int, Step, Activity, Unit) fails E,
+) -> Run fails E {
   var memory = Unit(capacity, workload.register_names.size)
   var totals = Run { smallest_reserve: capacity }, snapshot_tick = 0
   workload.each_step(
@@ -59,7 +59,7 @@ pub inline fn run(
       totals.record_controller(step.op, activity, memory)
       observe(totals.ticks, step, activity, memory)
     }
-  ) catch _ {}
+  ) catch Stopped(_) {}
 
   totals
 }
