@@ -1,3 +1,5 @@
+import random
+import ./model { random_op }
 import ./sizing { Limits, Rate, max_marking_ticks, safe_heap }
 
 const a: Register = 1
@@ -253,4 +255,35 @@ test "no workload within small limits stalls at the safe size, and some do with 
   capacity = safe_heap(Limits { live: 1, rate }, 1) else panic("these limits are small")
   expect not explore(1, rate, 1, capacity).stalls
   expect explore(1, rate, 1, capacity - 1).stalls
+}
+
+// Larger limits can only be sampled. This controller allocates whenever its limits let it, and
+// relinks its cells in between.
+test "a greedy random workload loses no cell, and never stalls at the safe size" (seed: u64) {
+  var rng = random.new(seed)
+  register_count = rng.between(2, 5)
+  allocations = rng.between(1, 4)
+  rate = Rate { allocations, ticks: allocations + rng.between(2, 12) }
+  live = rng.between(2, 10)
+  capacity = safe_heap(Limits { live, rate }, register_count) else panic("these limits are small")
+  var state = State { unit: Unit(capacity, register_count) }
+  for _ in 0..400 {
+    var candidates = List<Op>(), choice: (Op, List<Int>)? = none
+    for _ in 0..4 { candidates.push(random_op(edit rng, register_count)) }
+    state.each_choice(candidates + [:idle], live, rate, (op, ages) => {
+      if choice is none or op is :allocate(_, _, _) { choice = (op, ages) }
+    })
+
+    (op, ages) = choice else panic("idling is always allowed")
+    expect not state.unit.would_stall(op)
+    state.ages = ages
+    action = state.unit.checked_tick(op).action
+    state.marking_ticks = if action is :mark | :skip | :give_way {
+      state.marking_ticks + 1
+    } else {
+      0
+    }
+
+    expect state.marking_ticks <= max_marking_ticks(live, register_count)
+  }
 }
