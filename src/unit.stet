@@ -11,6 +11,8 @@
 // the cell turns black, and both of its old links join the barrier queue. So each cell's links are
 // queued once in a collection however often they're overwritten, and stores can't prolong marking.
 // The heap sizes in sizing.stet depend on that, and on the timings above.
+part unit_rules, unit_proofs
+
 import ./controller { Link, Op, Register, Side, nil, nil_register }
 
 // Links have 32 bits, and one value is nil.
@@ -54,6 +56,8 @@ type Job = snapshot | mark(Link) | sweep(Link)
 
 // All of the cells are free, and the first tick takes a snapshot.
 pub fn Unit.new(capacity: CellCount, register_count: Size) -> Unit {
+  claim result.is_sound()
+
   Unit {
     capacity,
     registers: List.filled(register_count + 1, nil),
@@ -75,6 +79,21 @@ pub fn Unit.would_stall(self, op: Op) -> Bool { op is :allocate(_, _, _) and @re
 // The caller makes sure that a load or a store doesn't go through nil.
 pub inline fn Unit.tick(edit self, op: Op) -> Activity {
   require not @would_stall(op)
+
+  // The controller's operation is done, and no link is lost by overwriting it during marking.
+  claim if (old self).is_sound() { is_tick(old self, self, op, result) }
+
+  // No cell that the controller can reach is free.
+  claim if (old self).is_sound() { @is_sound() } by { tick_keeps_sound(old self, self, op, result) }
+
+  // Each port writes to one cell at most.
+  claim if (old self).is_sound() {
+    every link: Link {
+      link == result.controller_cell
+        or link == result.engine_cell
+        or @cell(link) == (old self).cell(link)
+    }
+  }
 
   match @next_job() {
     :snapshot => {
@@ -107,9 +126,17 @@ inline fn Unit.next_job(edit self) -> Job {
 }
 
 fn Unit.take_snapshot(edit self) {
+  claim every root in @registers { root == nil or @mark_queue.items().has(root) }
+
   (@black, @white) = (@white, @black)
   @swept = 0
-  for root in @registers { enqueue(edit @mark_queue, root) }
+  for index, root in @registers {
+    invariant every earlier in @registers[..index] {
+      earlier == nil or @mark_queue.items().has(earlier)
+    }
+
+    enqueue(edit @mark_queue, root)
+  }
 }
 
 // Only one port may write to a cell in a tick, and the controller never waits. Its barrier has
@@ -118,7 +145,7 @@ inline fn Unit.mark(edit self, cell: Link, seen: Cell, is_overwritten: Bool) -> 
   if seen.color != @white { return :skip }
   if is_overwritten { return :give_way }
   @cells[cell].color = @black
-  for link in seen.links { enqueue(edit @mark_queue, link) }
+  enqueue_links(edit @mark_queue, seen)
   :mark
 }
 
@@ -127,6 +154,11 @@ inline fn Unit.sweep(edit self, cell: Link, seen: Cell) -> Action {
   @cells[cell] = free_cell
   @freed.push(cell)
   :free
+}
+
+inline fn enqueue_links(edit queue: Deque<Link>, cell: Cell) {
+  enqueue(edit queue, cell.links[0])
+  enqueue(edit queue, cell.links[1])
 }
 
 inline fn enqueue(edit queue: Deque<Link>, link: Link) {
@@ -164,7 +196,7 @@ inline fn Unit.store(edit self, cell: Link, side: Side, link: Link) {
   edit contents = @cells[cell]
   if contents.color == @white {
     contents.color = @black
-    for old_link in contents.links { enqueue(edit @barrier_queue, old_link) }
+    enqueue_links(edit @barrier_queue, contents)
   }
 
   contents.links[Int(side)] = link

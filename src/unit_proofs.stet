@@ -1,0 +1,97 @@
+// Shows that a tick keeps the unit sound. The terms are defined in unit_rules.stet.
+part of unit
+
+proof fn tick_keeps_sound(before: Unit, after: Unit, op: Op, activity: Activity) {
+  require before.is_sound(), is_tick(before, after, op, activity)
+  claim after.is_sound()
+
+  tick_keeps_links(before, after, op, activity)
+  prove every link: Link { link > after.swept or not after.is_white(link) }
+  prove every group: List<Bool> {
+    if after.is_lost_to_marking(group) { after.is_out_of_reach(group) }
+  } by {
+    lost_group_is_out_of_reach(before, after, op, activity, group)
+  }
+
+  if after.has_empty_queues() { marking_is_complete(after) }
+}
+
+proof fn tick_keeps_links(before: Unit, after: Unit, op: Op, activity: Activity) {
+  require before.is_sound(), is_tick(before, after, op, activity)
+  claim after.links_only_to_kept_cells()
+}
+
+// A group that's lost to marking after a tick was lost before it, and so was out of reach.
+proof fn lost_group_is_out_of_reach(
+  before: Unit,
+  after: Unit,
+  op: Op,
+  activity: Activity,
+  group: List<Bool>,
+) {
+  require before.is_sound(), is_tick(before, after, op, activity)
+  require group.size <= 1 << 48, after.is_lost_to_marking(group)
+  claim after.is_out_of_reach(group)
+
+  if activity.action is :mark | :skip | :give_way {
+    prove before.is_lost_to_marking(group)
+    out_of_reach(before, group)
+  }
+
+  prove every root in before.registers { not is_in(group, root) }
+  prove every register: Register { not is_in(group, before.held(register)) }
+  prove every link: Link {
+    if before.is_black(link) and not is_in(group, link) { not before.links_into(group, link) }
+  } by {
+    cases activity.action
+  }
+
+  prove every register: Register {
+    not before.links_into(group, before.held(register)) or before.held(register) == nil
+  } by {
+    cases activity.action
+  }
+
+  prove changes_safely(before, after, op, activity, activity.controller_cell)
+  prove not is_in(group, activity.controller_cell)
+  prove activity.controller_cell == nil
+      or not after.links_into(group, activity.controller_cell) by {
+    cases op
+  }
+
+  prove every root in after.registers { not is_in(group, root) } by { cases op }
+  prove every link: Link {
+    if after.is_black(link) { not after.links_into(group, link) }
+  } by {
+    prove changes_safely(before, after, op, activity, link)
+    cases link == activity.controller_cell
+  }
+}
+
+proof fn out_of_reach(unit: Unit, group: List<Bool>) {
+  require group.size <= 1 << 48, unit.marking_misses_nothing(), unit.is_lost_to_marking(group)
+  claim unit.is_out_of_reach(group)
+}
+
+// With nothing queued, the white cells as a whole are lost to marking.
+proof fn marking_is_complete(unit: Unit) {
+  require unit.is_well_formed(), unit.has_empty_queues()
+  require unit.marking_misses_nothing()
+  claim unit.cannot_reach_white()
+
+  whites = unit.cells.map(cell => cell.color == unit.white)
+  prove every link: Link { is_in(whites, link) == unit.is_white(link) }
+  prove unit.is_lost_to_marking(whites)
+  prove unit.is_out_of_reach(whites)
+}
+
+// However far the controller follows links from a register, it never comes to a free cell.
+pub proof fn no_path_leads_to_a_free_cell(unit: Unit, register: Register, path: [Side]) {
+  require unit.is_sound()
+  claim unit.is_kept(unit.follow(register, path))
+  claim unit.follow(register, path) == nil or unit.cell(unit.follow(register, path)).color != :free
+
+  if path.size > 0 {
+    no_path_leads_to_a_free_cell(unit, register, path[..path.size - 1])
+  }
+}
