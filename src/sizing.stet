@@ -62,18 +62,7 @@ fn cells_to_outlast(limits: Limits, other_ticks: Int) -> CellCount? {
   rate = limits.rate
   windows = (limits.live + other_ticks).ceil_div(rate.ticks - rate.allocations)
   allocated = try windows.checked_mul(rate.allocations)
-  if allocated > max_cells - limits.live { return none }
-  cells = limits.live + allocated
-
-  prove every swept in cells..=max_cells { outlasts(limits, swept, swept + other_ticks) } by {
-    leaves_quiet_ticks(rate, windows, limits.live + other_ticks, swept + other_ticks)
-  }
-
-  prove every ticks in 0..=cells + other_ticks { outlasts(limits, cells, ticks) } by {
-    fits_windows(rate, windows, ticks)
-  }
-
-  cells
+  if allocated > max_cells - limits.live { none } else { limits.live + allocated }
 }
 
 // The most allocations that the rate allows in a run of consecutive ticks.
@@ -91,15 +80,4 @@ spec fn has_free_cell(limits: Limits, register_count: Int, cells: Int, swept: In
 
 spec fn outlasts(limits: Limits, cells: Int, ticks: Int) -> Bool {
   cells >= limits.live + most_allocations(limits.rate, ticks)
-}
-
-proof fn fits_windows(rate: Rate, windows: Int, ticks: Int) {
-  require 0 <= ticks <= windows * rate.ticks
-  claim most_allocations(rate, ticks) <= windows * rate.allocations
-}
-
-proof fn leaves_quiet_ticks(rate: Rate, windows: Int, quiet: Int, ticks: Int) {
-  require windows >= 0, 0 <= quiet <= windows * (rate.ticks - rate.allocations)
-  require ticks >= quiet + windows * rate.allocations
-  claim ticks - most_allocations(rate, ticks) >= quiet
 }

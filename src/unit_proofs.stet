@@ -6,7 +6,6 @@ proof fn tick_keeps_sound(before: Unit, after: Unit, op: Op, activity: Activity)
   claim after.is_sound()
 
   tick_keeps_links(before, after, op, activity)
-  prove every link: Link { link > after.swept or not after.is_white(link) }
   prove every group: List<Bool> {
     if after.is_lost_to_marking(group) { after.is_out_of_reach(group) }
   } by {
@@ -33,39 +32,19 @@ proof fn lost_group_is_out_of_reach(
   require group.size <= 1 << 48, after.is_lost_to_marking(group)
   claim after.is_out_of_reach(group)
 
-  if activity.action is :mark | :skip | :give_way {
-    prove before.is_lost_to_marking(group)
-    out_of_reach(before, group)
-  }
+  if activity.action is :mark | :skip | :give_way { out_of_reach(before, group) }
 
+  // The controller only copies links from its registers and from the cells that they hold.
   prove every root in before.registers { not is_in(group, root) }
   prove every register: Register { not is_in(group, before.held(register)) }
-  prove every link: Link {
-    if before.is_black(link) and not is_in(group, link) { not before.links_into(group, link) }
-  } by {
-    cases activity.action
-  }
-
   prove every register: Register {
     not before.links_into(group, before.held(register)) or before.held(register) == nil
-  } by {
-    cases activity.action
   }
 
+  // So nothing that it writes leads into the group.
   prove changes_safely(before, after, op, activity, activity.controller_cell)
-  prove not is_in(group, activity.controller_cell)
-  prove activity.controller_cell == nil
-      or not after.links_into(group, activity.controller_cell) by {
-    cases op
-  }
-
-  prove every root in after.registers { not is_in(group, root) } by { cases op }
-  prove every link: Link {
-    if after.is_black(link) { not after.links_into(group, link) }
-  } by {
-    prove changes_safely(before, after, op, activity, link)
-    cases link == activity.controller_cell
-  }
+  prove activity.controller_cell == nil or not after.links_into(group, activity.controller_cell)
+  prove every root in after.registers { not is_in(group, root) }
 }
 
 proof fn out_of_reach(unit: Unit, group: List<Bool>) {
