@@ -147,3 +147,16 @@ test "a long trace loses no line, and ends with the run" with scenarios {
     expect ran.stdout.count("  wait  ") == 2000
   })
 }
+
+const motion: [u8] = embed "../examples/motion.load"
+const dense: [u8] = embed "../examples/dense.load"
+const leak: [u8] = embed "../examples/leak.load"
+
+test "the examples end as README.md says" with scenarios {
+  with_tool(() => {
+    expect verdict("", input: motion.utf8_lossy()).0 == 0
+    expect verdict("--heap 2900", input: dense.utf8_lossy()).0 == 3
+    expect verdict("", input: leak.utf8_lossy())
+      == (1, "LIVE LIMIT EXCEEDED at tick 4,952, line 7: 101 cells are live.\n")
+  })
+}

@@ -5,7 +5,7 @@ import ./unit { CellCount }
 import ./workload { Count, Instruction, Step, Workload }
 
 pub table Problem | message: Str {
-  unknown_line    | "expected a limit, an assignment, wait, repeat or end"
+  unknown_line    | "expected live, rate, wait, repeat, end, or an assignment with spaces around ="
   bad_name        | "a register's name is letters, digits and _, and isn't a number or a keyword"
   bad_side        | "a cell's links are .left and .right"
   bad_count       | "expected a whole number from 0 to 9223372036854775807"

@@ -1,0 +1,50 @@
+#!/bin/sh
+# Runs large workloads through the built program, $PROGRAM.
+set -e
+
+expect_line() {
+  grep -qxF -- "$1" out || { echo "expected '$1', but got:"; cat out; exit 1; }
+}
+
+# A million live cells with two links each, at both limits. Marking takes all of its allowance.
+cat > dense <<'END'
+live 1000000
+rate 1/4
+chain = new
+chain.left = chain
+chain.right = chain
+wait 1
+repeat 999998
+  chain = new chain chain
+  wait 3
+end
+repeat 6000000
+  scratch = new chain chain
+  wait 3
+end
+END
+"$PROGRAM" dense > out
+expect_line '  safe heap              3,333,336 cells'
+expect_line '  most live              1,000,000 cells'
+expect_line '  longest marking        2,000,002 ticks, of 2,000,002 allowed for'
+
+# The margin isn't lavish: the same workload stalls in a heap that's a tenth smaller.
+code=0
+"$PROGRAM" dense --heap 3000000 > out || code=$?
+[ "$code" = 3 ]
+
+# One cell too many, for one tick, after 28 million good ones.
+printf 'extra = new\nextra = nil\n' >> dense
+code=0
+"$PROGRAM" dense > out || code=$?
+[ "$code" = 1 ]
+expect_line 'LIVE LIMIT EXCEEDED at tick 27,999,997, line 15: 1,000,001 cells are live.'
+
+# A recorded workload of a million lines, whose garbage is all cycles.
+awk 'BEGIN { for (i = 0; i < 250000; i++) print "b = nil\na = new\nb = new a a\na.left = b" }' |
+  "$PROGRAM" --live 2 --rate 2/4 > out
+expect_line '  ticks                  1,000,000'
+
+# The largest heap only takes the host's memory for the cells that are used.
+echo 'a = new' | "$PROGRAM" --live 4294967294 --rate 1/1000000000000 > out
+expect_line '  smallest free reserve  4,294,967,294 cells, at tick 1'
