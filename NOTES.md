@@ -14,3 +14,15 @@ SPEC.md is a brief, so these were decided here.
 4. If it exceeds them, I'm told the first tick at which it did, and if it doesn't, I'm never told that it did.
 5. Each port makes at most one access in a tick.
 6. The queue depths, conflicts and reserve that I'm shown are those of the run.
+
+## Other rules
+- Ticks are numbered from 1, and the first is a snapshot of an empty heap.
+- A rate of one allocation in every tick is refused, since no heap could sustain it. So are limits whose safe heap is too large to address, even with `--heap`.
+- `--live` and `--rate` take the place of the workload's own limits. Each limit has to come from one or the other.
+- A run ends just before its first offending tick or its first stall, and its figures cover only the ticks that ran.
+- The limits are judged as if nothing stalled. So a run that stalls in a small `--heap` also reports any later offense, and then exits with 1.
+- If one tick exceeds both limits, it's the rate that's reported.
+- A cell that's freed in one tick can be allocated in the next. Queue depths and the reserve are measured at the end of each tick.
+- A port conflict is a tick in which both ports access the same cell. It delays neither.
+- The engine serves the barrier queue before the mark queue. Neither has a fixed size.
+- Reading a register that no line sets is refused as a likely typing mistake.
