@@ -59,6 +59,8 @@ test error_in {
   "a = nil.left"                            => (1, :bad_name)
   "a.left = new"                            => (1, :bad_name)
   "a = new\na.left = a.right"               => (2, :bad_name)
+  "a = .left"                               => (1, :bad_name)
+  "wait 9223372036854775807\nrepeat 1\nwait 1\nend" => (4, :too_long)
   "a = a.next"                              => (1, :bad_side)
   "wait -1"                                 => (1, :bad_count)
   "repeat 9223372036854775808\nend"         => (1, :bad_count)
