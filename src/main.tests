@@ -1,5 +1,9 @@
 // These tests run the real main on a simulated machine.
+import random
 import server/scenarios { CommandResult, run_command, start_command }
+import ./controller { Register }
+import ./model { random_steps }
+import ./workload { Step }
 
 // Builds a list of three cells, one every four ticks, and then drops it and starts again.
 const lists = """
@@ -145,6 +149,55 @@ test "a long trace loses no line, and ends with the run" with scenarios {
   with_tool(() => {
     ran = run_command("--live 1 --rate 1/2 --trace 1-5000", input: "wait 2000")
     expect ran.stdout.count("  wait  ") == 2000
+  })
+}
+
+fn name_of(register: Register) -> Text {
+  if register == 0 { "nil" } else { "r{register}" }
+}
+
+fn source_line(step: Step) -> Text {
+  match step.op {
+    :idle => "wait {step.ticks}"
+    :move(to, from) => "r{to} = {name_of(from)}"
+    :allocate(to, left, right) => "r{to} = new {name_of(left)} {name_of(right)}"
+    :load(to, holder, side) => "r{to} = r{holder}.{side.name}"
+    :store(holder, side, from) => "r{holder}.{side.name} = {name_of(from)}"
+  }
+}
+
+// The first number after a label in the report.
+fn figure(section: Str, label: Str) -> Int? {
+  line = try section.lines().first_where(line => line.starts_with("  {label}  "))
+  (try line[label.size + 2..].words().first()).replace(",", "").to_int()
+}
+
+// A trace's row ends with three numbers, and then perhaps the word "conflict".
+data Row { marks: Int, barrier: Int, free: Int, is_conflict: Bool }
+
+fn read_row(line: Str) -> Row {
+  [.., marks, barrier, free] = line.words().filter_map(word => word.to_int()) else {
+    panic("a row has numbers")
+  }
+
+  Row { marks, barrier, free, is_conflict: line.ends_with("conflict") }
+}
+
+test "the printed figures are those of the printed ticks" (seed: u64) with scenarios {
+  var rng = random.new(seed)
+  steps = random_steps(edit rng, 3, rng.below(200))
+  input = "r1 = nil\nr2 = nil\nr3 = nil\n" + steps.map(step => source_line(step)).join("\n")
+  options = "--live {rng.between(3, 30)} --rate 7/8 --heap {rng.between(3, 40)}"
+  with_tool(() => {
+    sections =
+      run_command("{options} --trace 1-9999", input: input).stdout.split_text("\n\n").list()
+    rows = sections[1].lines()[1..].map(line => read_row(line))
+    expect figure(sections[2], "ticks") == rows.size
+    expect figure(sections[2], "deepest mark queue") == rows.map(row => row.marks).max()
+    expect figure(sections[2], "deepest barrier queue") == rows.map(row => row.barrier).max()
+    expect figure(sections[2], "port conflicts") == rows.count(row => row.is_conflict)
+    expect figure(sections[2], "smallest free reserve") == rows.map(row => row.free).min()
+    expect run_command(options, input: input).stdout.contains(sections[2])
   })
 }
 

@@ -1,6 +1,7 @@
 // A plain memory for tests to compare with. It never reuses a cell, and traces whenever it's asked.
 import random
 import ./controller { Op, Register, Side }
+import ./workload { Step, Workload }
 
 pub data PlainMemory { registers: List<Int?>, cells: List<[Int?; 2]> = [] }
 
@@ -54,5 +55,24 @@ pub fn random_op(edit rng: random.Rng, register_count: Size) -> Op {
     2..=4 => :allocate(named, first, second)
     5..=6 => :load(named, second, side)
     else => :store(named, side, first)
+  }
+}
+
+// Draws up to `length` lines, none of which goes through nil. Each is numbered by its position.
+pub fn random_steps(edit rng: random.Rng, register_count: Size, length: Int) -> List<Step> {
+  var memory = PlainMemory(register_count), steps = List<Step>()
+  for _ in 0..length {
+    op = random_op(edit rng, register_count)
+    ticks = if op == Op.idle { rng.between(1, 12) } else { 1 }
+    if memory.apply(op) { steps.push(Step { op, ticks, line: steps.size + 1 }) }
+  }
+
+  steps
+}
+
+pub fn workload_of(steps: [Step], register_count: Size) -> Workload {
+  Workload {
+    register_names: List.filled_by(register_count, index => "r{index + 1}"),
+    code: steps.map(step => :step(step)),
   }
 }

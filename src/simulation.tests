@@ -1,4 +1,7 @@
+import random
+import ./model { random_steps, workload_of }
 import ./parser
+import ./plain_unit { PlainUnit, Tick }
 
 fn run_text(text: Str, capacity: CellCount, last_tick: Int = 1_000_000) -> Run {
   run(parser.parse(text), capacity, last_tick, (_, _, _, _) => {})
@@ -49,4 +52,89 @@ test "a cell that's freed in one tick can be allocated in the next, and no soone
 test "a run stops after its last tick, even in a wait" {
   last_tick = each(0, 5, 19)
   expect run_text(worked_by_hand, 4, last_tick).ticks == last_tick
+}
+
+// Works each figure out from the whole list of ticks.
+fn recount(ticks: [Tick], capacity: CellCount, stall: Stall?) -> Run {
+  shared = ticks
+    .filter(tick => tick.activity.engine_cell != nil)
+    .filter(tick => tick.activity.controller_cell == tick.activity.engine_cell)
+  markings = ticks.split_where(tick => not tick.is_marking())
+  smallest_reserve = ticks.map(tick => tick.reserve).min() else capacity
+  lowest_at = ticks.find_where(tick => tick.reserve == smallest_reserve and tick.reserve < capacity)
+  Run {
+    ticks: ticks.size,
+    allocations: ticks.count(tick => tick.op is :allocate(_, _, _)),
+    freed: ticks.count(tick => tick.activity.action == :free),
+    collections: ticks.count(tick => tick.activity.action == :snapshot),
+    longest_marking: markings.map(marking => marking.size).max() else 0,
+    deepest_mark_queue: ticks.map(tick => tick.mark_depth).max() else 0,
+    deepest_barrier_queue: ticks.map(tick => tick.barrier_depth).max() else 0,
+    conflicts: Conflicts {
+      stores_while_marking: shared.count(tick => tick.is_marking() and tick.op is :store(_, _, _)),
+      loads_while_marking: shared.count(tick => tick.is_marking() and tick.op is :load(_, _, _)),
+      while_sweeping: shared.count(tick => not tick.is_marking()),
+    },
+    smallest_reserve,
+    smallest_reserve_tick: lowest_at.map(index => index + 1) else 0,
+    stall,
+  }
+}
+
+fn plain_run(
+  steps: [Step],
+  register_count: Size,
+  capacity: CellCount,
+  last_tick: Int,
+) -> (List<Tick>, Stall?) {
+  var unit = PlainUnit(capacity, register_count), ticks = List<Tick>()
+  for step in steps {
+    for _ in 0..min(step.ticks, last_tick - ticks.size) {
+      tick = unit.tick(step.op) else return (ticks, Stall { tick: ticks.size + 1, line: step.line })
+      ticks.push(tick)
+    }
+  }
+
+  (ticks, none)
+}
+
+// Runs a drawn workload in a drawn heap, and compares each tick and each figure with a plain run's.
+fn checked_run(seed: u64) -> Run {
+  var rng = random.new(seed), seen = List<Tick>()
+  register_count = rng.between(1, 5)
+  steps = random_steps(edit rng, register_count, rng.below(300))
+  capacity: CellCount = rng.between(1, 40)
+  last_tick = if rng.chance(0.2) { rng.below(200) } else { Int.max_value() }
+  workload = workload_of(steps, register_count)
+  figures = run(workload, capacity, last_tick, (number, step, activity, memory) => {
+    seen.push(Tick {
+      op: step.op,
+      activity,
+      mark_depth: memory.mark_queue.size,
+      barrier_depth: memory.barrier_queue.size,
+      reserve: memory.reserve(),
+    })
+
+    expect number == seen.size
+  })
+
+  (ticks, stall) = plain_run(steps, register_count, capacity, last_tick)
+  expect seen == ticks
+  expect figures == recount(ticks, capacity, stall)
+  figures
+}
+
+test "the figures are those that a plain unit's ticks add up to" (seed: u64) {
+  _ = checked_run(seed)
+}
+
+test "the drawn workloads have every kind of conflict, deep queues and stalls" {
+  runs = List.filled_by(100, seed => checked_run(u64(seed)))
+  expect runs.any(drawn => drawn.conflicts.stores_while_marking > 1)
+  expect runs.any(drawn => drawn.conflicts.loads_while_marking > 1)
+  expect runs.any(drawn => drawn.conflicts.while_sweeping > 1)
+  expect runs.any(drawn => drawn.deepest_mark_queue > 5)
+  expect runs.any(drawn => drawn.deepest_barrier_queue > 2)
+  expect runs.any(drawn => drawn.stall is not none)
+  expect runs.any(drawn => drawn.stall is none and drawn.collections > 5)
 }
