@@ -13,6 +13,7 @@
 // The heap sizes in sizing.stet depend on that, and on the timings above.
 part unit_rules, unit_proofs
 
+import ./bank { Bank, Cell, Color, Port, free_cell }
 import ./controller { Link, Op, Register, Side, nil, nil_register }
 
 // Links have 32 bits, and one value is nil.
@@ -20,18 +21,10 @@ pub const max_cells = 0xffff_ffff
 
 pub type CellCount = Int where 1 <= it <= max_cells
 
-// `even` and `odd` take turns at meaning black, so a snapshot whitens every cell without an access.
-type Color = free | even | odd
-
-type Cell { links: [Link; 2], color: Color }
-
-const free_cell = Cell { links: [nil, nil], color: :free }
-
 pub type Unit {
   pub readonly capacity: CellCount,
   registers: List<Link>,
-  // Indexed by Link. Cells past the end have never been used, and take none of the host's memory.
-  cells: List<Cell>,
+  cells: Bank,
   freed: List<Link>,
   pub readonly mark_queue: Deque<Link>,
   pub readonly barrier_queue: Deque<Link>,
@@ -61,7 +54,7 @@ pub fn Unit.new(capacity: CellCount, register_count: Size) -> Unit {
   Unit {
     capacity,
     registers: List.filled(register_count + 1, nil),
-    cells: [free_cell],
+    cells: Bank(),
     freed: [],
     mark_queue: Deque(),
     barrier_queue: Deque(),
@@ -72,7 +65,7 @@ pub fn Unit.new(capacity: CellCount, register_count: Size) -> Unit {
 }
 
 // The number of free cells. A cell that's freed in one tick can be allocated in the next.
-pub fn Unit.reserve(self) -> Int { @capacity + 1 - @cells.size + @freed.size }
+pub fn Unit.reserve(self) -> Int { @capacity + 1 - @cells.end() + @freed.size }
 
 pub fn Unit.would_stall(self, op: Op) -> Bool { op is :allocate(_, _, _) and @reserve() == 0 }
 
@@ -95,6 +88,18 @@ pub inline fn Unit.tick(edit self, op: Op) -> Activity {
     }
   }
 
+  // Each port reads once and writes once at most, and only at the cell that's reported for it.
+  claim Bank.read(_, :controller).calls.size <= 1, Bank.write(_, :controller).calls.size <= 1
+  claim Bank.read(_, :engine).calls.size <= 1, Bank.write(_, :engine).calls.size <= 1
+  claim every Bank.read(_, through, link) returned _ { link == result.cell_at(through) }
+  claim every Bank.write(_, through, link, _) returned _ { link == result.cell_at(through) }
+
+  // A read gets the cell as it stood when the tick began, and the ports never write the same cell.
+  claim before Bank.read(_, _, _) { Bank.write never called }
+  claim if (old self).is_sound() and result.controller_cell == result.engine_cell {
+    Bank.write.calls.size <= 1
+  }
+
   match @next_job() {
     :snapshot => {
       @take_snapshot()
@@ -102,13 +107,13 @@ pub inline fn Unit.tick(edit self, op: Op) -> Activity {
     }
     :mark(cell) => {
       // The engine reads before the controller writes, since in the hardware they're simultaneous.
-      seen = @cells[cell]
+      seen = @cells.read(:engine, cell)
       controller_cell = @serve_controller(op)
       is_overwritten = op is :store(_, _, _) and controller_cell == cell
       Activity { controller_cell, engine_cell: cell, action: @mark(cell, seen, is_overwritten) }
     }
     :sweep(cell) => {
-      seen = if cell < @cells.size { @cells[cell] } else { free_cell }
+      seen = @cells.read(:engine, cell)
       controller_cell = @serve_controller(op)
       Activity { controller_cell, engine_cell: cell, action: @sweep(cell, seen) }
     }
@@ -144,14 +149,14 @@ fn Unit.take_snapshot(edit self) {
 inline fn Unit.mark(edit self, cell: Link, seen: Cell, is_overwritten: Bool) -> Action {
   if seen.color != @white { return :skip }
   if is_overwritten { return :give_way }
-  @cells[cell].color = @black
+  @cells.write(:engine, cell, Cell { ..seen, color: @black })
   enqueue_links(edit @mark_queue, seen)
   :mark
 }
 
 inline fn Unit.sweep(edit self, cell: Link, seen: Cell) -> Action {
   if seen.color != @white { return :sweep }
-  @cells[cell] = free_cell
+  @cells.write(:engine, cell, free_cell)
   @freed.push(cell)
   :free
 }
@@ -175,17 +180,18 @@ inline fn Unit.serve_controller(edit self, op: Op) -> Link {
     }
     :allocate(to, left, right) => {
       cell = @take_free_cell()
-      @cells[cell] = Cell { links: [@registers[left], @registers[right]], color: @black }
+      links = [@registers[left], @registers[right]]
+      @cells.write(:controller, cell, Cell { links, color: @black })
       @set_register(to, cell)
       cell
     }
     :load(to, holder, side) => {
-      cell = @cell_in(holder)
-      @set_register(to, @cells[cell].links[Int(side)])
+      cell = @registers[holder]
+      @set_register(to, @read_held(cell).links[Int(side)])
       cell
     }
     :store(holder, side, from) => {
-      cell = @cell_in(holder)
+      cell = @registers[holder]
       @store(cell, side, @registers[from])
       cell
     }
@@ -193,20 +199,15 @@ inline fn Unit.serve_controller(edit self, op: Op) -> Link {
 }
 
 inline fn Unit.store(edit self, cell: Link, side: Side, link: Link) {
-  edit contents = @cells[cell]
-  if contents.color == @white {
-    contents.color = @black
-    enqueue_links(edit @barrier_queue, contents)
-  }
+  seen = @read_held(cell)
+  if seen.color == @white { enqueue_links(edit @barrier_queue, seen) }
 
-  contents.links[Int(side)] = link
+  var links = seen.links
+  links[Int(side)] = link
+  @cells.write(:controller, cell, Cell { links, color: @black })
 }
 
-inline fn Unit.take_free_cell(edit self) -> Link {
-  if @freed.pop() is some(cell) { return cell }
-  @cells.push(free_cell)
-  Link(@cells.size - 1)
-}
+inline fn Unit.take_free_cell(edit self) -> Link { @freed.pop() else Link(@cells.end()) }
 
 inline fn Unit.set_register(edit self, register: Register, link: Link) {
   require register != nil_register
@@ -214,8 +215,8 @@ inline fn Unit.set_register(edit self, register: Register, link: Link) {
   @registers[register] = link
 }
 
-inline fn Unit.cell_in(self, register: Register) -> Link {
-  cell = @registers[register]
-  if @cells[cell].color == :free { panic("the controller reached a cell that isn't in use") }
-  cell
+inline fn Unit.read_held(self, cell: Link) -> Cell {
+  seen = @cells.read(:controller, cell)
+  if seen.color == :free { panic("the controller reached a cell that isn't in use") }
+  seen
 }

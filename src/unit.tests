@@ -17,6 +17,10 @@ fn Unit.idle_until_snapshot(edit self) -> List<Action> {
   actions
 }
 
+fn Unit.all_cells(self) -> List<Cell> {
+  List.filled_by(@cells.end(), link => @cells.read(:engine, Link(link)))
+}
+
 // Register a holds cell 2, whose left link is the only way to cell 1. A snapshot is next.
 fn parent_and_child() -> Unit {
   var unit = Unit(3, 2)
@@ -47,7 +51,7 @@ test "a link is followed though it's overwritten in the tick that the engine rea
   expect unit.tick(:load(b, a, :left)).action == :snapshot
   expect unit.tick(:store(a, :left, nil_register))
     == Activity { controller_cell: 2, engine_cell: 2, action: :give_way }
-  expect unit.cells[2].links == [nil, nil]
+  expect unit.all_cells()[2].links == [nil, nil]
   expect unit.tick(:idle) == Activity { controller_cell: nil, engine_cell: 1, action: :mark }
   expect unit.idle_until_snapshot() == [:sweep, :sweep, :sweep]
 }
@@ -113,7 +117,7 @@ fn every_op(register_count: Size) -> List<Op> {
 data View { registers: List<Link>, links: List<[Link; 2]> }
 
 fn Unit.view(self) -> View {
-  View { registers: @registers, links: @cells.map(cell => cell.links) }
+  View { registers: @registers, links: @all_cells().map(cell => cell.links) }
 }
 
 // Returns the cells that these links lead to.
@@ -158,19 +162,20 @@ fn Unit.checked_tick(edit self, op: Op) -> Activity {
   }
 
   expected = before.after(op, activity.controller_cell) else panic("the caller avoids nil")
+  cells = @all_cells()
   expect @registers == expected.registers
   for cell in expected.reach(expected.registers) {
-    expect @cells[cell].links == expected.links[cell] and @cells[cell].color != :free
+    expect cells[cell].links == expected.links[cell] and cells[cell].color != :free
   }
 
   // Nothing changed but the one cell at each port.
   for cell, links in before.links {
     if cell != activity.controller_cell and cell != activity.engine_cell {
-      expect @cells[cell].links == links
+      expect cells[cell].links == links
     }
   }
 
-  expect @reserve() == @capacity - @cells.count(cell => cell.color != :free)
+  expect @reserve() == @capacity - cells.count(cell => cell.color != :free)
   activity
 }
 
@@ -188,7 +193,7 @@ fn State.key(self) -> List<u8> {
     for link in links { key.push(u8(link)) }
   }
 
-  for index, cell in unit.cells {
+  for index, cell in unit.all_cells() {
     key.push(if cell.color == :free { 0 } else if cell.color == unit.black { 1 } else { 2 })
     if reached.has(Link(index)) { key.extend([u8(cell.links[0]), u8(cell.links[1])]) }
   }
@@ -214,7 +219,7 @@ fn State.each_choice(self, ops: [Op], live: Int, rate: Rate?, visit: fn(Op, [Int
 // With no rate, the controller may allocate whenever there's a free cell.
 fn explore(live: CellCount, rate: Rate?, register_count: Size, capacity: CellCount) -> Findings {
   var start = Unit(capacity, register_count)
-  start.cells = List.filled(capacity + 1, free_cell)
+  for link in 1..=capacity { start.cells.write(:engine, Link(link), free_cell) }
   start.freed = List.filled_by(capacity, index => Link(index + 1))
 
   ops = every_op(register_count)

@@ -58,7 +58,7 @@ proof fn marking_is_complete(unit: Unit) {
   require unit.marking_misses_nothing()
   claim unit.cannot_reach_white()
 
-  whites = unit.cells.map(cell => cell.color == unit.white)
+  whites = range_list(0, unit.cells.end()).map(link => unit.cell(link).color == unit.white)
   prove every link: Link { is_in(whites, link) == unit.is_white(link) }
   prove unit.is_lost_to_marking(whites)
   prove unit.is_out_of_reach(whites)

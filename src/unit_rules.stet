@@ -16,11 +16,11 @@ spec fn Unit.is_well_formed(self) -> Bool {
   @black != :free
     and @white != :free
     and @black != @white
-    and 1 <= @cells.size <= @capacity + 1
+    and 1 <= @cells.end() <= @capacity + 1
     and @swept <= @capacity
-    and @cells[0].color == :free
+    and @cell(nil).color == :free
     and (every link in @freed {
-      link != nil and link < @cells.size and @cells[link].color == :free
+      link != nil and link < @cells.end() and @cell(link).color == :free
     })
     and every j in 0..@freed.size {
       every i in 0..j { @freed[i] != @freed[j] }
@@ -157,9 +157,11 @@ spec fn is_tick(before: Unit, after: Unit, op: Op, activity: Activity) -> Bool {
     and every link: Link { stays_queued(before, after, link) }
 }
 
-spec fn Unit.cell(self, link: Link) -> Cell {
-  if link < @cells.size { @cells[link] } else { free_cell }
+spec fn Activity.cell_at(self, through: Port) -> Link {
+  if through == :controller { @controller_cell } else { @engine_cell }
 }
+
+spec fn Unit.cell(self, link: Int) -> Cell { @cells.at(link) }
 
 spec fn Unit.left(self, link: Link) -> Link { @cell(link).links[0] }
 
