@@ -19,3 +19,13 @@ pub type Op =
   | allocate(to: Register, left: Register, right: Register)
   | load(to: Register, cell: Register, side: Side)
   | store(cell: Register, side: Side, from: Register)
+
+// The operation names only these registers and the nil register, and doesn't set the nil register.
+pub spec fn Op.fits(self, register_count: Int) -> Bool {
+  match self {
+    :idle => true
+    :move(to, from) | :load(to, from, _) => 1 <= to <= register_count and from <= register_count
+    :allocate(to, left, right) => 1 <= to <= register_count and max(left, right) <= register_count
+    :store(holder, _, from) => max(holder, from) <= register_count
+  }
+}

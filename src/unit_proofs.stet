@@ -74,3 +74,23 @@ pub proof fn no_path_leads_to_a_free_cell(unit: Unit, register: Register, path: 
     no_path_leads_to_a_free_cell(unit, register, path[..path.size - 1])
   }
 }
+
+// The free cells are those that were freed, and those that have never been used.
+proof fn counts_free_cells(unit: Unit) {
+  require unit.is_well_formed()
+  claim unit.free_count() == unit.freed.size + unit.capacity + 1 - unit.cells.end()
+
+  freed = unit.freed.map(link => Int(link))
+  prove every link in 1..unit.cells.end() { not unit.is_free(link) or freed.has(link) }
+  counting.count_by_listing(unit.cells.end(), link => link != nil and unit.is_free(link), freed)
+}
+
+// The claims of `tick` are about the ticks that complete. This shows that all of them do, whatever
+// the engine is doing. Nothing needs to call it.
+pub fn Unit.tick_completes(edit self, op: Op) {
+  proved require @is_sound(), @can_serve(op)
+  claim never panics
+  claim terminates
+
+  _ = @tick(op)
+}

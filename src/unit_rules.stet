@@ -19,8 +19,9 @@ spec fn Unit.is_well_formed(self) -> Bool {
     and 1 <= @cells.end() <= @capacity + 1
     and @swept <= @capacity
     and @cell(nil).color == :free
-    and (every link in @freed {
-      link != nil and link < @cells.end() and @cell(link).color == :free
+    and (every link in @freed { link != nil and link < @cells.end() and @is_free(link) })
+    and (every link: Link {
+      link == nil or link >= @cells.end() or not @is_free(link) or @freed.has(link)
     })
     and every j in 0..@freed.size {
       every i in 0..j { @freed[i] != @freed[j] }
@@ -70,6 +71,20 @@ spec fn is_in(group: [Bool], link: Link) -> Bool { link < group.size and group[l
 
 spec fn Unit.links_into(self, group: [Bool], link: Link) -> Bool {
   is_in(group, @left(link)) or is_in(group, @right(link))
+}
+
+spec fn Unit.free_count(self) -> Int {
+  range_list(0, @capacity + 1).count(link => link != nil and @is_free(link))
+}
+
+// The operation names registers that exist, doesn't set the nil register, doesn't go through nil,
+// and has a free cell if it needs one.
+spec fn Unit.can_serve(self, op: Op) -> Bool {
+  op.fits(@registers.size - 1) and match op {
+    :idle | :move(_, _) => true
+    :allocate(_, _, _) => @free_count() > 0
+    :load(_, holder, _) | :store(holder, _, _) => @held(holder) != nil
+  }
 }
 
 // The operation has the effect that it would have with no collector. `touched` is its cell.
@@ -167,9 +182,11 @@ spec fn Unit.left(self, link: Link) -> Link { @cell(link).links[0] }
 
 spec fn Unit.right(self, link: Link) -> Link { @cell(link).links[1] }
 
-spec fn Unit.is_black(self, link: Link) -> Bool { @cell(link).color == @black }
+spec fn Unit.is_free(self, link: Int) -> Bool { @cell(link).color == :free }
 
-spec fn Unit.is_white(self, link: Link) -> Bool { @cell(link).color == @white }
+spec fn Unit.is_black(self, link: Int) -> Bool { @cell(link).color == @black }
+
+spec fn Unit.is_white(self, link: Int) -> Bool { @cell(link).color == @white }
 
 spec fn Unit.held(self, register: Register) -> Link { @registers.get(register) else nil }
 

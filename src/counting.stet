@@ -1,0 +1,14 @@
+// Lemmas about how many of the numbers below a limit pass a test.
+
+// A list that has each of them once, and nothing else, is as long as their count.
+pub proof fn count_by_listing(limit: Int, passes: fn(Int) -> Bool, listed: [Int]) {
+  require limit >= 0, listed.all_distinct(n => n)
+  require every n in listed { 0 <= n < limit and passes(n) }
+  require every n in 0..limit { not passes(n) or listed.has(n) }
+  claim range_list(0, limit).count(passes) == listed.size
+
+  passing = range_list(0, limit).filter(passes)
+  prove every n in 0..limit { range_list(0, limit)[n] == n and passing.has(n) == passes(n) }
+  pigeonhole(listed, n => n, passing)
+  pigeonhole(passing, n => n, listed)
+}
