@@ -29,3 +29,5 @@ pub spec fn Op.fits(self, register_count: Int) -> Bool {
     :store(holder, _, from) => max(holder, from) <= register_count
   }
 }
+
+pub spec fn Op.allocates(self) -> Bool { self is :allocate(_, _, _) }

@@ -12,3 +12,14 @@ pub proof fn count_by_listing(limit: Int, passes: fn(Int) -> Bool, listed: [Int]
   pigeonhole(listed, n => n, passing)
   pigeonhole(passing, n => n, listed)
 }
+
+pub spec fn listing(limit: Int, passes: fn(Int) -> Bool) -> [Int] {
+  opaque
+
+  claim result.size == range_list(0, limit).count(passes), result.all_distinct(n => n)
+  claim every n in result { 0 <= n < limit and passes(n) }
+  claim every n in 0..limit { not passes(n) or result.has(n) }
+
+  if limit <= 0 { return [] }
+  listing(limit - 1, passes) + if passes(limit - 1) { [limit - 1] } else { [] }
+}

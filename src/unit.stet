@@ -16,6 +16,7 @@ part unit_rules, unit_proofs
 import ./bank { Bank, Cell, Color, Port, free_cell }
 import ./controller { Link, Op, Register, Side, nil, nil_register }
 import ./counting
+import ./graph { Graph, Node }
 
 // Links have 32 bits, and one value is nil.
 pub const max_cells = 0xffff_ffff
@@ -50,7 +51,7 @@ type Job = snapshot | mark(Link) | sweep(Link)
 
 // All of the cells are free, and the first tick takes a snapshot.
 pub fn Unit.new(capacity: CellCount, register_count: Size) -> Unit {
-  claim result.is_sound()
+  claim result.is_sound(), result.graph() == Graph.empty(register_count)
 
   Unit {
     capacity,
@@ -87,6 +88,13 @@ pub inline fn Unit.tick(edit self, op: Op) -> Activity {
 
   // No cell that the controller can reach is free.
   claim if (old self).is_sound() { @is_sound() } by { tick_keeps_sound(old self, self, op, result) }
+
+  // The live cells change just as they would in a memory with no collector.
+  claim if (old self).is_sound() {
+    (old self).graph().leads_to(op, result.controller_cell, @graph())
+  } by {
+    tick_hides_collector(old self, self, op, result)
+  }
 
   // Each port writes to one cell at most.
   claim if (old self).is_sound() {

@@ -6,6 +6,7 @@ proof fn tick_keeps_sound(before: Unit, after: Unit, op: Op, activity: Activity)
   claim after.is_sound()
 
   tick_keeps_links(before, after, op, activity)
+  tick_keeps_links_in_range(before, after, op, activity)
   prove every group: List<Bool> {
     if after.is_lost_to_marking(group) { after.is_out_of_reach(group) }
   } by {
@@ -18,6 +19,13 @@ proof fn tick_keeps_sound(before: Unit, after: Unit, op: Op, activity: Activity)
 proof fn tick_keeps_links(before: Unit, after: Unit, op: Op, activity: Activity) {
   require before.is_sound(), is_tick(before, after, op, activity)
   claim after.links_only_to_kept_cells()
+}
+
+proof fn tick_keeps_links_in_range(before: Unit, after: Unit, op: Op, activity: Activity) {
+  require before.is_sound(), is_tick(before, after, op, activity)
+  claim every link: Link { max(after.left(link), after.right(link)) < after.cells.end() }
+
+  prove every register: Register { before.held(register) < before.cells.end() }
 }
 
 // A group that's lost to marking after a tick was lost before it, and so was out of reach.
@@ -93,4 +101,34 @@ pub fn Unit.tick_completes(edit self, op: Op) {
   claim terminates
 
   _ = @tick(op)
+}
+
+proof fn live_cells_are_kept(unit: Unit) {
+  require unit.is_sound()
+  claim unit.graph().has_no_dangling_link()
+  claim every link in 1..unit.cells.end() {
+    if unit.graph().is_live(link) {
+      unit.is_kept(link) and (unit.is_black(link) or not unit.has_empty_queues())
+    }
+  }
+
+  graph.by_following_links(unit.graph(), link => {
+    unit.is_kept(link) and (unit.is_black(link) or not unit.has_empty_queues())
+  })
+}
+
+proof fn tick_hides_collector(before: Unit, after: Unit, op: Op, activity: Activity) {
+  require before.is_sound(), is_tick(before, after, op, activity)
+  claim before.graph().leads_to(op, activity.controller_cell, after.graph())
+
+  live_cells_are_kept(before)
+  prove every register: Register { before.graph().held(register) == before.held(register) }
+  prove changes_safely(before, after, op, activity, activity.controller_cell)
+  prove every link in 1..after.cells.end() {
+    if before.graph().is_live(link) or (op.allocates() and link == activity.controller_cell) {
+      after.graph().cells[link] == before.graph().node_after(op, activity.controller_cell, link)
+    }
+  } by {
+    prove changes_safely(before, after, op, activity, Link(link))
+  }
 }

@@ -3,8 +3,10 @@ part of unit
 
 // Holds between ticks. The kept cells include all that the controller can reach, since they include
 // what its registers hold and whatever a kept cell links to. None of them is free.
-spec fn Unit.is_sound(self) -> Bool {
+pub spec fn Unit.is_sound(self) -> Bool {
   @is_well_formed()
+    and @registers.get(nil_register) == nil
+    and (every link: Link { @left(link) < @cells.end() and @right(link) < @cells.end() })
     and @links_only_to_kept_cells()
     and (@swept == 0 or @has_empty_queues())
     and (every link: Link { link > @swept or not @is_white(link) })
@@ -29,7 +31,7 @@ spec fn Unit.is_well_formed(self) -> Bool {
 }
 
 // White cells are given up when the sweep begins.
-spec fn Unit.is_kept(self, link: Link) -> Bool {
+spec fn Unit.is_kept(self, link: Int) -> Bool {
   link == nil or @is_black(link) or (@swept == 0 and @is_white(link))
 }
 
@@ -111,9 +113,11 @@ spec fn does_as_asked(before: Unit, after: Unit, op: Op, touched: Link) -> Bool 
 }
 
 spec fn sets(before: Unit, after: Unit, register: Register, link: Link) -> Bool {
-  after.registers.size == before.registers.size and every index, now in after.registers {
-    now == if index == register { link } else { before.registers[index] }
-  }
+  register != nil_register
+    and after.registers.size == before.registers.size
+    and every index, now in after.registers {
+      now == if index == register { link } else { before.registers[index] }
+    }
 }
 
 // A cell is allocated, or is freed because it's white, or else only a store changes its links. If a
@@ -125,7 +129,7 @@ spec fn changes_safely(before: Unit, after: Unit, op: Op, activity: Activity, li
   is_stored = is_touched and op is :store(_, _, _)
   if is_touched and op is :allocate(_, _, _) { return after.is_black(link) }
   if link == activity.engine_cell and activity.action == :free {
-    return before.is_white(link) and now.color == :free and not is_touched
+    return before.is_white(link) and now == free_cell and not is_touched
   }
 
   if not is_stored and now.links != was.links { return false }
@@ -166,10 +170,26 @@ spec fn keeps_to_phases(before: Unit, after: Unit, activity: Activity) -> Bool {
 
 spec fn is_tick(before: Unit, after: Unit, op: Op, activity: Activity) -> Bool {
   after.is_well_formed()
+    and after.capacity == before.capacity
+    and after.cells.end() >= before.cells.end()
     and does_as_asked(before, after, op, activity.controller_cell)
     and keeps_to_phases(before, after, activity)
     and (every link: Link { changes_safely(before, after, op, activity, link) })
     and every link: Link { stays_queued(before, after, link) }
+}
+
+// The registers and links, without the colors.
+pub spec fn Unit.graph(self) -> Graph {
+  opaque
+
+  claim result.registers.size == @registers.size, result.cells.size == @cells.end()
+  claim every register, root in result.registers { root == @registers[register] }
+  claim every link, node in result.cells { node == Node { left: @left(link), right: @right(link) } }
+
+  Graph {
+    registers: @registers.map(root => Int(root)),
+    cells: range_list(0, @cells.end()).map(link => Node { left: @left(link), right: @right(link) }),
+  }
 }
 
 spec fn Activity.cell_at(self, through: Port) -> Link {
@@ -178,9 +198,9 @@ spec fn Activity.cell_at(self, through: Port) -> Link {
 
 spec fn Unit.cell(self, link: Int) -> Cell { @cells.at(link) }
 
-spec fn Unit.left(self, link: Link) -> Link { @cell(link).links[0] }
+spec fn Unit.left(self, link: Int) -> Link { @cell(link).links[0] }
 
-spec fn Unit.right(self, link: Link) -> Link { @cell(link).links[1] }
+spec fn Unit.right(self, link: Int) -> Link { @cell(link).links[1] }
 
 spec fn Unit.is_free(self, link: Int) -> Bool { @cell(link).color == :free }
 
