@@ -65,6 +65,12 @@ pub spec fn Graph.live_count(self) -> Int {
   range_list(0, @cells.size).count(cell => @is_live(cell))
 }
 
+pub spec fn Graph.live_cells(self) -> [Int] {
+  claim result.size == @live_count()
+
+  counting.listing(@cells.size, cell => @is_live(cell))
+}
+
 pub spec fn Graph.goes_through_nil(self, op: Op) -> Bool {
   op is :load(_, holder, _) | :store(holder, _, _) and @held(holder) == nil
 }

@@ -11,7 +11,7 @@
 // the cell turns black, and both of its old links join the barrier queue. So each cell's links are
 // queued once in a collection however often they're overwritten, and stores can't prolong marking.
 // The heap sizes in sizing.stet depend on that, and on the timings above.
-part unit_rules, unit_proofs
+part unit_rules, unit_pace, proofs/unit, proofs/unit_pace
 
 import ./bank { Bank, Cell, Color, Port, free_cell }
 import ./controller { Link, Op, Register, Side, nil, nil_register }
@@ -33,6 +33,7 @@ pub type Unit {
   black: Color,
   white: Color,
   swept: Size,
+  pub readonly history: ProofOnly<History>,
 }
 
 // What the engine did in a tick.
@@ -51,7 +52,9 @@ type Job = snapshot | mark(Link) | sweep(Link)
 
 // All of the cells are free, and the first tick takes a snapshot.
 pub fn Unit.new(capacity: CellCount, register_count: Size) -> Unit {
-  claim result.is_sound(), result.graph() == Graph.empty(register_count)
+  claim result.is_sound(), result.keeps_pace(), result.capacity == capacity
+  claim result.graph() == Graph.empty(register_count)
+  claim result.history == History.empty(register_count)
 
   Unit {
     capacity,
@@ -63,6 +66,7 @@ pub fn Unit.new(capacity: CellCount, register_count: Size) -> Unit {
     black: :even,
     white: :odd,
     swept: capacity,
+    history: proof_only(History.empty(register_count)),
   }
 }
 
@@ -87,14 +91,16 @@ pub inline fn Unit.tick(edit self, op: Op) -> Activity {
   claim if (old self).is_sound() { is_tick(old self, self, op, result) }
 
   // No cell that the controller can reach is free.
-  claim if (old self).is_sound() { @is_sound() } by { tick_keeps_sound(old self, self, op, result) }
+  claim if (old self).is_sound() { @is_sound() }
 
   // The live cells change just as they would in a memory with no collector.
   claim if (old self).is_sound() {
     (old self).graph().leads_to(op, result.controller_cell, @graph())
-  } by {
-    tick_hides_collector(old self, self, op, result)
   }
+
+  // The collection keeps to the timings and counts that the heap was sized by.
+  claim if (old self).is_sound() and (old self).keeps_pace() { @keeps_pace() }
+  claim @history == history_after(old self, op, result), @capacity == old @capacity
 
   // Each port writes to one cell at most.
   claim if (old self).is_sound() {
@@ -116,6 +122,24 @@ pub inline fn Unit.tick(edit self, op: Op) -> Activity {
   claim if (old self).is_sound() and result.controller_cell == result.engine_cell {
     Bank.write.calls.size <= 1
   }
+
+  spec before = self
+  activity = @drive_ports(op)
+  @history = proof_only(history_after(before, op, activity))
+  proof if before.is_sound() {
+    prove is_tick(before, self, op, activity)
+    tick_keeps_sound(before, self, op, activity)
+    tick_hides_collector(before, self, op, activity)
+    if before.keeps_pace() { tick_keeps_pace(before, self, op, activity) }
+  }
+
+  activity
+}
+
+inline fn Unit.drive_ports(edit self, op: Op) -> Activity {
+  require not @would_stall(op)
+  claim if (old self).is_sound() { is_tick(old self, self, op, result) }
+  claim if (old self).is_sound() { does_no_extra_work(old self, self, op, result) }
 
   match @next_job() {
     :snapshot => {
@@ -149,6 +173,7 @@ inline fn Unit.next_job(edit self) -> Job {
 
 fn Unit.take_snapshot(edit self) {
   claim every root in @registers { root == nil or @mark_queue.items().has(root) }
+  claim @mark_queue.items() == (old @mark_queue).items() + @registers.filter(root => root != nil)
 
   (@black, @white) = (@white, @black)
   @swept = 0

@@ -131,8 +131,7 @@ proof fn counts_agree(real: Graph, ideal: Graph, layout: Layout) {
   require real.lays_out(ideal, layout)
   claim real.live_count() == ideal.live_count()
 
-  live = counting.listing(ideal.cells.size, cell => ideal.is_live(cell))
-  places = live.map(cell => layout.place(cell))
+  places = ideal.live_cells().map(cell => layout.place(cell))
   places_are_live(real, ideal, layout)
   live_cells_are_closed(ideal)
   prove every cell in 1..ideal.cells.size {
