@@ -2,7 +2,7 @@
 // the collector, so it's settled before the unit runs.
 import ./census { Census }
 import ./sizing { Limits, Rate }
-import ./workload { Step, Workload }
+import ./workload { Cursor, Step, Workload }
 
 pub type Fault =
   | too_many_live
@@ -25,8 +25,6 @@ fn RateMeter.admit(edit self, tick: Int) -> Int? {
   @recent.push_back(tick)
   none
 }
-
-type Reached {}
 
 type Auditor {
   max_live: Int,
@@ -53,11 +51,11 @@ pub fn audit(
   }
 
   {
-    workload.each_step(step => {
-      if auditor.elapsed >= last_tick { fail Reached {} }
+    var cursor = Cursor()
+    while auditor.elapsed < last_tick and cursor.next(workload) is some(step) {
       auditor.take_step(step)
       if auditor.uncounted.size >= max(min_batch, auditor.most_live) { auditor.count_live() }
-    }) catch Reached(_) {}
+    }
 
     auditor.count_live()
   } catch offense {

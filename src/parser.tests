@@ -1,6 +1,9 @@
+import ./workload { Cursor }
+
 fn steps(text: Str) -> List<Step> {
-  var taken = List<Step>()
-  parse(text).each_step(step => taken.push(step))
+  workload = parse(text)
+  var taken = List<Step>(), cursor = Cursor()
+  while cursor.next(workload) is some(step) { taken.push(step) }
   taken
 }
 

@@ -1,7 +1,7 @@
 // Runs a workload on the unit, and keeps the figures that the report shows.
 import ./controller { Op, nil }
 import ./unit { Activity, CellCount, Unit }
-import ./workload { Step, Workload }
+import ./workload { Cursor, Step, Workload }
 
 // The ticks in which both ports accessed the same cell.
 pub data Conflicts {
@@ -33,8 +33,6 @@ pub data Run {
   stall: Stall? = none,
 }
 
-type Stopped {}
-
 // Runs until the workload ends or stalls, or `last_tick` has passed. No step up to that tick may go
 // through nil. `observe` is called at the end of each tick.
 pub inline fn run<E>(
@@ -45,12 +43,13 @@ pub inline fn run<E>(
 ) -> Run fails E {
   var memory = Unit(capacity, workload.register_names.size)
   var totals = Run { smallest_reserve: capacity }, snapshot_tick = 0
-  workload.each_step(
-    step => for _ in 0..step.ticks {
-      if totals.ticks == last_tick { fail Stopped {} }
+  var cursor = Cursor()
+  while cursor.next(workload) is some(step) {
+    for _ in 0..step.ticks {
+      if totals.ticks >= last_tick { return totals }
       if memory.would_stall(step.op) {
         totals.stall = Stall { tick: totals.ticks + 1, line: step.line }
-        fail Stopped {}
+        return totals
       }
 
       activity = memory.tick(step.op)
@@ -59,7 +58,7 @@ pub inline fn run<E>(
       totals.record_controller(step.op, activity, memory)
       observe(totals.ticks, step, activity, memory)
     }
-  ) catch Stopped(_) {}
+  }
 
   totals
 }
