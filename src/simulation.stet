@@ -1,6 +1,11 @@
 // Runs a workload on the unit, and keeps the figures that the report shows.
+part proofs/simulation
+
 import ./controller { Op, nil }
-import ./unit { Activity, CellCount, Unit }
+import ./graph { Graph }
+import ./sizing { Limits }
+import ./timeline { allocations_by, keeps_to, live_at, memory_at, op_at }
+import ./unit { Activity, CellCount, Collection, History, Unit }
 import ./workload { Cursor, Step, Workload }
 
 // The ticks in which both ports accessed the same cell.
@@ -41,18 +46,42 @@ pub inline fn run<E>(
   last_tick: Int,
   observe: fn(Int, Step, Activity, Unit) fails E,
 ) -> Run fails E {
+  // A workload that keeps to its limits never stalls in a heap that's safe for them.
+  claim every limits: Limits {
+    is_safe = sizing.is_safe(limits, workload.register_names.size, capacity)
+    if succeeds and is_safe and keeps_to(workload, limits, last_tick) { result.stall is none }
+  }
+
+  // Nothing but a stall ends the run early.
+  claim if succeeds and result.stall is none {
+    result.ticks == max(last_tick, 0) or workload.ends_by(result.ticks)
+  }
+
   var memory = Unit(capacity, workload.register_names.size)
   var totals = Run { smallest_reserve: capacity }, snapshot_tick = 0
   var cursor = Cursor()
+  proof has_run_nothing(memory, workload)
   while cursor.next(workload) is some(step) {
-    for _ in 0..step.ticks {
+    invariant cursor.is_in(workload) and totals.ticks == cursor.elapsed(workload)
+    invariant has_run(memory, workload, totals.ticks) and memory.capacity == capacity
+    invariant 0 <= totals.ticks <= max(last_tick, 0) and totals.stall is none
+
+    for done in 0..step.ticks {
+      invariant totals.ticks + step.ticks - done == cursor.elapsed(workload)
+      invariant has_run(memory, workload, totals.ticks) and memory.capacity == capacity
+      invariant 0 <= totals.ticks <= max(last_tick, 0) and totals.stall is none
+
       if totals.ticks >= last_tick { return totals }
+      prove op_at(workload, totals.ticks + 1) == step.op
       if memory.would_stall(step.op) {
+        proof only_an_offense_stalls(memory, workload, totals.ticks, last_tick)
         totals.stall = Stall { tick: totals.ticks + 1, line: step.line }
         return totals
       }
 
+      spec before = memory
       activity = memory.tick(step.op)
+      proof has_run_one_more(before, memory, activity, workload, totals.ticks)
       totals.ticks += 1
       totals.record_engine(activity, memory, edit snapshot_tick)
       totals.record_controller(step.op, activity, memory)

@@ -37,9 +37,7 @@ pub fn max_marking_ticks(live: CellCount, register_count: Size) -> Int { registe
 
 // Returns none if the heap would need more cells than a link can address.
 pub fn safe_heap(limits: Limits, register_count: Size) -> CellCount? {
-  claim if result is some(cells) {
-    every swept in 0..cells { has_free_cell(limits, register_count, cells, swept) }
-  }
+  claim if result is some(cells) { is_safe(limits, register_count, cells) }
 
   before_sweep = 1 + max_marking_ticks(limits.live, register_count)
   turning_point = try cells_to_outlast(limits, before_sweep + 1)
@@ -66,12 +64,22 @@ fn cells_to_outlast(limits: Limits, other_ticks: Int) -> CellCount? {
 }
 
 // The most allocations that the rate allows in a run of consecutive ticks.
-spec fn most_allocations(rate: Rate, ticks: Int) -> Int {
+pub spec fn most_allocations(rate: Rate, ticks: Int) -> Int {
   ticks / rate.ticks * rate.allocations + min(ticks % rate.ticks, rate.allocations)
 }
 
+pub proof fn longer_allows_more(rate: Rate, shorter: Int, longer: Int) {
+  require 0 <= shorter <= longer
+  claim most_allocations(rate, shorter) <= most_allocations(rate, longer)
+}
+
+// `simulation.run` claims that a workload within these limits never stalls in such a heap.
+pub spec fn is_safe(limits: Limits, register_count: Int, cells: Int) -> Bool {
+  every swept in 0..=cells { has_free_cell(limits, register_count, cells, swept) }
+}
+
 // The two reasons at the top of this file. Each count includes the allocation that needs the cell.
-spec fn has_free_cell(limits: Limits, register_count: Int, cells: Int, swept: Int) -> Bool {
+pub spec fn has_free_cell(limits: Limits, register_count: Int, cells: Int, swept: Int) -> Bool {
   before_sweep = 1 + register_count + 2 * limits.live
   since_snapshot = before_sweep + swept + 1
   since_previous = before_sweep + cells + since_snapshot

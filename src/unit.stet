@@ -32,7 +32,7 @@ pub type Unit {
   pub readonly barrier_queue: Deque<Link>,
   black: Color,
   white: Color,
-  swept: Size,
+  pub readonly swept: Size,
   pub readonly history: ProofOnly<History>,
 }
 

@@ -75,7 +75,7 @@ spec fn Unit.links_into(self, group: [Bool], link: Link) -> Bool {
   is_in(group, @left(link)) or is_in(group, @right(link))
 }
 
-spec fn Unit.free_count(self) -> Int {
+pub spec fn Unit.free_count(self) -> Int {
   range_list(0, @capacity + 1).count(link => link != nil and @is_free(link))
 }
 

@@ -12,6 +12,17 @@ pub proof fn marking_ends_in_time(unit: Unit) {
   pigeonhole(current.marked, cell => cell, current.snapshot.live_cells())
 }
 
+// A collection is a snapshot, its marking and a tick for each cell.
+pub proof fn collections_end_in_time(unit: Unit) {
+  require unit.keeps_pace()
+  claim unit.history.current.ticks
+    <= unit.graph().registers.size + 2 * unit.history.current.snapshot.live_count() + unit.swept
+  claim unit.history.previous.ticks
+    <= unit.graph().registers.size + 2 * unit.history.previous.snapshot.live_count() + unit.capacity
+
+  marking_ends_in_time(unit)
+}
+
 // These are the two reasons at the top of sizing.stet, the other way round.
 pub proof fn a_full_heap_is_accounted_for(unit: Unit) {
   require unit.is_sound(), unit.keeps_pace(), unit.free_count() == 0

@@ -1,0 +1,99 @@
+// Joins the unit's timings and counts to the workload's limits, and so to the heap's size.
+part of simulation
+
+// The unit has done the workload's first `ticks` ticks.
+spec fn has_run(memory: Unit, workload: Workload, ticks: Int) -> Bool {
+  opaque
+
+  snapshot_at = ticks - memory.history.current.ticks
+  memory.is_sound()
+    and memory.keeps_pace()
+    and memory.graph().registers.size == workload.register_names.size + 1
+    and memory.graph().mirrors(memory_at(workload, ticks))
+    and is_recorded(memory.history.current, workload, ticks)
+    and is_recorded(memory.history.previous, workload, snapshot_at)
+}
+
+// The collection's figures are those of the workload, up to the end of `last_tick`.
+spec fn is_recorded(collection: Collection, workload: Workload, last_tick: Int) -> Bool {
+  start = last_tick - collection.ticks
+  0 <= start <= last_tick
+    and collection.snapshot.live_count() == live_at(workload, start)
+    and collection.allocated.size
+      == allocations_by(workload, last_tick) - allocations_by(workload, start)
+}
+
+proof fn has_run_nothing(memory: Unit, workload: Workload) {
+  require memory.is_sound(), memory.keeps_pace()
+  require memory.graph() == Graph.empty(workload.register_names.size)
+  require memory.history == History.empty(workload.register_names.size)
+  claim has_run(memory, workload, 0)
+
+  graph.mirrors_itself(memory.graph())
+}
+
+proof fn has_run_one_more(
+  before: Unit,
+  after: Unit,
+  activity: Activity,
+  workload: Workload,
+  ticks: Int,
+) {
+  require has_run(before, workload, ticks), after.is_sound(), after.keeps_pace()
+  require before.graph()
+    .leads_to(op_at(workload, ticks + 1), activity.controller_cell, after.graph())
+  require after.history == unit.history_after(before, op_at(workload, ticks + 1), activity)
+  claim has_run(after, workload, ticks + 1)
+
+  op = op_at(workload, ticks + 1)
+  ideal = memory_at(workload, ticks)
+  graph.keeps_mirroring(before.graph(), op, activity.controller_cell, after.graph(), ideal)
+  graph.mirror_agrees(before.graph(), ideal, op)
+}
+
+proof fn only_an_offense_stalls(memory: Unit, workload: Workload, ticks: Int, last_tick: Int) {
+  require has_run(memory, workload, ticks), ticks < last_tick
+  require op_at(workload, ticks + 1).allocates(), memory.free_count() == 0
+  claim every limits: Limits {
+    not sizing.is_safe(limits, workload.register_names.size, memory.capacity)
+      or not keeps_to(workload, limits, last_tick)
+  }
+
+  prove every limits: Limits {
+    if sizing.is_safe(limits, workload.register_names.size, memory.capacity)
+        and keeps_to(workload, limits, last_tick) {
+      memory.free_count() != 0
+    }
+  } by {
+    finds_a_free_cell(memory, workload, limits, ticks)
+  }
+}
+
+// If the heap were full, each of the sizing argument's two reasons would be contradicted.
+proof fn finds_a_free_cell(memory: Unit, workload: Workload, limits: Limits, ticks: Int) {
+  require has_run(memory, workload, ticks), op_at(workload, ticks + 1).allocates()
+  require keeps_to(workload, limits, ticks + 1)
+  require sizing.is_safe(limits, workload.register_names.size, memory.capacity)
+  claim memory.free_count() != 0
+
+  if memory.free_count() == 0 {
+    snapshot_at = ticks - memory.history.current.ticks
+    previous_at = snapshot_at - memory.history.previous.ticks
+    timeline.nothing_is_live_at_first(workload)
+    prove snapshot_at == 0 or not timeline.offends(workload, limits, snapshot_at)
+    prove previous_at == 0 or not timeline.offends(workload, limits, previous_at)
+    prove max(live_at(workload, snapshot_at), live_at(workload, previous_at)) <= limits.live
+
+    unit.collections_end_in_time(memory)
+    before_sweep = 1 + workload.register_names.size + 2 * limits.live
+    since_snapshot = before_sweep + memory.swept + 1
+    since_previous = before_sweep + memory.capacity + since_snapshot
+    timeline.rate_limits_any_stretch(workload, limits, snapshot_at, ticks + 1)
+    timeline.rate_limits_any_stretch(workload, limits, previous_at, ticks + 1)
+    sizing.longer_allows_more(limits.rate, ticks + 1 - snapshot_at, since_snapshot)
+    sizing.longer_allows_more(limits.rate, ticks + 1 - previous_at, since_previous)
+
+    unit.a_full_heap_is_accounted_for(memory)
+    prove sizing.has_free_cell(limits, workload.register_names.size, memory.capacity, memory.swept)
+  }
+}
