@@ -53,6 +53,8 @@ pub fn audit(
   {
     var cursor = Cursor()
     while auditor.elapsed < last_tick and cursor.next(workload) is some(step) {
+      invariant cursor.is_in(workload) and auditor.census.is_exact()
+
       auditor.take_step(step)
       if auditor.uncounted.size >= max(min_batch, auditor.most_live) { auditor.count_live() }
     }
@@ -66,6 +68,9 @@ pub fn audit(
 }
 
 inline fn Auditor.take_step(edit self, step: Step) fails Offense {
+  proved require @census.is_exact()
+  claim @census.is_exact()
+
   tick = @elapsed + 1
   if @fault_of(step, tick) is some(fault) {
     @count_live()  // An uncounted step may have offended first.
@@ -83,6 +88,9 @@ inline fn Auditor.fault_of(edit self, step: Step, tick: Int) -> Fault? {
 }
 
 fn Auditor.count_live(edit self) fails Offense {
+  proved require @census.is_exact()
+  claim @census.is_exact()
+
   for index, live in @census.count() {
     if live > @max_live {
       (tick, line) = @uncounted[index]

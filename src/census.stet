@@ -4,7 +4,11 @@
 // step overwrites, and traces once for a whole batch, as the Merlin algorithm does. It visits all
 // that's live now, and then goes back through the log. Whatever an overwritten link reaches, and
 // hasn't been visited yet, was live until that very step.
+part census_rules, proofs/census
+
 import ./controller { Link, Op, Register, nil }
+import ./counting
+import ./graph { Graph, Node }
 
 type Cell { links: [Link; 2], is_visited: Bool }
 
@@ -16,72 +20,148 @@ pub type Census {
   cells: List<Cell> = [Cell { links: [nil, nil], is_visited: true }],
   unused: List<Link> = [],
   log: List<Entry> = [],
-  pending: List<Link> = [],
+  // Scratch space for `count`.
+  reached: List<Link> = [],
+  batch: ProofOnly<Batch>,
 }
 
 pub fn Census.new(register_count: Size) -> Census {
-  Census { registers: List.filled(register_count + 1, nil) }
+  claim result.is_exact(), result.graph() == Graph.empty(register_count)
+  claim result.expected_counts().size == 0
+
+  Census {
+    registers: List.filled(register_count + 1, nil),
+    batch: proof_only(Batch.begun_at(Graph.empty(register_count))),
+  }
 }
 
 pub fn Census.goes_through_nil(self, op: Op) -> Bool {
+  claim result == @graph().goes_through_nil(op)
+
   match op {
     :load(_, holder, _) | :store(holder, _, _) => @registers[holder] == nil
     :idle | :move(_, _) | :allocate(_, _, _) => false
   }
 }
 
-pub inline fn Census.apply(edit self, op: Op) {
+// Returns the cell that was allocated, or nil.
+pub inline fn Census.apply(edit self, op: Op) -> ignorable Link {
   require not @goes_through_nil(op)
+  proved require @is_exact()
+  claim @is_exact(), (old self).graph().leads_to(op, result, @graph())
+  claim @expected_counts() == (old self).expected_counts() + [@graph().live_count()]
 
+  spec before = self
+  var fresh = nil
   lost = match op {
     :idle => nil
     :move(to, from) => @overwrite(to, @registers[from])
-    :allocate(to, left, right) => @overwrite(to, @allocate(@registers[left], @registers[right]))
+    :allocate(to, left, right) => {
+      fresh = @allocate(@registers[left], @registers[right])
+      @overwrite(to, fresh)
+    }
     :load(to, holder, side) => @overwrite(to, @cells[@registers[holder]].links[Int(side)])
     :store(holder, side, from) =>
       replace(edit @cells[@registers[holder]].links[Int(side)], @registers[from])
   }
 
   @log.push(Entry { lost, did_allocate: op is :allocate(_, _, _) })
+  @batch = proof_only(@batch.then(fresh, graph_of(@registers, @cells)))
+  proof step_is_logged(before, op, fresh, lost, self)
+  fresh
 }
 
 // Returns the number of live cells after each step that was applied since the last count. Its time
 // is in proportion to those steps and to the most cells that have been held at once, live or not.
 pub fn Census.count(edit self) -> List<Int> {
-  var live = 0, counts = List.filled(@log.size, 0)
-  for root in @registers {
-    visit(edit @cells, edit @pending, root, _ => { live += 1 })
-  }
+  proved require @is_exact()
+  claim result == (old self).expected_counts()
+  claim @is_exact(), @graph() == (old self).graph(), @expected_counts().size == 0
 
+  spec start = self
+  var live = visit_live(edit @cells, @registers, edit @reached), counts = List.filled(@log.size, 0)
+  proof rewinding_begins(start, @cells)
   for index, entry in reverse @log {
+    invariant is_rewound(start, index, @cells, @unused)
+    invariant live == @batch.graphs[index].live_count() and counts.size == @log.size
+    invariant every later in index..@log.size {
+      counts[later] == @batch.graphs[later + 1].live_count()
+    }
+
+    spec (cells_before, unused_before) = (@cells, @unused)
+    proof can_rewind(start, index, @cells, @unused)
     counts[index] = live
     live -= Int(entry.did_allocate)
-    visit(edit @cells, edit @pending, entry.lost, dead => {
-      live += 1
-      @unused.push(dead)
-    })
+    live += visit(edit @cells, entry.lost, edit @unused, proof_only(@batch.graphs[index]))
+    proof rewinds_one_step(start, index, cells_before, unused_before, @cells, @unused)
   }
 
+  spec rewound = @cells
   @log.clear()
-  for edit cell in @cells[1..] { cell.is_visited = false }
+  for cell in 1..@cells.size { @cells[cell].is_visited = false }
+  @batch = proof_only(Batch.begun_at(start.graph()))
+  proof next_batch_begins(start, rewound, self)
   counts
 }
 
-// Passes `found` each cell that `start` reaches, unless it has been visited already.
-inline fn visit(edit cells: [Cell], edit pending: List<Link>, start: Link, found: fn(Link)) {
-  if cells[start].is_visited { return }
-  cells[start].is_visited = true
-  pending.push(start)
-  while pending.pop() is some(cell) {
-    found(cell)
-    links = cells[cell].links
-    for link in links {
-      if not cells[link].is_visited {
-        cells[link].is_visited = true
-        pending.push(link)
-      }
-    }
+// Visits the live cells, and returns how many there are.
+inline fn visit_live(edit cells: [Cell], roots: [Link], edit reached: List<Link>) -> Int {
+  proved require is_unvisited(cells), graph_of(roots, cells).has_no_dangling_link()
+  claim has_same_links(old cells, cells), result == graph_of(roots, old cells).live_count()
+  claim every cell in 0..cells.size {
+    cells[cell].is_visited == graph_of(roots, old cells).reaches(cell)
   }
+
+  spec unvisited = cells
+  spec now = graph_of(roots, cells)
+  proof graph.live_cells_are_closed(now)
+  reached.clear()
+  for index, root in roots {
+    invariant is_partly_traced(unvisited, cells, 0, reached, reached.size, now)
+    invariant every earlier in 0..index { cells[roots[earlier]].is_visited }
+
+    prove now.registers[index] == root
+    _ = visit(edit cells, root, edit reached, proof_only(now))
+  }
+
+  proof trace_is_complete(roots, unvisited, cells, reached)
+  reached.size
+}
+
+// Adds each cell that `start` reaches to `found`, unless it has been visited already, and returns
+// how many it added. The end of `found` is also the queue of cells whose links are yet to be
+// followed.
+inline fn visit(
+  edit cells: [Cell],
+  start: Link,
+  edit found: List<Link>,
+  within: ProofOnly<Graph>,
+) -> Int {
+  proved require stays_within(cells, start, within)
+  claim result == found.size - old found.size, (old found).is_prefix_of(found)
+  claim is_partly_traced(old cells, cells, old found.size, found, found.size, within)
+  claim cells[start].is_visited
+
+  first = found.size
+  var next = first
+  discover(edit cells, start, edit found)
+  while next < found.size {
+    invariant (old found).is_prefix_of(found) and cells[start].is_visited
+    invariant is_partly_traced(old cells, cells, first, found, next, within)
+
+    links = cells[found[next]].links
+    discover(edit cells, links[0], edit found)
+    discover(edit cells, links[1], edit found)
+    next += 1
+  }
+
+  found.size - first
+}
+
+inline fn discover(edit cells: [Cell], cell: Link, edit found: List<Link>) {
+  if cells[cell].is_visited { return }
+  cells[cell].is_visited = true
+  found.push(cell)
 }
 
 inline fn Census.overwrite(edit self, register: Register, link: Link) -> Link {
