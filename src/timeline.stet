@@ -74,3 +74,32 @@ pub proof fn rate_limits_any_stretch(workload: Workload, limits: Limits, from: I
       == most_allocations(limits.rate, to - from - window) + limits.rate.allocations
   }
 }
+
+// The controller does nothing after tick `from`, up to and including tick `to`.
+pub spec fn is_idle(workload: Workload, from: Int, to: Int) -> Bool {
+  every tick in from + 1..=to { op_at(workload, tick) is :idle }
+}
+
+pub proof fn idling_changes_nothing(workload: Workload, from: Int, to: Int) {
+  require from >= 0, is_idle(workload, from, to)
+  decreases to - from
+  claim every tick in from..=to {
+    memory_at(workload, tick) == memory_at(workload, from)
+      and allocations_by(workload, tick) == allocations_by(workload, from)
+  }
+
+  if from < to {
+    idling_changes_nothing(workload, from, to - 1)
+    graph.idling_changes_nothing(memory_at(workload, to - 1))
+  }
+}
+
+pub proof fn idling_is_never_too_fast(workload: Workload, rate: Rate, from: Int, to: Int) {
+  require from >= 0, is_idle(workload, from, to), not is_too_fast(workload, rate, from)
+  claim every tick in from..=to { not is_too_fast(workload, rate, tick) }
+
+  idling_changes_nothing(workload, from, to)
+  prove every tick in from..=to { not is_too_fast(workload, rate, tick) } by {
+    allocations_add_up(workload, from - rate.ticks, tick - rate.ticks)
+  }
+}
