@@ -4,11 +4,12 @@
 import cli
 import io
 import system
-import ./audit { audit }
+import ./audit { audit, is_first_offense }
 import ./parser
 import ./report { Design }
 import ./simulation { Run }
 import ./sizing { Limits, Rate }
+import ./timeline { keeps_to }
 import ./trace { TickRange }
 import ./unit { CellCount, max_cells }
 import ./workload { Workload }
@@ -48,6 +49,13 @@ fn read_workload(file: cli.File?) -> Workload fails Refusal {
 }
 
 fn choose_design(options: Options, workload: Workload) -> Design fails Refusal {
+  claim if succeeds {
+    sizing.is_safe(result.limits, workload.register_names.size, result.safe_heap)
+      and result.heap == (options.heap else result.safe_heap)
+      and result.limits.live == (options.live else workload.live)
+      and result.limits.rate == (options.rate else workload.rate)
+  }
+
   live = options.live else workload.live else fail Refusal {
     message: "there's no live limit: add a line such as 'live 100', or pass --live",
   }
@@ -66,6 +74,8 @@ fn choose_design(options: Options, workload: Workload) -> Design fails Refusal {
 }
 
 fn run_with_trace(workload: Workload, heap: CellCount, last_tick: Int, shown: TickRange) -> Run {
+  claim if succeeds { result.is_run_of(workload, heap, last_tick) }
+
   var buffer = trace.heading()
   run = simulation.run(workload, heap, last_tick, (tick, step, activity, memory) => {
     if shown.first <= tick <= shown.last {
@@ -82,6 +92,28 @@ fn run_with_trace(workload: Workload, heap: CellCount, last_tick: Int, shown: Ti
 }
 
 fn simulate_and_report(workload: Workload, design: Design, traced: TickRange?) -> Exit {
+  proved require sizing.is_safe(design.limits, workload.register_names.size, design.safe_heap)
+
+  // No stall is ever reported at the recommended size.
+  claim before report.describe_verdict(_, stall, _) {
+    design.heap != design.safe_heap or stall is none
+  }
+
+  claim if succeeds and design.heap == design.safe_heap { result != :stall }
+
+  // The first offense is reported, and none is if the workload keeps to its limits.
+  claim before report.describe_verdict(_, _, offense) {
+    if offense is some(found) {
+      is_first_offense(workload, design.limits, found)
+    } else {
+      keeps_to(workload, design.limits, Int.max_value())
+    }
+  }
+
+  claim if succeeds {
+    (result == :offense) == not keeps_to(workload, design.limits, Int.max_value())
+  }
+
   io.write_stdout(report.describe_design(design))
 
   // The unit promises nothing once a limit is broken, so the run ends just before that tick.

@@ -38,6 +38,19 @@ pub data Run {
   stall: Stall? = none,
 }
 
+// A workload that keeps to its limits never stalls in a heap that's safe for them, and nothing but
+// a stall ends a run early.
+pub spec fn Run.is_run_of(self, workload: Workload, capacity: Int, last_tick: Int) -> Bool {
+  if @stall is none {
+    return @ticks == max(last_tick, 0) or workload.ends_by(@ticks)
+  }
+
+  every limits: Limits {
+    not sizing.is_safe(limits, workload.register_names.size, capacity)
+      or not keeps_to(workload, limits, last_tick)
+  }
+}
+
 // Runs until the workload ends or stalls, or `last_tick` has passed. No step up to that tick may go
 // through nil. `observe` is called at the end of each tick.
 pub inline fn run<E>(
@@ -46,16 +59,7 @@ pub inline fn run<E>(
   last_tick: Int,
   observe: fn(Int, Step, Activity, Unit) fails E,
 ) -> Run fails E {
-  // A workload that keeps to its limits never stalls in a heap that's safe for them.
-  claim every limits: Limits {
-    is_safe = sizing.is_safe(limits, workload.register_names.size, capacity)
-    if succeeds and is_safe and keeps_to(workload, limits, last_tick) { result.stall is none }
-  }
-
-  // Nothing but a stall ends the run early.
-  claim if succeeds and result.stall is none {
-    result.ticks == max(last_tick, 0) or workload.ends_by(result.ticks)
-  }
+  claim if succeeds { result.is_run_of(workload, capacity, last_tick) }
 
   var memory = Unit(capacity, workload.register_names.size)
   var totals = Run { smallest_reserve: capacity }, snapshot_tick = 0
