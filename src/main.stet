@@ -42,6 +42,8 @@ table Exit    | code: u8 {
 data Refusal { message: Text }
 
 fn read_workload(file: cli.File?) -> Workload fails Refusal {
+  claim if succeeds { result.is_valid() }
+
   bytes = io.reader_or_stdin(file?.path()).read_all() catch e { fail Refusal { message: "{e}" } }
   parser.parse(bytes.utf8_lossy()) catch e {
     fail Refusal { message: "line {e.line}: {e.problem.message}" }
@@ -74,6 +76,7 @@ fn choose_design(options: Options, workload: Workload) -> Design fails Refusal {
 }
 
 fn run_with_trace(workload: Workload, heap: CellCount, last_tick: Int, shown: TickRange) -> Run {
+  proved require simulation.can_run(workload, last_tick)
   claim if succeeds { result.is_run_of(workload, heap, last_tick) }
 
   var buffer = trace.heading()
@@ -92,6 +95,7 @@ fn run_with_trace(workload: Workload, heap: CellCount, last_tick: Int, shown: Ti
 }
 
 fn simulate_and_report(workload: Workload, design: Design, traced: TickRange?) -> Exit {
+  proved require workload.is_valid()
   proved require sizing.is_safe(design.limits, workload.register_names.size, design.safe_heap)
 
   // No stall is ever reported at the recommended size.

@@ -2,7 +2,7 @@
 import ./controller { Op, Register, Side, nil_register }
 import ./sizing { Rate }
 import ./unit { CellCount }
-import ./workload { Count, Instruction, Step, Workload }
+import ./workload { Count, Instruction, Step, Workload, steps_fit }
 
 pub table Problem | message: Str {
   unknown_line    | "expected live, rate, wait, repeat, end, or an assignment with spaces around ="
@@ -36,9 +36,19 @@ type Parser {
   ticks: Int = 0,
 }
 
+spec fn Parser.is_valid(self) -> Bool {
+  steps_fit(@workload.code, @names.size)
+    and @workload.register_names.size == 0
+    and every _, name in @names { 1 <= name.register <= @names.size }
+}
+
 pub fn parse(text: Str) -> Workload fails SyntaxError {
+  claim if succeeds { result.is_valid() }
+
   var parser = Parser {}, words = List<Str>()
   for line in text.trim_prefix("\u{feff}").split('\n') {
+    invariant parser.is_valid()
+
     parser.line += 1
     words.clear()
     for word in line.cut('#').0.words() { words.push(word) }
@@ -61,6 +71,8 @@ pub fn parse(text: Str) -> Workload fails SyntaxError {
 }
 
 fn Parser.add_line(edit self, words: [Str]) fails Problem {
+  claim if succeeds and (old self).is_valid() { @is_valid() }
+
   match words {
     [] => {}
     [target, "=", "new"] => @add_step(:allocate(@target(target), nil_register, nil_register), 1)

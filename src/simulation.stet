@@ -51,14 +51,20 @@ pub spec fn Run.is_run_of(self, workload: Workload, capacity: Int, last_tick: In
   }
 }
 
-// Runs until the workload ends or stalls, or `last_tick` has passed. No step up to that tick may go
-// through nil. `observe` is called at the end of each tick.
+pub spec fn can_run(workload: Workload, last_tick: Int) -> Bool {
+  workload.is_valid()
+    and every tick in 1..=last_tick { not timeline.goes_through_nil(workload, tick) }
+}
+
+// Runs until the workload ends or stalls, or `last_tick` has passed. `observe` is called at the end
+// of each tick.
 pub inline fn run<E>(
   workload: Workload,
   capacity: CellCount,
   last_tick: Int,
   observe: fn(Int, Step, Activity, Unit) fails E,
 ) -> Run fails E {
+  proved require can_run(workload, last_tick)
   claim if succeeds { result.is_run_of(workload, capacity, last_tick) }
 
   var memory = Unit(capacity, workload.register_names.size)
@@ -84,6 +90,7 @@ pub inline fn run<E>(
       }
 
       spec before = memory
+      proof can_take_next_tick(memory, workload, totals.ticks)
       activity = memory.tick(step.op)
       proof has_run_one_more(before, memory, activity, workload, totals.ticks)
       totals.ticks += 1

@@ -83,32 +83,31 @@ pub fn Unit.would_stall(self, op: Op) -> Bool {
   op is :allocate(_, _, _) and @reserve() == 0
 }
 
-// The caller makes sure that a load or a store doesn't go through nil.
 pub inline fn Unit.tick(edit self, op: Op) -> Activity {
   require not @would_stall(op)
+  proved require @is_sound(), @keeps_pace(), @can_serve(op)
+
+  // Every tick completes, whatever the engine is doing.
+  claim never panics
+  claim terminates
 
   // The controller's operation is done, and no link is lost by overwriting it during marking.
-  claim if (old self).is_sound() { is_tick(old self, self, op, result) }
+  claim is_tick(old self, self, op, result)
 
   // No cell that the controller can reach is free.
-  claim if (old self).is_sound() { @is_sound() }
+  claim @is_sound()
 
   // The live cells change just as they would in a memory with no collector.
-  claim if (old self).is_sound() {
-    (old self).graph().leads_to(op, result.controller_cell, @graph())
-  }
+  claim (old self).graph().leads_to(op, result.controller_cell, @graph())
 
   // The collection keeps to the timings and counts that the heap was sized by.
-  claim if (old self).is_sound() and (old self).keeps_pace() { @keeps_pace() }
-  claim @history == history_after(old self, op, result), @capacity == old @capacity
+  claim @keeps_pace(), @history == history_after(old self, op, result)
 
   // Each port writes to one cell at most.
-  claim if (old self).is_sound() {
-    every link: Link {
-      link == result.controller_cell
-        or link == result.engine_cell
-        or @cell(link) == (old self).cell(link)
-    }
+  claim every link: Link {
+    link == result.controller_cell
+      or link == result.engine_cell
+      or @cell(link) == (old self).cell(link)
   }
 
   // Each port reads once and writes once at most, and only at the cell that's reported for it.
@@ -119,27 +118,26 @@ pub inline fn Unit.tick(edit self, op: Op) -> Activity {
 
   // A read gets the cell as it stood when the tick began, and the ports never write the same cell.
   claim before Bank.read(_, _, _) { Bank.write never called }
-  claim if (old self).is_sound() and result.controller_cell == result.engine_cell {
-    Bank.write.calls.size <= 1
-  }
+  claim if result.controller_cell == result.engine_cell { Bank.write.calls.size <= 1 }
 
   spec before = self
   activity = @drive_ports(op)
   @history = proof_only(history_after(before, op, activity))
-  proof if before.is_sound() {
-    prove is_tick(before, self, op, activity)
-    tick_keeps_sound(before, self, op, activity)
-    tick_hides_collector(before, self, op, activity)
-    if before.keeps_pace() { tick_keeps_pace(before, self, op, activity) }
-  }
-
+  prove is_tick(before, self, op, activity)
+  proof tick_keeps_sound(before, self, op, activity)
+  proof tick_hides_collector(before, self, op, activity)
+  proof tick_keeps_pace(before, self, op, activity)
   activity
 }
 
 inline fn Unit.drive_ports(edit self, op: Op) -> Activity {
-  require not @would_stall(op)
-  claim if (old self).is_sound() { is_tick(old self, self, op, result) }
-  claim if (old self).is_sound() { does_no_extra_work(old self, self, op, result) }
+  proved require @is_sound(), not @would_stall(op)
+  claim @is_well_formed(), @capacity == old @capacity, @cells.end() >= (old @cells).end()
+  claim does_as_asked(old self, self, op, result.controller_cell)
+  claim keeps_to_phases(old self, self, result)
+  claim every link: Link { changes_safely(old self, self, op, result, link) }
+  claim every link: Link { stays_queued(old self, self, link) }
+  claim does_no_extra_work(old self, self, op, result)
 
   match @next_job() {
     :snapshot => {

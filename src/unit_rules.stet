@@ -79,14 +79,9 @@ pub spec fn Unit.free_count(self) -> Int {
   range_list(0, @capacity + 1).count(link => link != nil and @is_free(link))
 }
 
-// The operation names registers that exist, doesn't set the nil register, doesn't go through nil,
-// and has a free cell if it needs one.
-spec fn Unit.can_serve(self, op: Op) -> Bool {
-  op.fits(@registers.size - 1) and match op {
-    :idle | :move(_, _) => true
-    :allocate(_, _, _) => @free_count() > 0
-    :load(_, holder, _) | :store(holder, _, _) => @held(holder) != nil
-  }
+// The operation names only the unit's registers, and doesn't go through nil.
+pub spec fn Unit.can_serve(self, op: Op) -> Bool {
+  op.fits(@registers.size - 1) and not @graph().goes_through_nil(op)
 }
 
 // The operation has the effect that it would have with no collector. `touched` is its cell.

@@ -42,6 +42,10 @@ pub inline fn Cursor.next(edit self, workload: Workload) -> Step? {
     workload.step_at(tick) == result
   }
 
+  claim if workload.is_valid() and result is some(step) {
+    step.op.fits(workload.register_names.size)
+  }
+
   claim if result is none { workload.ends_by(@elapsed(workload)) }
 
   spec started = @elapsed(workload)

@@ -52,6 +52,15 @@ pub spec fn Workload.ends_by(self, last_tick: Int) -> Bool {
   every tick: Int { tick <= last_tick or @step_at(tick) is none }
 }
 
+// Each step names only the workload's own registers.
+pub spec fn Workload.is_valid(self) -> Bool { steps_fit(@code, @register_names.size) }
+
+pub spec fn steps_fit(code: [Instruction], register_count: Int) -> Bool {
+  every instruction in code {
+    if instruction is :step(step) { step.op.fits(register_count) }
+  }
+}
+
 pub spec fn Cursor.is_in(self, workload: Workload) -> Bool {
   place = workload.place_after(@moves.count)
   @moves.count >= 0

@@ -51,6 +51,13 @@ proof fn has_run_one_more(
   graph.mirror_agrees(before.graph(), ideal, op)
 }
 
+proof fn can_take_next_tick(memory: Unit, workload: Workload, ticks: Int) {
+  require has_run(memory, workload, ticks), not timeline.goes_through_nil(workload, ticks + 1)
+  claim not memory.graph().goes_through_nil(op_at(workload, ticks + 1))
+
+  graph.mirror_agrees(memory.graph(), memory_at(workload, ticks), op_at(workload, ticks + 1))
+}
+
 proof fn only_an_offense_stalls(memory: Unit, workload: Workload, ticks: Int, last_tick: Int) {
   require has_run(memory, workload, ticks), ticks < last_tick
   require op_at(workload, ticks + 1).allocates(), memory.free_count() == 0

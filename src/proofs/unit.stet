@@ -93,16 +93,6 @@ proof fn counts_free_cells(unit: Unit) {
   counting.count_by_listing(unit.cells.end(), link => link != nil and unit.is_free(link), freed)
 }
 
-// The claims of `tick` are about the ticks that complete. This shows that all of them do, whatever
-// the engine is doing. Nothing needs to call it.
-pub fn Unit.tick_completes(edit self, op: Op) {
-  proved require @is_sound(), @can_serve(op)
-  claim never panics
-  claim terminates
-
-  _ = @tick(op)
-}
-
 proof fn live_cells_are_kept(unit: Unit) {
   require unit.is_sound()
   claim unit.graph().has_no_dangling_link()
