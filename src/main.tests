@@ -2,7 +2,7 @@
 import random
 import server/scenarios { CommandResult, run_command, start_command }
 import ./controller { Register }
-import ./model { random_steps }
+import ./model { PlainMemory, random_steps }
 import ./workload { Step }
 
 // Builds a list of three cells, one every four ticks, and then drops it and starts again.
@@ -183,6 +183,18 @@ fn read_row(line: Str) -> Row {
   Row { marks, barrier, free, is_conflict: line.ends_with("conflict") }
 }
 
+fn most_live_in(steps: [Step], ticks: Int) -> Int {
+  var memory = PlainMemory(3), elapsed = 0, most_live = 0
+  for step in steps {
+    if elapsed >= ticks { break }
+    _ = memory.apply(step.op)
+    elapsed += step.ticks
+    most_live = max(most_live, memory.live())
+  }
+
+  most_live
+}
+
 test "the printed figures are those of the printed ticks" (seed: u64) with scenarios {
   var rng = random.new(seed)
   steps = random_steps(edit rng, 3, rng.below(200))
@@ -193,6 +205,7 @@ test "the printed figures are those of the printed ticks" (seed: u64) with scena
       run_command("{options} --trace 1-9999", input: input).stdout.split_text("\n\n").list()
     rows = sections[1].lines()[1..].map(line => read_row(line))
     expect figure(sections[2], "ticks") == rows.size
+    expect figure(sections[2], "most live") == most_live_in(steps, rows.size - 3)
     expect figure(sections[2], "deepest mark queue") == rows.map(row => row.marks).max()
     expect figure(sections[2], "deepest barrier queue") == rows.map(row => row.barrier).max()
     expect figure(sections[2], "port conflicts") == rows.count(row => row.is_conflict)

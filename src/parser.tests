@@ -1,3 +1,4 @@
+import random
 import ./workload { Cursor }
 
 fn steps(text: Str) -> List<Step> {
@@ -52,6 +53,31 @@ test lines_run {
   "repeat 2\nwait 1\nrepeat 3\nwait 1\nend\nend\nwait 1" => [2, 4, 4, 4, 2, 4, 4, 4, 7]
   "repeat 2\nrepeat 0\nwait 1\nend\nwait 1\nend" => [5, 5]
   "repeat 9223372036854775807\nwait 0\nend\nwait 1" => [4]
+}
+
+// Adds a drawn block to `lines`, and returns the numbers of the lines that it runs, unrolled.
+fn add_block(edit rng: random.Rng, edit lines: List<Text>, depth: Int) -> List<Int> {
+  var unrolled = List<Int>()
+  for _ in 0..rng.below(4) {
+    count = rng.below(4)
+    if depth > 0 and rng.chance(0.5) {
+      lines.push("repeat {count}")
+      body = add_block(edit rng, edit lines, depth - 1)
+      lines.push("end")
+      for _ in 0..count { unrolled.extend(body) }
+    } else {
+      lines.push("wait {count}")
+      if count > 0 { unrolled.push(lines.size) }
+    }
+  }
+
+  unrolled
+}
+
+test "nested loops run as they would if they were unrolled" (seed: u64) {
+  var rng = random.new(seed), lines = List<Text>()
+  unrolled = add_block(edit rng, edit lines, 4)
+  expect lines_run(lines.join("\n")) == unrolled
 }
 
 test error_in {

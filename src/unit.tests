@@ -262,6 +262,14 @@ test "no workload within small limits stalls at the safe size, and some do with 
   expect explore(1, rate, 1, capacity - 1).stalls
 }
 
+test "nor does any stall with a burst, with a second live cell or with a second register" {
+  set_time_limit(300s)
+  (live, allocations, ticks, register_count) = each((1, 2, 16, 1), (2, 1, 20, 1), (1, 1, 14, 2))
+  rate = Rate { allocations, ticks }
+  capacity = safe_heap(Limits { live, rate }, register_count) else panic("these limits are small")
+  expect not explore(live, rate, register_count, capacity).stalls
+}
+
 // Larger limits can only be sampled. This controller allocates whenever its limits let it, and
 // relinks its cells in between.
 test "a greedy random workload loses no cell, and never stalls at the safe size" (seed: u64) {
