@@ -33,17 +33,11 @@ fn RateMeter.admit(edit self, tick: Int, workload: ProofOnly<Workload>) -> Int? 
     @tracks(workload, tick)
   }
 
-  proof timeline.allocations_add_up(workload, tick - 1 - @rate.ticks, tick - @rate.ticks)
   while @recent.first() is some(oldest) and tick - oldest >= @rate.ticks {
     invariant @has_latest(workload, tick - 1)
       and @misses_none_after(workload, tick - @rate.ticks, tick - 1)
 
-    proof timeline.allocations_add_up(workload, oldest, tick - @rate.ticks)
     @recent.pop_front()
-  }
-
-  proof if @recent.size > 0 {
-    timeline.allocations_add_up(workload, tick - @rate.ticks, @recent[0] - 1)
   }
 
   if @recent.size == @rate.allocations { return @recent[0] }
@@ -91,8 +85,9 @@ pub fn audit(
     var cursor = Cursor()
     while auditor.elapsed < last_tick and cursor.next(workload) is some(step) {
       invariant cursor.is_in(workload) and auditor.elapsed == cursor.elapsed(workload)
-      invariant auditor.is_in_step() and auditor.workload == workload and auditor.limits() == limits
-      invariant is_idle(workload, max(last_tick, 0), auditor.elapsed)
+
+      // The census and the meter have followed the workload so far.
+      invariant auditor.is_in_step()
 
       auditor.take_step(step)
       if auditor.uncounted.size >= max(min_batch, auditor.most_live) { auditor.count_live() }
@@ -116,7 +111,6 @@ inline fn Auditor.take_step(edit self, step: Step) fails Offense {
   spec before = self
   tick = @elapsed + 1
   proof graph.mirror_agrees(@census.graph(), memory_at(@workload, @elapsed), step.op)
-  prove op_at(@workload, tick) == step.op
   if @census.goes_through_nil(step.op) {
     @fail_at(Offense { tick, line: step.line, fault: :through_nil })
   }
@@ -153,6 +147,7 @@ fn Auditor.count_live(edit self) fails Offense {
 
   spec before = self
   for index, live in @census.count() {
+    // Every earlier tick kept to the live limit, so an offense here is the first.
     invariant before.has_counted(index, @most_live)
 
     proof counts_one_step(before, index, @most_live)

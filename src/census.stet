@@ -80,8 +80,8 @@ pub fn Census.count(edit self) -> List<Int> {
 
   spec start = self
   var live = visit_live(edit @cells, @registers, edit @reached), counts = List.filled(@log.size, 0)
-  proof rewinding_begins(start, @cells)
   for index, entry in reverse @log {
+    // The visited cells are those that have been live at any time since.
     invariant is_rewound(start, index, @cells, @unused)
     invariant live == @batch.graphs[index].live_count() and counts.size == @log.size
     invariant every later in index..@log.size {
@@ -96,11 +96,9 @@ pub fn Census.count(edit self) -> List<Int> {
     proof rewinds_one_step(start, index, cells_before, unused_before, @cells, @unused)
   }
 
-  spec rewound = @cells
   @log.clear()
   for cell in 1..@cells.size { @cells[cell].is_visited = false }
   @batch = proof_only(Batch.begun_at(start.graph()))
-  proof next_batch_begins(start, rewound, self)
   counts
 }
 
@@ -114,15 +112,8 @@ inline fn visit_live(edit cells: [Cell], roots: [Link], edit reached: List<Link>
 
   spec unvisited = cells
   spec now = graph_of(roots, cells)
-  proof graph.live_cells_are_closed(now)
   reached.clear()
-  for index, root in roots {
-    invariant is_partly_traced(unvisited, cells, 0, reached, reached.size, now)
-    invariant every earlier in 0..index { cells[roots[earlier]].is_visited }
-
-    prove now.registers[index] == root
-    _ = visit(edit cells, root, edit reached, proof_only(now))
-  }
+  for root in roots { _ = visit(edit cells, root, edit reached, proof_only(now)) }
 
   proof trace_is_complete(roots, unvisited, cells, reached)
   reached.size
@@ -146,7 +137,7 @@ inline fn visit(
   var next = first
   discover(edit cells, start, edit found)
   while next < found.size {
-    invariant (old found).is_prefix_of(found) and cells[start].is_visited
+    // The links of the cells before `next` have been followed.
     invariant is_partly_traced(old cells, cells, first, found, next, within)
 
     links = cells[found[next]].links

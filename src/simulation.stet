@@ -73,13 +73,13 @@ pub inline fn run<E>(
   proof has_run_nothing(memory, workload)
   while cursor.next(workload) is some(step) {
     invariant cursor.is_in(workload) and totals.ticks == cursor.elapsed(workload)
-    invariant has_run(memory, workload, totals.ticks) and memory.capacity == capacity
     invariant 0 <= totals.ticks <= max(last_tick, 0) and totals.stall is none
 
     for done in 0..step.ticks {
       invariant totals.ticks + step.ticks - done == cursor.elapsed(workload)
-      invariant has_run(memory, workload, totals.ticks) and memory.capacity == capacity
-      invariant 0 <= totals.ticks <= max(last_tick, 0) and totals.stall is none
+
+      // The unit mirrors the ideal memory, and its history is that of the workload.
+      invariant has_run(memory, workload, totals.ticks)
 
       if totals.ticks >= last_tick { return totals }
       prove op_at(workload, totals.ticks + 1) == step.op

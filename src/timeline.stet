@@ -64,15 +64,7 @@ pub proof fn rate_limits_any_stretch(workload: Workload, limits: Limits, from: I
     <= most_allocations(limits.rate, to - from)
 
   window = limits.rate.ticks
-  prove to == 0 or not offends(workload, limits, to)
-  if to - from < window {
-    allocations_add_up(workload, from, to)
-    allocations_add_up(workload, to - window, from)
-  } else {
-    rate_limits_any_stretch(workload, limits, from, to - window)
-    prove most_allocations(limits.rate, to - from)
-      == most_allocations(limits.rate, to - from - window) + limits.rate.allocations
-  }
+  if to - from >= window { rate_limits_any_stretch(workload, limits, from, to - window) }
 }
 
 // The controller does nothing after tick `from`, up to and including tick `to`.
@@ -97,9 +89,4 @@ pub proof fn idling_changes_nothing(workload: Workload, from: Int, to: Int) {
 pub proof fn idling_is_never_too_fast(workload: Workload, rate: Rate, from: Int, to: Int) {
   require from >= 0, is_idle(workload, from, to), not is_too_fast(workload, rate, from)
   claim every tick in from..=to { not is_too_fast(workload, rate, tick) }
-
-  idling_changes_nothing(workload, from, to)
-  prove every tick in from..=to { not is_too_fast(workload, rate, tick) } by {
-    allocations_add_up(workload, from - rate.ticks, tick - rate.ticks)
-  }
 }

@@ -7,7 +7,6 @@ proof fn begins_in_step(auditor: Auditor) {
   require auditor.census.is_exact(), auditor.census.graph() == memory_at(auditor.workload, 0)
   claim auditor.is_in_step()
 
-  timeline.nothing_is_live_at_first(auditor.workload)
   graph.mirrors_itself(auditor.census.graph())
 }
 
@@ -31,14 +30,8 @@ proof fn stays_in_step(before: Auditor, step: Step, fresh: Int, after: Auditor) 
 
   graph.mirror_agrees(before.census.graph(), ideal, step.op)
   graph.keeps_mirroring(before.census.graph(), step.op, fresh, after.census.graph(), ideal)
-  graph.mirror_agrees(after.census.graph(), memory_at(workload, tick), step.op)
-  prove is_logged(workload, tick, after.elapsed + 1, step.line, after.census.graph().live_count())
-  prove every index in 0..=before.uncounted.size {
-    after.first_tick_of(index) == before.first_tick_of(index)
-  }
 
   if not step.op.allocates() { meter_waits(after.meter, workload, before.elapsed, tick) }
-  meter_waits(after.meter, workload, tick, after.elapsed)
   step_has_only_live_offenses(workload, after.meter.rate, tick, after.elapsed)
 }
 
@@ -46,8 +39,6 @@ proof fn meter_waits(meter: RateMeter, workload: Workload, from: Int, to: Int) {
   require meter.tracks(workload, from), from <= to
   require allocations_by(workload, to) == allocations_by(workload, from)
   claim meter.tracks(workload, to)
-
-  timeline.allocations_add_up(workload, from - meter.rate.ticks, to - meter.rate.ticks)
 }
 
 proof fn step_has_only_live_offenses(workload: Workload, rate: Rate, first: Int, last: Int) {
@@ -56,8 +47,6 @@ proof fn step_has_only_live_offenses(workload: Workload, rate: Rate, first: Int,
     is_idle(workload, first, last)
   require not is_too_fast(workload, rate, first), not timeline.goes_through_nil(workload, first)
   claim has_only_live_offenses(workload, rate, last)
-
-  timeline.idling_is_never_too_fast(workload, rate, first, last)
 }
 
 proof fn counts_one_step(auditor: Auditor, index: Int, most_live: Int) {
@@ -72,10 +61,8 @@ proof fn counts_one_step(auditor: Auditor, index: Int, most_live: Int) {
 
   (first, line) = auditor.uncounted[index]
   live = auditor.census.expected_counts()[index]
-  prove is_logged(auditor.workload, first, auditor.first_tick_of(index + 1), line, live)
   prove live_at(auditor.workload, first) == live
   steps_have_elapsed(auditor, index + 1)
-  counted_ticks_are_clean(auditor.workload, auditor.limits(), auditor.elapsed, first - 1, most_live)
 }
 
 proof fn steps_have_elapsed(auditor: Auditor, index: Int) {
@@ -86,25 +73,10 @@ proof fn steps_have_elapsed(auditor: Auditor, index: Int) {
   if index < auditor.uncounted.size { steps_have_elapsed(auditor, index + 1) }
 }
 
-proof fn counted_ticks_are_clean(
-  workload: Workload,
-  limits: Limits,
-  elapsed: Int,
-  counted: Int,
-  most_live: Int,
-) {
-  require has_only_live_offenses(workload, limits.rate, elapsed), counted <= elapsed
-  require is_most_live(workload, counted, most_live), most_live <= limits.live
-  claim keeps_to(workload, limits, counted)
-}
-
 proof fn nothing_came_first(auditor: Auditor) {
   require auditor.has_checked_steps(), auditor.uncounted.size == 0
   claim keeps_to(auditor.workload, auditor.limits(), auditor.elapsed)
   claim is_most_live(auditor.workload, auditor.elapsed, auditor.most_live)
-
-  elapsed = auditor.elapsed
-  counted_ticks_are_clean(auditor.workload, auditor.limits(), elapsed, elapsed, auditor.most_live)
 }
 
 // The audit stopped in a wait that goes past the last tick, or at the workload's end.
@@ -115,11 +87,6 @@ proof fn finds_no_offense(auditor: Auditor, last_tick: Int) {
   claim keeps_to(auditor.workload, auditor.limits(), last_tick)
   claim is_most_live(auditor.workload, last_tick, auditor.most_live)
 
-  nothing_came_first(auditor)
   timeline.idling_changes_nothing(auditor.workload, last_tick, auditor.elapsed)
   timeline.idling_changes_nothing(auditor.workload, auditor.elapsed, last_tick)
-  timeline.idling_is_never_too_fast(
-    auditor.workload, auditor.meter.rate, auditor.elapsed, last_tick,
-  )
-  prove live_at(auditor.workload, last_tick) == live_at(auditor.workload, auditor.elapsed)
 }

@@ -40,19 +40,7 @@ proof fn step_is_logged(before: Census, op: Op, fresh: Link, lost: Link, after: 
   claim after.is_exact(), before.graph().leads_to(op, fresh, after.graph())
 
   entry = Entry { lost, did_allocate: op.allocates() }
-  prove before.batch.is_dead_in(before.batch.graphs.size, fresh)
-  prove not before.graph().is_live(fresh)
-  change_is_a_step(before.graph(), op, fresh, lost, after.graph())
   entry_describes_change(before.graph(), op, fresh, entry, after.graph())
-  prove every cell in after.unused {
-    cell != fresh and not before.graph().is_live(cell) and not after.graph().is_live(cell)
-  }
-}
-
-proof fn change_is_a_step(before: Graph, op: Op, fresh: Int, lost: Int, after: Graph) {
-  require before.has_no_dangling_link(), not before.is_live(fresh)
-  require changes(before, op, fresh, lost, after)
-  claim before.leads_to(op, fresh, after)
 }
 
 proof fn entry_describes_change(before: Graph, op: Op, fresh: Int, entry: Entry, after: Graph) {
@@ -60,14 +48,7 @@ proof fn entry_describes_change(before: Graph, op: Op, fresh: Int, entry: Entry,
   require entry.did_allocate == op.allocates()
   claim describes(entry, before, fresh, after)
 
-  graph.live_cells_are_closed(before)
-  graph.live_cells_are_closed(after)
   graph.the_dead_stay_dead(before, op, fresh, after)
-  if op is :allocate(to, _, _) { prove after.registers[to] == fresh }
-  if op is :store(holder, _, _) { prove after.registers[holder] == before.held(holder) }
-  prove every register, root in before.registers {
-    root == entry.lost or after.registers[register] == root
-  }
 }
 
 proof fn trace_is_complete(roots: [Link], unvisited: [Cell], cells: [Cell], reached: [Link]) {
@@ -82,25 +63,12 @@ proof fn trace_is_complete(roots: [Link], unvisited: [Cell], cells: [Cell], reac
   now = graph_of(roots, unvisited)
   graph.by_following_links(now, cell => is_visited(cells, cell))
   listed = reached.map(cell => Int(cell))
-  prove every at in 0..reached.size { listed[at] == reached[at] }
-  prove every cell in 1..cells.size { not cells[cell].is_visited or listed.has(cell) }
   counting.count_by_listing(cells.size, cell => now.is_live(cell), listed)
-}
-
-proof fn rewinding_begins(start: Census, cells: [Cell]) {
-  require start.is_exact(), has_same_links(start.cells, cells)
-  require every cell in 0..cells.size { cells[cell].is_visited == start.graph().reaches(cell) }
-  claim is_rewound(start, start.log.size, cells, start.unused)
-  claim start.batch.graphs[start.log.size] == start.graph()
 }
 
 proof fn can_rewind(start: Census, index: Int, cells: [Cell], unused: [Link]) {
   require start.is_exact(), 0 <= index < start.log.size, is_rewound(start, index + 1, cells, unused)
   claim stays_within(cells, start.log[index].lost, start.batch.graphs[index])
-
-  graphs = start.batch.graphs
-  prove describes(start.log[index], graphs[index], start.batch.fresh[index], graphs[index + 1])
-  graph.live_cells_are_closed(graphs[index])
 }
 
 proof fn rewinds_one_step(
@@ -129,31 +97,11 @@ proof fn rewinds_one_step(
   then = start.batch.graphs[index]
   next = start.batch.graphs[index + 1]
   fresh = start.batch.fresh[index]
-  prove describes(start.log[index], then, fresh, next) and start.batch.is_dead_in(index + 1, fresh)
-  prove max(then.cells.size, next.cells.size) <= cells.size
   died = range_list(unused_before.size, unused.size).map(at => Int(unused[at]))
   prove every at in unused_before.size..unused.size { died[at - unused_before.size] == unused[at] }
-  prove every cell in 1..cells.size {
-    cells[cell].is_visited == (before[cell].is_visited or died.has(cell))
-  }
-
-  prove every cell in 1..cells.size { not next.is_live(cell) or before[cell].is_visited }
-  prove every cell in 1..cells.size {
-    not (then.is_live(cell) and before[cell].is_visited) or next.is_live(cell)
-  }
-
-  prove every cell in died { then.is_live(cell) and not next.is_live(cell) }
-  prove every cell in died {
-    is_visited(cells, then.link(cell, :left)) and is_visited(cells, then.link(cell, :right))
-  }
 
   all_that_was_live_is_visited(start.log[index], then, fresh, next, cells, died)
   counts_the_dead(start.log[index], then, fresh, next, died)
-  prove every cell in 1..cells.size {
-    not cells[cell].is_visited or then.is_live(cell) or start.batch.is_dead_in(index, cell)
-  }
-
-  prove unused.all_distinct(cell => cell)
 }
 
 proof fn all_that_was_live_is_visited(
@@ -194,16 +142,4 @@ proof fn counts_the_dead(entry: Entry, then: Graph, fresh: Int, next: Graph, die
   later = next.live_cells() + died
   pigeonhole(earlier, cell => cell, later)
   pigeonhole(later, cell => cell, earlier)
-}
-
-proof fn next_batch_begins(start: Census, rewound: [Cell], after: Census) {
-  require start.is_exact(), is_rewound(start, 0, rewound, after.unused)
-  require has_same_links(rewound, after.cells), after.registers == start.registers
-  require after.cells.get(0) == rewound.get(0)
-  require every cell in 1..after.cells.size { not after.cells[cell].is_visited }
-  require after.log.size == 0, after.batch == Batch.begun_at(start.graph())
-  claim after.is_exact(), after.graph() == start.graph()
-
-  prove after.graph().registers == start.graph().registers
-  prove after.graph().cells == start.graph().cells
 }

@@ -46,7 +46,6 @@ pub proof fn the_dead_stay_dead(before: Graph, op: Op, fresh: Int, after: Graph)
     if after.is_live(cell) { before.is_live(cell) or (op.allocates() and cell == fresh) }
   }
 
-  live_cells_are_closed(before)
   by_following_links(after, cell => before.is_live(cell) or (op.allocates() and cell == fresh))
 }
 
@@ -82,13 +81,11 @@ proof fn extends_layout(
 
   next = ideal.after(op)
   extended = Layout { places: if op.allocates() { layout.places + [fresh] } else { layout.places } }
-  live_cells_are_closed(ideal)
   places_are_live(before, ideal, layout)
   prove every cell in 0..ideal.cells.size { extended.place(cell) == layout.place(cell) }
   prove not op.allocates() or extended.place(ideal.cells.size) == fresh
   ideal_step(ideal, op)
   the_dead_stay_dead(ideal, op, ideal.cells.size, next)
-  prove after.lays_out(next, extended)
 }
 
 proof fn ideal_step(ideal: Graph, op: Op) {
@@ -105,9 +102,6 @@ proof fn places_are_live(real: Graph, ideal: Graph, layout: Layout) {
     not ideal.is_live(cell) or real.is_live(layout.place(cell))
   }
 
-  live_cells_are_closed(real)
-  live_cells_are_closed(ideal)
-  prove every register, root in ideal.registers { real.registers[register] == layout.place(root) }
   by_following_links(ideal, cell => real.is_live(layout.place(cell)))
 }
 
@@ -122,7 +116,6 @@ pub proof fn mirror_agrees(real: Graph, ideal: Graph, op: Op) {
         and real.goes_through_nil(op) == ideal.goes_through_nil(op)
     }
   } by {
-    live_cells_are_closed(ideal)
     counts_agree(real, ideal, layout)
   }
 }

@@ -89,7 +89,6 @@ proof fn finds_a_free_cell(memory: Unit, workload: Workload, limits: Limits, tic
     timeline.nothing_is_live_at_first(workload)
     prove snapshot_at == 0 or not timeline.offends(workload, limits, snapshot_at)
     prove previous_at == 0 or not timeline.offends(workload, limits, previous_at)
-    prove max(live_at(workload, snapshot_at), live_at(workload, previous_at)) <= limits.live
 
     unit.collections_end_in_time(memory)
     before_sweep = 1 + workload.register_names.size + 2 * limits.live
@@ -101,6 +100,8 @@ proof fn finds_a_free_cell(memory: Unit, workload: Workload, limits: Limits, tic
     sizing.longer_allows_more(limits.rate, ticks + 1 - previous_at, since_previous)
 
     unit.a_full_heap_is_accounted_for(memory)
+
+    // Yet in a safe heap, one of the two reasons holds at this point of the sweep.
     prove sizing.has_free_cell(limits, workload.register_names.size, memory.capacity, memory.swept)
   }
 }

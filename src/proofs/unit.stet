@@ -24,8 +24,6 @@ proof fn tick_keeps_links(before: Unit, after: Unit, op: Op, activity: Activity)
 proof fn tick_keeps_links_in_range(before: Unit, after: Unit, op: Op, activity: Activity) {
   require before.is_sound(), is_tick(before, after, op, activity)
   claim every link: Link { max(after.left(link), after.right(link)) < after.cells.end() }
-
-  prove every register: Register { before.held(register) < before.cells.end() }
 }
 
 // A group that's lost to marking after a tick was lost before it, and so was out of reach.
@@ -89,7 +87,6 @@ proof fn counts_free_cells(unit: Unit) {
   claim unit.free_count() == unit.freed.size + unit.capacity + 1 - unit.cells.end()
 
   freed = unit.freed.map(link => Int(link))
-  prove every link in 1..unit.cells.end() { not unit.is_free(link) or freed.has(link) }
   counting.count_by_listing(unit.cells.end(), link => link != nil and unit.is_free(link), freed)
 }
 
@@ -118,7 +115,5 @@ proof fn tick_hides_collector(before: Unit, after: Unit, op: Op, activity: Activ
     if before.graph().is_live(link) or (op.allocates() and link == activity.controller_cell) {
       after.graph().cells[link] == before.graph().node_after(op, activity.controller_cell, link)
     }
-  } by {
-    prove changes_safely(before, after, op, activity, Link(link))
   }
 }

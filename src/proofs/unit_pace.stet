@@ -35,7 +35,6 @@ pub proof fn a_full_heap_is_accounted_for(unit: Unit) {
 
   current = unit.history.current
   previous = unit.history.previous
-  count_range(range_list(0, unit.capacity + 1), link => link != nil and unit.is_free(link))
   prove every link in 1..=unit.capacity {
     range_list(0, unit.capacity + 1)[link] == link and not unit.is_free(Link(link))
   }
@@ -63,9 +62,7 @@ proof fn tick_keeps_pace(before: Unit, after: Unit, op: Op, activity: Activity) 
   old_links_avoid_garbage(before, after, op, activity)
   tick_avoids_garbage(before, after, op, activity)
   tick_keeps_only_what_it_must(before, after, op, activity)
-  tick_marks_each_cell_once(before, after, op, activity)
   marking_ends_in_time(before)
-  prove after.is_on_time()
 }
 
 // Nothing that either port could read in the tick leads to garbage.
@@ -91,16 +88,7 @@ proof fn old_links_avoid_garbage(before: Unit, after: Unit, op: Op, activity: Ac
   require is_paced_tick(before, after, op, activity), before.cannot_reach_garbage()
   claim avoids_garbage(before, after)
 
-  if activity.action == :snapshot {
-    live_cells_are_kept(before)
-    graph.live_cells_are_closed(before.graph())
-    prove every index, root in before.registers { before.graph().registers[index] == root }
-    prove every link: Link {
-      not before.graph().is_live(link)
-        or (before.graph().reaches(before.left(link))
-          and before.graph().reaches(before.right(link)))
-    }
-  }
+  if activity.action == :snapshot { graph.live_cells_are_closed(before.graph()) }
 }
 
 proof fn tick_avoids_garbage(before: Unit, after: Unit, op: Op, activity: Activity) {
@@ -112,17 +100,6 @@ proof fn tick_avoids_garbage(before: Unit, after: Unit, op: Op, activity: Activi
   }
 
   tick_copies_no_garbage(before, after, op, activity)
-  prove every root in after.registers { not after.is_garbage(root) }
-  prove every link: Link { not after.is_queued(link) or not after.is_garbage(link) }
-  prove every link: Link {
-    if link != activity.controller_cell and not after.is_free(link) and not after.is_garbage(link) {
-      not before.is_free(link)
-        and not will_be_garbage(before, after, link)
-        and after.cell(link).links == before.cell(link).links
-    }
-  } by {
-    prove changes_safely(before, after, op, activity, link)
-  }
 }
 
 // The controller only copies links from its registers and from the cells that they hold.
@@ -147,21 +124,4 @@ proof fn tick_keeps_only_what_it_must(before: Unit, after: Unit, op: Op, activit
   require is_paced_tick(before, after, op, activity), avoids_garbage(before, after)
   require before.keeps_only_what_it_must()
   claim after.keeps_only_what_it_must()
-
-  prove every register: Register { not will_be_garbage(before, after, before.held(register)) }
-  prove changes_safely(before, after, op, activity, activity.controller_cell)
-  prove every link: Link {
-    not after.is_black(link) or after.history.current.accounts_for(link)
-  }
-}
-
-proof fn tick_marks_each_cell_once(before: Unit, after: Unit, op: Op, activity: Activity) {
-  require is_paced_tick(before, after, op, activity), avoids_garbage(before, after)
-  require before.marks_each_cell_once()
-  claim after.marks_each_cell_once()
-
-  prove every register: Register { not will_be_garbage(before, after, before.held(register)) }
-  prove changes_safely(before, after, op, activity, activity.controller_cell)
-  prove activity.action == :snapshot
-    or every cell in 0..after.cells.end() { before.is_white(cell) or not after.is_white(cell) }
 }

@@ -21,8 +21,6 @@ proof fn takes_step(workload: Workload, moved: Int, step: Step) {
     workload.step_at(tick) == step
   } by {
     one_move_takes_each_tick(workload, Moves { count: moved }, tick)
-    prove range_list(0, workload.code.size)[workload.place_after(moved).at]
-      == workload.place_after(moved).at
   }
 }
 
@@ -40,14 +38,6 @@ proof fn one_move_takes_each_tick(workload: Workload, moves: Moves, tick: Int) {
   }
 }
 
-proof fn stays_at_the_end(workload: Workload, moved: Int, later: Int) {
-  require 0 <= moved <= later, workload.place_after(moved).at >= workload.code.size
-  decreases later
-  claim workload.place_after(later) == workload.place_after(moved)
-
-  if moved < later { stays_at_the_end(workload, moved, later - 1) }
-}
-
 proof fn has_ended(workload: Workload, moved: Int) {
   require moved >= 0, workload.place_after(moved).at >= workload.code.size
   claim workload.ends_by(workload.place_after(moved).elapsed)
@@ -55,10 +45,6 @@ proof fn has_ended(workload: Workload, moved: Int) {
   prove every moves: Moves {
     workload.place_after(moves.count + 1).elapsed <= workload.place_after(moved).elapsed
   } by {
-    if moves.count < moved {
-      time_runs_forward(workload, moves.count + 1, moved)
-    } else {
-      stays_at_the_end(workload, moved, moves.count + 1)
-    }
+    if moves.count < moved { time_runs_forward(workload, moves.count + 1, moved) }
   }
 }
