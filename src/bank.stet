@@ -24,7 +24,9 @@ pub inline fn Bank.read(self, _through: Port, link: Link) -> Cell {
 }
 
 pub inline fn Bank.write(edit self, _through: Port, link: Link, cell: Cell) {
-  if link == @cells.size { @cells.push(cell) } else { @cells[link] = cell }
+  proved require link <= @end()
+
+  if link < @cells.size { @cells[link] = cell } else { @cells.push(cell) }
 }
 
 // Lets a claim look at a cell without an access.
