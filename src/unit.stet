@@ -123,6 +123,7 @@ pub inline fn Unit.tick(edit self, op: Op) -> Activity {
   spec before = self
   activity = @drive_ports(op)
   @history = proof_only(history_after(before, op, activity))
+  proof tick_keeps_well_formed(before, self, op, activity)
   prove is_tick(before, self, op, activity)
   proof tick_keeps_sound(before, self, op, activity)
   proof tick_hides_collector(before, self, op, activity)
@@ -132,7 +133,7 @@ pub inline fn Unit.tick(edit self, op: Op) -> Activity {
 
 inline fn Unit.drive_ports(edit self, op: Op) -> Activity {
   proved require @is_sound(), not @would_stall(op)
-  claim @is_well_formed(), @capacity == old @capacity, @cells.end() >= (old @cells).end()
+  claim recycles(old self, self, op, result), @capacity == old @capacity, @swept <= @capacity
   claim does_as_asked(old self, self, op, result.controller_cell)
   claim keeps_to_phases(old self, self, result)
   claim every link: Link { changes_safely(old self, self, op, result, link) }

@@ -163,6 +163,19 @@ spec fn keeps_to_phases(before: Unit, after: Unit, activity: Activity) -> Bool {
   }
 }
 
+// An allocation takes the cell that was freed last, or else the first that has never been used.
+spec fn recycles(before: Unit, after: Unit, op: Op, activity: Activity) -> Bool {
+  is_reused = op.allocates() and before.freed.size > 0
+  is_new = op.allocates() and before.freed.size == 0
+  kept = before.freed[..before.freed.size - Int(is_reused)]
+  after.freed == (if activity.action == :free { kept + [activity.engine_cell] } else { kept })
+    and (activity.action != :free or before.is_white(activity.engine_cell))
+    and after.cells.end() == before.cells.end() + Int(is_new)
+    and (not is_reused or before.freed.last() == activity.controller_cell)
+    and (not is_new
+      or (activity.controller_cell == before.cells.end() and before.cells.end() <= before.capacity))
+}
+
 spec fn is_tick(before: Unit, after: Unit, op: Op, activity: Activity) -> Bool {
   after.is_well_formed()
     and after.capacity == before.capacity

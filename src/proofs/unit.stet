@@ -16,6 +16,21 @@ proof fn tick_keeps_sound(before: Unit, after: Unit, op: Op, activity: Activity)
   if after.has_empty_queues() { marking_is_complete(after) }
 }
 
+proof fn tick_keeps_well_formed(before: Unit, after: Unit, op: Op, activity: Activity) {
+  require before.is_well_formed(), recycles(before, after, op, activity)
+  require after.capacity == before.capacity, after.swept <= after.capacity
+  require keeps_to_phases(before, after, activity)
+  require every link: Link { changes_safely(before, after, op, activity, link) }
+  claim after.is_well_formed()
+
+  prove every link: Link {
+    is_taken = op.allocates() and link == activity.controller_cell
+    is_freed = activity.action == :free and link == activity.engine_cell
+    after.is_free(link) == (is_freed or (before.is_free(link) and not is_taken))
+      and not (is_freed and before.is_free(link))
+  }
+}
+
 proof fn tick_keeps_links(before: Unit, after: Unit, op: Op, activity: Activity) {
   require before.is_sound(), is_tick(before, after, op, activity)
   claim after.links_only_to_kept_cells()
