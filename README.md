@@ -45,17 +45,33 @@ Each cell's links are queued once in a collection, so no number of stores can pr
     P = L + A * ceil((L + M + 1) / (W - A))     a sweep this far along has made room
     N = L + A * ceil((L + 2M + P) / (W - A))
 
-That's about 1.7 L at one allocation in ten ticks, and 10 L at one in two. The top of src/sizing.stet gives the argument.
+That's about 1.7 L at one allocation in ten ticks, and 10 L at one in two. The top of src/sizing.stet gives the argument, and src/proofs/simulation.stet joins it to the unit.
 
 ## What's proved and what's tested
-**Proved,** for any heap, and any tick that the unit completes:
-- No cell that the controller can reach is ever free. Each operation does what it would with no collector, and the collector changes no link of a cell that stays in use.
-- When a store overwrites a link of an unmarked cell, both old links are queued, even if both ports touch that cell in that tick. A link stays queued while its cell is unmarked, and the sweep waits for both queues to empty.
-- Each port changes at most one cell in a tick.
+The claims judge a workload on an ideal memory that has no collector and never reuses a cell. src/timeline.stet says what it means to keep to the limits there, and src/graph.stet which cells are live.
 
-**Only partly proved:** that a workload within its limits never stalls. It's proved that the recommended size meets the sizing argument's inequalities at every point of a sweep. That the unit keeps to that argument's timings and counts is tested: on every possible workload for one tiny set of limits, on random greedy workloads, and on a million live cells.
+**Proved,** for any workload that has been read, any limits and any heap:
+- **No stall.** At the recommended size, the run never stalls. It goes on until the workload ends, or until just before its first offense. Along the way, marking ends within R + 2L ticks, and a cell that survives a sweep was live at that snapshot or has been allocated since.
+- **The first offense.** An offense that's found is real, has the right tick, line and kind, and is the first. If none is found, every tick keeps to both limits and none goes through nil. That covers the sliding rate window and the count of live cells, which is also the number of cells that the unit's registers reach.
+- **No lost cell.** No cell that the controller can reach is ever free. Each operation does what it would with no collector, and the collector changes no link of a cell that stays in use.
+- **No lost link.** When a store overwrites a link of an unmarked cell, both old links are queued, even if both ports touch that cell in that tick. A link stays queued while its cell is unmarked, and the sweep waits for both queues to empty.
+- **One access.** In a tick, each port reads once and writes once at most, and only at the cell that's reported for it. Both reads come before any write, and the ports never write to the same cell.
+- **Every tick completes.** The unit never panics or hangs in a tick that a run gives it.
+- **The reserve** at the end of a tick is the number of free cells.
 
-**Only tested:** finding the first offending tick (against a model that traces the heap at every tick), reading a workload, the report's figures and the trace. That each port reads only one cell is how the code is written, and has no check.
+**Where the proofs stop:**
+- They begin once the workload has been read. Of the reader, it's only proved that each step names registers that exist, and that none sets nil.
+- The claims' definition of a loop is close to the code's, so loops are also tested against unrolling them.
+- They end at the verdict that's handed to the report, and don't cover its wording or the exit code's number.
+- "No stall" says nothing of another size given by `--heap`, even a larger one.
+- They don't limit the host's time or memory. Outside the unit's tick, they don't rule out a panic or a hang, and indexes and sums are checked at run time.
+
+**Only tested:**
+- The report's figures. On drawn workloads, each tick is compared with a plain unit, and the depths, conflicts and smallest reserve are recounted from those ticks. The printed report is also compared with the printed trace.
+- What a workload's text means, the options, the trace and the wording.
+- That the recommended size isn't lavish. For one tiny set of limits, some workload stalls with one cell fewer, and at a million live cells, one stalls with a tenth fewer.
+
+Tests also check the proved rules without the claims' definitions: on every possible workload for four tiny sets of limits, on greedy random workloads, and against a model that traces the heap at every tick.
 
 ## Size and speed
 It simulates about 35 million ticks a second, and takes about 50 MB for a million live cells in a heap of 3.3 million. Links have 32 bits, so a heap has at most 4,294,967,295 cells.
