@@ -105,6 +105,15 @@ fn simulate_and_report(workload: Workload, design: Design, traced: TickRange?) -
 
   claim if succeeds and design.heap == design.safe_heap { result != :stall }
 
+  // Unless it stalls, the run goes on to the workload's end or to its first offense.
+  claim before report.describe_run(_, run, _) {
+    if run.stall is none {
+      workload.ends_by(run.ticks) or not keeps_to(workload, design.limits, run.ticks + 1)
+    } else {
+      design.heap != design.safe_heap
+    }
+  }
+
   // The first offense is reported, and none is if the workload keeps to its limits.
   claim before report.describe_verdict(_, _, offense) {
     if offense is some(found) {

@@ -90,7 +90,7 @@ pub inline fn run<E>(
       }
 
       spec before = memory
-      proof can_take_next_tick(memory, workload, totals.ticks)
+      proof agrees_with_audit(memory, workload, totals.ticks)
       activity = memory.tick(step.op)
       proof has_run_one_more(before, memory, activity, workload, totals.ticks)
       totals.ticks += 1

@@ -51,9 +51,12 @@ proof fn has_run_one_more(
   graph.mirror_agrees(before.graph(), ideal, op)
 }
 
-proof fn can_take_next_tick(memory: Unit, workload: Workload, ticks: Int) {
-  require has_run(memory, workload, ticks), not timeline.goes_through_nil(workload, ticks + 1)
-  claim not memory.graph().goes_through_nil(op_at(workload, ticks + 1))
+// The unit agrees with the audit on how many cells are live, and on going through nil.
+proof fn agrees_with_audit(memory: Unit, workload: Workload, ticks: Int) {
+  require has_run(memory, workload, ticks)
+  claim memory.graph().live_count() == live_at(workload, ticks)
+  claim memory.graph().goes_through_nil(op_at(workload, ticks + 1))
+    == timeline.goes_through_nil(workload, ticks + 1)
 
   graph.mirror_agrees(memory.graph(), memory_at(workload, ticks), op_at(workload, ticks + 1))
 }
