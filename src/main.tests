@@ -226,3 +226,10 @@ test "the examples end as README.md says" with scenarios {
       == (1, "LIVE LIMIT EXCEEDED at tick 4,952, line 7: 101 cells are live.\n")
   })
 }
+
+test "a leak is found in a file whose lines end with CR" with scenarios {
+  with_tool(() => {
+    expect verdict("--live 100 --rate 2/50", input: leak.utf8_lossy().replace("\n", "\r"))
+      == (1, "LIVE LIMIT EXCEEDED at tick 4,952, line 7: 101 cells are live.\n")
+  })
+}
