@@ -80,6 +80,29 @@ test "nested loops run as they would if they were unrolled" (seed: u64) {
   expect lines_run(lines.join("\n")) == unrolled
 }
 
+// The workload, or else the line that it's refused at and why.
+fn outcome(text: Str) -> (Workload?, (Int, Problem)?) {
+  workload = parse(text) catch e { return (none, (e.line, e.problem)) }
+  (workload, none)
+}
+
+const comments: List<Text> = ["", "", "#", " # wait 1", "\t# end # é"]
+const line_ends: List<Text> = ["\n", "\r\n", "\r"]
+
+test "comments and line ends change neither a workload nor its line numbers" (seed: u64) {
+  var rng = random.new(seed), lines = every_kind_of_line.lines().map(line => "{line.cut('#').0}")
+  _ = add_block(edit rng, edit lines, 3)
+  if rng.chance(0.3) { lines.insert(rng.below(lines.size), "jump") }
+
+  // Each line is indented, so that a CR and an empty line's LF can't be taken for a CR LF.
+  var written = ""
+  for line in lines {
+    written.add(" {line}{comments[rng.below(comments.size)]}{line_ends[rng.below(line_ends.size)]}")
+  }
+
+  expect outcome(written) == outcome(lines.join("\n"))
+}
+
 test error_in {
   "jump"                                    => (1, :unknown_line)
   "a = new a"                               => (1, :unknown_line)
