@@ -26,3 +26,4 @@ SPEC.md is a brief, so these were decided here.
 - A port conflict is a tick in which both ports access the same cell. It delays neither.
 - The engine serves the barrier queue before the mark queue. Neither has a fixed size.
 - Reading a register that no line sets is refused as a likely typing mistake.
+- A line, and so a comment, ends with LF, CR LF or CR, in any mix.

@@ -46,13 +46,19 @@ pub fn parse(text: Str) -> Workload fails SyntaxError {
   claim if succeeds { result.is_valid() }
 
   var parser = Parser {}, words = List<Str>()
-  for line in text.trim_prefix("\u{feff}").split('\n') {
+
+  // A line ends with LF, CR LF or CR.
+  for lines in text.trim_prefix("\u{feff}").split('\n') {
     invariant parser.is_valid()
 
-    parser.line += 1
-    words.clear()
-    for word in line.cut('#').0.words() { words.push(word) }
-    parser.add_line(words) catch problem { fail SyntaxError { line: parser.line, problem } }
+    for line in lines.trim_suffix("\r").split('\r') {
+      invariant parser.is_valid()
+
+      parser.line += 1
+      words.clear()
+      for word in line.cut('#').0.words() { words.push(word) }
+      parser.add_line(words) catch problem { fail SyntaxError { line: parser.line, problem } }
+    }
   }
 
   if parser.loops.last() is some(open) {
