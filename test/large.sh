@@ -48,3 +48,8 @@ expect_line '  ticks                  1,000,000'
 # The largest heap only takes the host's memory for the cells that are used.
 echo 'a = new' | "$PROGRAM" --live 4294967294 --rate 1/1000000000000 > out
 expect_line '  smallest free reserve  4,294,967,294 cells, at tick 1'
+
+# A recorded workload that gives each of its records a name of its own takes seconds.
+awk 'BEGIN { for (i = 0; i < 50000; i++) print "r" i " = new\nwait 9998\nr" i " = nil" }' > named
+timeout 60 "$PROGRAM" named --live 10 --rate 1/10000 > out
+expect_line '  ticks                  500,000,000'
