@@ -80,6 +80,8 @@ pub fn audit(
     census: Census(workload.register_names.size),
   }
 
+  // A count looks at every register, so a batch is long enough to leave only a few for each step.
+  batch = max(min_batch, workload.register_names.size / 8)
   proof begins_in_step(auditor)
   {
     var cursor = Cursor()
@@ -90,7 +92,7 @@ pub fn audit(
       invariant auditor.is_in_step()
 
       auditor.take_step(step)
-      if auditor.uncounted.size >= max(min_batch, auditor.most_live) { auditor.count_live() }
+      if auditor.uncounted.size >= max(batch, auditor.most_live) { auditor.count_live() }
     }
 
     auditor.count_live()

@@ -17,6 +17,7 @@ import ./bank { Bank, Cell, Color, Port, free_cell }
 import ./controller { Link, Op, Register, Side, nil, nil_register }
 import ./counting
 import ./graph { Graph, Node }
+import ./register_file { RegisterFile }
 
 // Links have 32 bits, and one value is nil.
 pub const max_cells = 0xffff_ffff
@@ -25,7 +26,7 @@ pub type CellCount = Int where 1 <= it <= max_cells
 
 pub type Unit {
   pub readonly capacity: CellCount,
-  registers: List<Link>,
+  registers: RegisterFile,
   cells: Bank,
   freed: List<Link>,
   pub readonly mark_queue: Deque<Link>,
@@ -58,7 +59,7 @@ pub fn Unit.new(capacity: CellCount, register_count: Size) -> Unit {
 
   Unit {
     capacity,
-    registers: List.filled(register_count + 1, nil),
+    registers: RegisterFile(register_count),
     cells: Bank(),
     freed: [],
     mark_queue: Deque(),
@@ -171,18 +172,13 @@ inline fn Unit.next_job(edit self) -> Job {
 }
 
 fn Unit.take_snapshot(edit self) {
-  claim every root in @registers { root == nil or @mark_queue.items().has(root) }
-  claim @mark_queue.items() == (old @mark_queue).items() + @registers.filter(root => root != nil)
+  claim every root in @registers.links { root == nil or @mark_queue.items().has(root) }
+  claim @mark_queue.items()
+    == (old @mark_queue).items() + @registers.links.filter(root => root != nil)
 
   (@black, @white) = (@white, @black)
   @swept = 0
-  for index, root in @registers {
-    invariant every earlier in @registers[..index] {
-      earlier == nil or @mark_queue.items().has(earlier)
-    }
-
-    enqueue(edit @mark_queue, root)
-  }
+  for root in @registers.roots() { @mark_queue.push_back(root) }
 }
 
 // Only one port may write to a cell in a tick, and the controller never waits. Its barrier has
@@ -216,24 +212,24 @@ inline fn Unit.serve_controller(edit self, op: Op) -> Link {
   match op {
     :idle => nil
     :move(to, from) => {
-      @set_register(to, @registers[from])
+      @registers.set(to, @registers.get(from))
       nil
     }
     :allocate(to, left, right) => {
       cell = @take_free_cell()
-      links = [@registers[left], @registers[right]]
+      links = [@registers.get(left), @registers.get(right)]
       @cells.write(:controller, cell, Cell { links, color: @black })
-      @set_register(to, cell)
+      @registers.set(to, cell)
       cell
     }
     :load(to, holder, side) => {
-      cell = @registers[holder]
-      @set_register(to, @read_held(cell).links[Int(side)])
+      cell = @registers.get(holder)
+      @registers.set(to, @read_held(cell).links[Int(side)])
       cell
     }
     :store(holder, side, from) => {
-      cell = @registers[holder]
-      @store(cell, side, @registers[from])
+      cell = @registers.get(holder)
+      @store(cell, side, @registers.get(from))
       cell
     }
   }
@@ -249,12 +245,6 @@ inline fn Unit.store(edit self, cell: Link, side: Side, link: Link) {
 }
 
 inline fn Unit.take_free_cell(edit self) -> Link { @freed.pop() else Link(@cells.end()) }
-
-inline fn Unit.set_register(edit self, register: Register, link: Link) {
-  require register != nil_register
-
-  @registers[register] = link
-}
 
 inline fn Unit.read_held(self, cell: Link) -> Cell {
   seen = @cells.read(:controller, cell)

@@ -117,7 +117,7 @@ fn every_op(register_count: Size) -> List<Op> {
 data View { registers: List<Link>, links: List<[Link; 2]> }
 
 fn Unit.view(self) -> View {
-  View { registers: @registers, links: @all_cells().map(cell => cell.links) }
+  View { registers: @registers.links, links: @all_cells().map(cell => cell.links) }
 }
 
 // Returns the cells that these links lead to.
@@ -163,7 +163,7 @@ fn Unit.checked_tick(edit self, op: Op) -> Activity {
 
   expected = before.after(op, activity.controller_cell) else panic("the caller avoids nil")
   cells = @all_cells()
-  expect @registers == expected.registers
+  expect @registers.links == expected.registers
   for cell in expected.reach(expected.registers) {
     expect cells[cell].links == expected.links[cell] and cells[cell].color != :free
   }
@@ -185,10 +185,10 @@ fn State.key(self) -> List<u8> {
   unit = @unit
   barrier = unit.barrier_queue.map(link => link)
   marks = unit.mark_queue.map(link => link)
-  reached = unit.view().reach(unit.registers + barrier + marks)
+  reached = unit.view().reach(unit.registers.links + barrier + marks)
   var key: List<u8> = [u8(unit.swept), u8(@marking_ticks), u8(@ages.size)]
   for age in @ages { key.push(u8(age)) }
-  for links in [unit.registers, barrier, marks] {
+  for links in [unit.registers.links, barrier, marks] {
     key.push(u8(links.size))
     for link in links { key.push(u8(link)) }
   }

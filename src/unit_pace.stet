@@ -78,7 +78,7 @@ spec fn Unit.is_garbage(self, link: Link) -> Bool {
 
 // So neither port ever marks a cell that was dead at the snapshot.
 spec fn Unit.cannot_reach_garbage(self) -> Bool {
-  (every root in @registers { not @is_garbage(root) })
+  (every root in @registers.links { not @is_garbage(root) })
     and (every link: Link { not @is_queued(link) or not @is_garbage(link) })
     and every link: Link {
       @is_free(link)
@@ -93,13 +93,13 @@ spec fn Unit.marks_each_cell_once(self) -> Bool {
     and every cell in current.marked { current.snapshot.is_live(cell) and not @is_white(cell) }
 }
 
-// Each tick of marking follows a link from a register or from a marked cell. `@registers.size`
-// is one more than the number of registers, which allows for the snapshot.
+// Each tick of marking follows a link from a register or from a marked cell.
+// `@registers.links.size` is one more than the number of registers, which allows for the snapshot.
 spec fn Unit.is_on_time(self) -> Bool {
   current = @history.current
   previous = @history.previous
-  current.ticks + @queued_count() <= @registers.size + 2 * current.marked.size + @swept
-    and previous.ticks <= @registers.size + 2 * previous.snapshot.live_count() + @capacity
+  current.ticks + @queued_count() <= @registers.links.size + 2 * current.marked.size + @swept
+    and previous.ticks <= @registers.links.size + 2 * previous.snapshot.live_count() + @capacity
 }
 
 spec fn Unit.queued_count(self) -> Int { @mark_queue.size + @barrier_queue.size }
@@ -113,7 +113,7 @@ spec fn does_no_extra_work(before: Unit, after: Unit, op: Op, activity: Activity
   stored = activity.controller_cell
   marked = activity.engine_cell
   carried = match activity.action {
-    :snapshot => before.registers.size - 1
+    :snapshot => before.registers.links.size - 1
     :mark | :skip | :give_way => before.queued_count() - 1
     :sweep | :free => 0
   }
@@ -132,7 +132,7 @@ spec fn does_no_extra_work(before: Unit, after: Unit, op: Op, activity: Activity
     and every link: Link {
       not after.is_queued(link)
         or before.is_queued(link)
-        or (is_snapshot and before.registers.has(link))
+        or (is_snapshot and before.registers.links.has(link))
         or (is_barrier and (link == before.left(stored) or link == before.right(stored)))
         or (is_mark and (link == before.left(marked) or link == before.right(marked)))
     }

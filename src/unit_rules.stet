@@ -5,7 +5,7 @@ part of unit
 // what its registers hold and whatever a kept cell links to. None of them is free.
 pub spec fn Unit.is_sound(self) -> Bool {
   @is_well_formed()
-    and @registers.get(nil_register) == nil
+    and @registers.links.get(nil_register) == nil
     and (every link: Link { @left(link) < @cells.end() and @right(link) < @cells.end() })
     and @links_only_to_kept_cells()
     and (@swept == 0 or @has_empty_queues())
@@ -36,13 +36,13 @@ spec fn Unit.is_kept(self, link: Int) -> Bool {
 }
 
 spec fn Unit.links_only_to_kept_cells(self) -> Bool {
-  (every root in @registers { @is_kept(root) }) and every link: Link {
+  (every root in @registers.links { @is_kept(root) }) and every link: Link {
     link == nil or not @is_kept(link) or (@is_kept(@left(link)) and @is_kept(@right(link)))
   }
 }
 
 spec fn Unit.cannot_reach_white(self) -> Bool {
-  (every root in @registers { not @is_white(root) }) and every link: Link {
+  (every root in @registers.links { not @is_white(root) }) and every link: Link {
     not @is_black(link) or not (@is_white(@left(link)) or @is_white(@right(link)))
   }
 }
@@ -65,7 +65,7 @@ spec fn Unit.is_lost_to_marking(self, group: [Bool]) -> Bool {
 
 // Then no register or black cell may link into it either.
 spec fn Unit.is_out_of_reach(self, group: [Bool]) -> Bool {
-  (every root in @registers { not is_in(group, root) })
+  (every root in @registers.links { not is_in(group, root) })
     and every link: Link { not @is_black(link) or not @links_into(group, link) }
 }
 
@@ -81,7 +81,7 @@ pub spec fn Unit.free_count(self) -> Int {
 
 // The operation names only the unit's registers, and doesn't go through nil.
 pub spec fn Unit.can_serve(self, op: Op) -> Bool {
-  op.fits(@registers.size - 1) and not @graph().goes_through_nil(op)
+  op.fits(@registers.links.size - 1) and not @graph().goes_through_nil(op)
 }
 
 // The operation has the effect that it would have with no collector. `touched` is its cell.
@@ -89,7 +89,7 @@ spec fn does_as_asked(before: Unit, after: Unit, op: Op, touched: Link) -> Bool 
   links = after.cell(touched).links
   old_links = before.cell(touched).links
   match op {
-    :idle => touched == nil and after.registers == before.registers
+    :idle => touched == nil and after.registers.links == before.registers.links
     :move(to, from) => touched == nil and sets(before, after, to, before.held(from))
     :allocate(to, left, right) => touched != nil
       and before.cell(touched).color == :free
@@ -101,7 +101,7 @@ spec fn does_as_asked(before: Unit, after: Unit, op: Op, touched: Link) -> Bool 
       and sets(before, after, to, old_links[Int(side)])
     :store(holder, side, from) => touched != nil
       and touched == before.held(holder)
-      and after.registers == before.registers
+      and after.registers.links == before.registers.links
       and links[Int(side)] == before.held(from)
       and links[1 - Int(side)] == old_links[1 - Int(side)]
   }
@@ -109,9 +109,9 @@ spec fn does_as_asked(before: Unit, after: Unit, op: Op, touched: Link) -> Bool 
 
 spec fn sets(before: Unit, after: Unit, register: Register, link: Link) -> Bool {
   register != nil_register
-    and after.registers.size == before.registers.size
-    and every index, now in after.registers {
-      now == if index == register { link } else { before.registers[index] }
+    and after.registers.links.size == before.registers.links.size
+    and every index, now in after.registers.links {
+      now == if index == register { link } else { before.registers.links[index] }
     }
 }
 
@@ -152,7 +152,7 @@ spec fn keeps_to_phases(before: Unit, after: Unit, activity: Activity) -> Bool {
       and after.swept == 0
       and after.black == before.white
       and after.white == before.black
-      and every root in before.registers { after.will_follow(root) }
+      and every root in before.registers.links { after.will_follow(root) }
     :mark | :skip | :give_way => keeps_colors and before.swept == 0 and after.swept == 0
     :sweep | :free => keeps_colors
       and before.has_empty_queues()
@@ -190,12 +190,12 @@ spec fn is_tick(before: Unit, after: Unit, op: Op, activity: Activity) -> Bool {
 pub spec fn Unit.graph(self) -> Graph {
   opaque
 
-  claim result.registers.size == @registers.size, result.cells.size == @cells.end()
-  claim every register, root in result.registers { root == @registers[register] }
+  claim result.registers.size == @registers.links.size, result.cells.size == @cells.end()
+  claim every register, root in result.registers { root == @registers.links[register] }
   claim every link, node in result.cells { node == Node { left: @left(link), right: @right(link) } }
 
   Graph {
-    registers: @registers.map(root => Int(root)),
+    registers: @registers.links.map(root => Int(root)),
     cells: range_list(0, @cells.end()).map(link => Node { left: @left(link), right: @right(link) }),
   }
 }
@@ -216,7 +216,7 @@ spec fn Unit.is_black(self, link: Int) -> Bool { @cell(link).color == @black }
 
 spec fn Unit.is_white(self, link: Int) -> Bool { @cell(link).color == @white }
 
-spec fn Unit.held(self, register: Register) -> Link { @registers.get(register) else nil }
+spec fn Unit.held(self, register: Register) -> Link { @registers.links.get(register) else nil }
 
 spec fn Unit.is_queued(self, link: Link) -> Bool {
   @mark_queue.items().has(link) or @barrier_queue.items().has(link)

@@ -56,7 +56,7 @@ proof fn lost_group_is_out_of_reach(
   if activity.action is :mark | :skip | :give_way { out_of_reach(before, group) }
 
   // The controller only copies links from its registers and from the cells that they hold.
-  prove every root in before.registers { not is_in(group, root) }
+  prove every root in before.registers.links { not is_in(group, root) }
   prove every register: Register { not is_in(group, before.held(register)) }
   prove every register: Register {
     not before.links_into(group, before.held(register)) or before.held(register) == nil
@@ -65,7 +65,7 @@ proof fn lost_group_is_out_of_reach(
   // So nothing that it writes leads into the group.
   prove changes_safely(before, after, op, activity, activity.controller_cell)
   prove activity.controller_cell == nil or not after.links_into(group, activity.controller_cell)
-  prove every root in after.registers { not is_in(group, root) }
+  prove every root in after.registers.links { not is_in(group, root) }
 }
 
 proof fn out_of_reach(unit: Unit, group: List<Bool>) {

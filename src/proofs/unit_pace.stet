@@ -6,7 +6,7 @@ part of unit
 pub proof fn marking_ends_in_time(unit: Unit) {
   require unit.keeps_pace()
   claim unit.history.current.ticks - 1 - unit.swept + unit.queued_count()
-    <= unit.registers.size - 1 + 2 * unit.history.current.snapshot.live_count()
+    <= unit.registers.links.size - 1 + 2 * unit.history.current.snapshot.live_count()
 
   current = unit.history.current
   pigeonhole(current.marked, cell => cell, current.snapshot.live_cells())
@@ -67,7 +67,7 @@ proof fn tick_keeps_pace(before: Unit, after: Unit, op: Op, activity: Activity) 
 
 // Nothing that either port could read in the tick leads to garbage.
 spec fn avoids_garbage(before: Unit, after: Unit) -> Bool {
-  (every root in before.registers { not will_be_garbage(before, after, root) })
+  (every root in before.registers.links { not will_be_garbage(before, after, root) })
     and (every link: Link {
       not before.is_queued(link) or not will_be_garbage(before, after, link)
     })
@@ -105,7 +105,7 @@ proof fn tick_avoids_garbage(before: Unit, after: Unit, op: Op, activity: Activi
 // The controller only copies links from its registers and from the cells that they hold.
 proof fn tick_copies_no_garbage(before: Unit, after: Unit, op: Op, activity: Activity) {
   require is_paced_tick(before, after, op, activity), avoids_garbage(before, after)
-  claim every root in after.registers { not will_be_garbage(before, after, root) }
+  claim every root in after.registers.links { not will_be_garbage(before, after, root) }
   claim activity.controller_cell == nil
     or not (will_be_garbage(before, after, after.left(activity.controller_cell))
       or will_be_garbage(before, after, after.right(activity.controller_cell)))
