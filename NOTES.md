@@ -10,7 +10,7 @@ SPEC.md is a brief, so these were decided here.
 ## Rules that must always hold
 1. A record that my controller can still reach is never freed or changed by the collector.
 2. A link that I overwrite during marking is still followed, even if both ports touch that cell in that tick.
-3. If my workload keeps to its limits, it never stalls at the recommended heap size.
+3. If my workload keeps to its limits, it never stalls at the recommended heap size, or at a larger one.
 4. If it exceeds them, I'm told the first tick at which it did, and if it doesn't, I'm never told that it did.
 5. Each port makes at most one access in a tick.
 6. The queue depths, conflicts and reserve that I'm shown are those of the run.

@@ -51,7 +51,7 @@ That's about 1.7 L at one allocation in ten ticks, and 10 L at one in two. The t
 The claims judge a workload on an ideal memory that has no collector and never reuses a cell. src/timeline.stet says what it means to keep to the limits there, and src/graph.stet which cells are live.
 
 **Proved,** for any workload that has been read, any limits and any heap:
-- **No stall.** At the recommended size, the run never stalls. It goes on until the workload ends, or until just before its first offense. Along the way, marking ends within R + 2L ticks, and a cell that survives a sweep was live at that snapshot or has been allocated since.
+- **No stall.** At the recommended size or any larger one, the run never stalls. It goes on until the workload ends, or until just before its first offense. Along the way, marking ends within R + 2L ticks, and a cell that survives a sweep was live at that snapshot or has been allocated since.
 - **The first offense.** An offense that's found is real, has the right tick, line and kind, and is the first. If none is found, every tick keeps to both limits and none goes through nil. That covers the sliding rate window and the count of live cells, which is also the number of cells that the unit's registers reach.
 - **No lost cell.** No cell that the controller can reach is ever free. Each operation does what it would with no collector, and the collector changes no link of a cell that stays in use.
 - **No lost link.** When a store overwrites a link of an unmarked cell, both old links are queued, even if both ports touch that cell in that tick. A link stays queued while its cell is unmarked, and the sweep waits for both queues to empty.
@@ -63,7 +63,6 @@ The claims judge a workload on an ideal memory that has no collector and never r
 - They begin once the workload has been read. Of the reader, it's only proved that each step names registers that exist, and that none sets nil.
 - The claims' definition of a loop is close to the code's, so loops are also tested against unrolling them.
 - They end at the verdict that's handed to the report, and don't cover its wording or the exit code's number.
-- "No stall" says nothing of another size given by `--heap`, even a larger one.
 - They don't limit the host's time or memory. Outside the unit's tick, they don't rule out a panic or a hang, and indexes and sums are checked at run time.
 
 **Only tested:**

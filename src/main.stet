@@ -52,7 +52,7 @@ fn read_workload(file: cli.File?) -> Workload fails Refusal {
 
 fn choose_design(options: Options, workload: Workload) -> Design fails Refusal {
   claim if succeeds {
-    sizing.is_safe(result.limits, workload.register_names.size, result.safe_heap)
+    sizing.is_safe_from(result.limits, workload.register_names.size, result.safe_heap)
       and result.heap == (options.heap else result.safe_heap)
       and result.limits.live == (options.live else workload.live)
       and result.limits.rate == (options.rate else workload.rate)
@@ -96,21 +96,21 @@ fn run_with_trace(workload: Workload, heap: CellCount, last_tick: Int, shown: Ti
 
 fn simulate_and_report(workload: Workload, design: Design, traced: TickRange?) -> Exit {
   proved require workload.is_valid()
-  proved require sizing.is_safe(design.limits, workload.register_names.size, design.safe_heap)
+  proved require sizing.is_safe_from(design.limits, workload.register_names.size, design.safe_heap)
 
-  // No stall is ever reported at the recommended size.
+  // No stall is ever reported at the recommended size, or at a larger one.
   claim before report.describe_verdict(_, stall, _) {
-    design.heap != design.safe_heap or stall is none
+    design.heap < design.safe_heap or stall is none
   }
 
-  claim if succeeds and design.heap == design.safe_heap { result != :stall }
+  claim if succeeds and design.heap >= design.safe_heap { result != :stall }
 
   // Unless it stalls, the run goes on to the workload's end or to its first offense.
   claim before report.describe_run(_, run, _) {
     if run.stall is none {
       workload.ends_by(run.ticks) or not keeps_to(workload, design.limits, run.ticks + 1)
     } else {
-      design.heap != design.safe_heap
+      design.heap < design.safe_heap
     }
   }
 

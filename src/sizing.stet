@@ -37,7 +37,7 @@ pub fn max_marking_ticks(live: CellCount, register_count: Size) -> Int { registe
 
 // Returns none if the heap would need more cells than a link can address.
 pub fn safe_heap(limits: Limits, register_count: Size) -> CellCount? {
-  claim if result is some(cells) { is_safe(limits, register_count, cells) }
+  claim if result is some(cells) { is_safe_from(limits, register_count, cells) }
 
   before_sweep = 1 + max_marking_ticks(limits.live, register_count)
   turning_point = try cells_to_outlast(limits, before_sweep + 1)
@@ -76,6 +76,11 @@ pub proof fn longer_allows_more(rate: Rate, shorter: Int, longer: Int) {
 // `simulation.run` claims that a workload within these limits never stalls in such a heap.
 pub spec fn is_safe(limits: Limits, register_count: Int, cells: Int) -> Bool {
   every swept in 0..=cells { has_free_cell(limits, register_count, cells, swept) }
+}
+
+// A heap of `fewest` cells is safe, and so is every larger one.
+pub spec fn is_safe_from(limits: Limits, register_count: Int, fewest: Int) -> Bool {
+  every cells in fewest..=max_cells { is_safe(limits, register_count, cells) }
 }
 
 // The two reasons at the top of this file. Each count includes the allocation that needs the cell.
