@@ -27,7 +27,11 @@ data Options {
 }
 
 Options is cli.Cli {
-  workload as "WORKLOAD", live as "--live CELLS", rate as "--rate A/W", heap as "--heap CELLS"
+  workload as "WORKLOAD",
+  live as "--live CELLS",
+  rate as "--rate A/W",
+  heap as "--heap CELLS",
+  trace as "--trace FIRST-LAST"
 }
 
 table Exit    | code: u8 {
