@@ -5,7 +5,10 @@ SPEC.md is a brief, so these were decided here.
 - **What is an allocation rate?** At most A allocations in any W consecutive ticks. That lets a designer declare a burst at the start of each frame, which an average would hide.
 - **What is live data?** The cells that the controller's registers reach at the end of a tick. It's judged at every tick, and not only when the collector looks.
 - **Is overwriting limited too?** No. The spec names two limits, so the heap size has to hold even if a link is overwritten in every tick.
-- **What is one access?** A port reads one whole cell as it stood when the tick began, and may write to that cell in the same tick. The queues are beside the memory, and use neither port.
+- **What is one access?** A port reads one whole cell as it stood when the tick began, and may write to that cell in the same tick. The queues and the list of free cells are beside the memory, and use neither port, and a snapshot queues all of the registers in one tick. Hardware that needs more ticks for any of that would need a larger heap than is recommended.
+- **How many registers has the controller?** As many as the workload names. A size that's worked out from a shorter workload can be too small: at `--live 10 --rate 1/4`, an empty one gives 35 cells, in which one with 16 registers can stall. The alternative is a third limit, on registers.
+- **Is an empty workload a mistake?** No, it just sizes the heap, and the verdict is OK. So a generator that fails before it prints anything gets OK too, if both limits are options. The alternative is to refuse it, or to give no verdict.
+- **Must every tick be simulated?** Yes, even in a long `wait`, and the verdict comes last. So an offense after `wait 1000000000000` is known at once, but isn't printed for about an hour. The alternative is to skip idle collections, or to print the offense first.
 
 ## Rules that must always hold
 1. A record that my controller can still reach is never freed or changed by the collector.

@@ -45,7 +45,7 @@ Each cell's links are queued once in a collection, so no number of stores can pr
     P = L + A * ceil((L + M + 1) / (W - A))     a sweep this far along has made room
     N = L + A * ceil((L + 2M + P) / (W - A))
 
-That's about 1.7 L at one allocation in ten ticks, and 10 L at one in two. The top of src/sizing.stet gives the argument, and src/proofs/simulation.stet joins it to the unit.
+That's about 1.7 L at one allocation in ten ticks, and 10 L at one in two. R is the number of names in the workload, so the size doesn't hold for a controller with more registers than that. The top of src/sizing.stet gives the argument, and src/proofs/simulation.stet joins it to the unit.
 
 ## What's proved and what's tested
 The claims judge a workload on an ideal memory that has no collector and never reuses a cell. src/timeline.stet says what it means to keep to the limits there, and src/graph.stet which cells are live.
@@ -63,14 +63,17 @@ The claims judge a workload on an ideal memory that has no collector and never r
 - They begin once the workload has been read. Of the reader, it's only proved that each step names registers that exist, and that none sets nil.
 - The claims' definition of a loop is close to the code's, so loops are also tested against unrolling them.
 - They end at the verdict that's handed to the report, and don't cover its wording or the exit code's number.
+- They don't show that every good workload and set of limits is accepted, that the recommended size is the formula's and no larger, or that a stall in a smaller `--heap` is reported at the right tick. Those are tested.
+- "One access" covers the cells. The registers, the two queues and the list of free cells use neither port.
 - They don't limit the host's time or memory. Outside the unit's tick, they don't rule out a panic or a hang, and indexes and sums are checked at run time.
 
 **Only tested:**
 - The report's figures. On drawn workloads, each tick is compared with a plain unit, and the depths, conflicts and smallest reserve are recounted from those ticks. The printed report is also compared with the printed trace.
 - What a workload's text means, the options, the trace and the wording.
+- That registers which hold nil don't slow a run, with half a million of them.
 - That the recommended size isn't lavish. For one tiny set of limits, some workload stalls with one cell fewer, and at a million live cells, one stalls with a tenth fewer.
 
 Tests also check the proved rules without the claims' definitions: on every possible workload for four tiny sets of limits, on greedy random workloads, and against a model that traces the heap at every tick.
 
 ## Size and speed
-It simulates about 35 million ticks a second, and takes about 50 MB for a million live cells in a heap of 3.3 million. Links have 32 bits, so a heap has at most 4,294,967,295 cells.
+It simulates about 35 million ticks a second, those of a `wait` included, and takes about 50 MB for a million live cells in a heap of 3.3 million. Links have 32 bits, so a heap has at most 4,294,967,295 cells.
