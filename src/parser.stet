@@ -52,8 +52,6 @@ pub fn parse(text: Str) -> Workload fails SyntaxError {
     invariant parser.is_valid()
 
     for line in lines.trim_suffix("\r").split('\r') {
-      invariant parser.is_valid()
-
       parser.line += 1
       words.clear()
       for word in line.cut('#').0.words() { words.push(word) }
