@@ -8,6 +8,7 @@ A cycle-by-cycle simulator of an invented memory that collects its own garbage t
     tmp/main examples/dense.load --heap 2900        # stalls, in less than its safe heap
     tmp/main examples/conflict.load --trace 8-11    # both ports touch one cell
     tmp/main --live 5000 --rate 8/200 examples/motion.load    # tries other limits
+    tmp/main --registers 16 examples/motion.load              # sizes for 16 registers
 
 It exits with 0 after a clean run, 1 if the workload exceeded a limit or went through nil, 2 if the run couldn't begin, 3 after a stall and 4 if output was lost.
 
@@ -18,6 +19,7 @@ A workload is the controller's program, in a file or on standard input. Each rec
 |-|-|-|
 | `live 1000` | The registers never reach more than 1,000 cells | |
 | `rate 8/200` | There are at most 8 allocations in any 200 consecutive ticks | |
+| `registers 16` | The controller has 16 registers, and the workload names no more. This line is optional | |
 | `a = new b c` | Allocates a cell whose links are b and c. Either may be `nil`, and `a = new` makes both nil | 1 |
 | `a = b.left` | Loads a link, `.left` or `.right` | 1 |
 | `a.left = b` | Stores a link, which may be `nil` | 1 |
@@ -45,7 +47,7 @@ Each cell's links are queued once in a collection, so no number of stores can pr
     P = L + A * ceil((L + M + 1) / (W - A))     a sweep this far along has made room
     N = L + A * ceil((L + 2M + P) / (W - A))
 
-That's about 1.7 L at one allocation in ten ticks, and 10 L at one in two. R is the number of names in the workload, so the size doesn't hold for a controller with more registers than that. The top of src/sizing.stet gives the argument, and src/proofs/simulation.stet joins it to the unit.
+That's about 1.7 L at one allocation in ten ticks, and 10 L at one in two. R comes from `--registers` or the `registers` line, and the size holds for any workload that names no more than that. With neither, R is the number of names in the workload, so the size doesn't hold for a controller with more. The top of src/sizing.stet gives the argument, and src/proofs/simulation.stet joins it to the unit.
 
 ## What's proved and what's tested
 The claims judge a workload on an ideal memory that has no collector and never reuses a cell. src/timeline.stet says what it means to keep to the limits there, and src/graph.stet which cells are live.

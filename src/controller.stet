@@ -8,6 +8,9 @@ pub const nil: Link = 0
 // The controller's registers hold links, and are the collector's roots. They're numbered from 1.
 pub type Register = u32
 
+// How many registers a designer can say that the controller has.
+pub type RegisterCount = Int where 1 <= it <= 0xffff_ffff
+
 // This register always holds nil. It can be read, but is never written.
 pub const nil_register: Register = 0
 

@@ -5,6 +5,7 @@ import cli
 import io
 import system
 import ./audit { audit, is_first_offense }
+import ./controller { RegisterCount }
 import ./parser
 import ./report { Design }
 import ./simulation { Run }
@@ -20,8 +21,10 @@ const trace_buffer_bytes = 1 << 16
 // standard input if no workload is named.
 data Options {
   workload: cli.File?,
-  live: CellCount?,   // the most live cells, in place of the workload's own limit
-  rate: Rate?,        // at most A allocations in any W ticks, in place of the workload's own limit
+  live: CellCount?,  // the most live cells, in place of the workload's own limit
+  rate: Rate?,       // at most A allocations in any W ticks, in place of the workload's own limit
+  // how many registers the controller has, in place of the workload's own count
+  registers: RegisterCount?,
   heap: CellCount?,   // run with this many cells, in place of the safe size
   trace: TickRange?,  // show what both ports do in these ticks
 }
@@ -30,6 +33,7 @@ Options is cli.Cli {
   workload as "WORKLOAD",
   live as "--live CELLS",
   rate as "--rate A/W",
+  registers as "--registers COUNT",
   heap as "--heap CELLS",
   trace as "--trace FIRST-LAST"
 }
@@ -60,6 +64,9 @@ fn choose_design(options: Options, workload: Workload) -> Design fails Refusal {
       and result.heap == (options.heap else result.safe_heap)
       and result.limits.live == (options.live else workload.live)
       and result.limits.rate == (options.rate else workload.rate)
+      and result.register_count
+        == (options.registers else workload.register_count else workload.register_names.size)
+      and workload.register_names.size <= result.register_count
   }
 
   live = options.live else workload.live else fail Refusal {
@@ -70,8 +77,16 @@ fn choose_design(options: Options, workload: Workload) -> Design fails Refusal {
     message: "there's no rate limit: add a line such as 'rate 1/10', or pass --rate",
   }
 
+  named = workload.register_names.size
+  register_count = options.registers else workload.register_count else named
+  if named > register_count {
+    fail Refusal {
+      message: "the workload names {named.with_commas()} registers, "
+        + "but the controller has only {register_count.with_commas()}",
+    }
+  }
+
   limits = Limits { live, rate }
-  register_count = workload.register_names.size
   safe_heap = sizing.safe_heap(limits, register_count) else fail Refusal {
     message: "these limits need more than the {max_cells.with_commas()} cells that links can address",
   }

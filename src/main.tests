@@ -99,6 +99,136 @@ test "an empty workload just sizes the heap" with scenarios {
   })
 }
 
+test "the heap is sized for the registers that are declared" with scenarios {
+  input = "live 10\nrate 1/4\nregisters 16\nrepeat 30\n  a = new\n  b = a\n  wait 2\nend\n"
+  expected = """
+    Design
+      live limit             10 cells
+      rate limit             1 allocation in any 4 ticks
+      registers              16
+      safe heap              47 cells
+
+    Run with 47 cells
+      ticks                  120
+      allocated              30 cells
+      freed                  24 cells
+      most live              2 cells
+      collections begun      3
+      longest marking        2 ticks, of 36 allowed for
+      deepest mark queue     2 links
+      deepest barrier queue  0 links
+      port conflicts         0
+        store while marking  0
+        load while marking   0
+        while sweeping       0
+      smallest free reserve  32 cells, at tick 101
+
+    OK: the workload kept to its limits, and never stalled.
+
+    """
+
+  with_tool(() => {
+    expect run_command("", input: input) == CommandResult { stdout: expected }
+  })
+}
+
+// Names 16 registers and fills them all, with ten live cells that have two links each.
+fn sixteen_registers() -> Text {
+  "live 10\nrate 1/4\nc = new\nc.left = c\nc.right = c\nwait 1\nrepeat 8\nc = new c c\nwait 3\nend\n"
+    + List.filled_by(14, index => "r{index + 1} = c\n").join("")
+    + "repeat 300\ns = new c c\nwait 3\nend\n"
+}
+
+test "--registers takes the place of the line, and a workload may use them all" with scenarios {
+  expected = """
+    Design
+      live limit             10 cells
+      rate limit             1 allocation in any 4 ticks
+      registers              16
+      safe heap              47 cells
+
+    Run with 47 cells
+      ticks                  1,250
+      allocated              309 cells
+      freed                  271 cells
+      most live              10 cells
+      collections begun      16
+      longest marking        36 ticks, of 36 allowed for
+      deepest mark queue     17 links
+      deepest barrier queue  0 links
+      port conflicts         2
+        store while marking  0
+        load while marking   0
+        while sweeping       2
+      smallest free reserve  5 cells, at tick 255
+
+    OK: the workload kept to its limits, and never stalled.
+
+    """
+
+  with_tool(() => {
+    expect run_command("--registers 16", input: "registers 2\n" + sixteen_registers())
+      == CommandResult { stdout: expected }
+
+    // This is the heap that's recommended for two registers.
+    expect verdict("--heap 36", input: sixteen_registers())
+      == (3, "STALL at tick 199, line 26: no cell is free. The safe heap is 47 cells.\n")
+  })
+}
+
+test "a billion registers change only what's allowed for" with scenarios {
+  input = "live 2\nrate 1/4\nregisters = new\nwait 3\nregisters = new registers nil\n"
+    + "registers 1000000000\n"
+  expected = """
+    Design
+      live limit             2 cells
+      rate limit             1 allocation in any 4 ticks
+      registers              1,000,000,000
+      safe heap              777,777,786 cells
+
+    Run with 8 cells
+      ticks                  5
+      allocated              2 cells
+      freed                  0 cells
+      most live              2 cells
+      collections begun      1
+      longest marking        0 ticks, of 1,000,000,004 allowed for
+      deepest mark queue     0 links
+      deepest barrier queue  0 links
+      port conflicts         0
+        store while marking  0
+        load while marking   0
+        while sweeping       0
+      smallest free reserve  6 cells, at tick 5
+
+    OK: the workload kept to its limits, and never stalled.
+
+    """
+
+  with_tool(() => {
+    expect run_command("--heap 8", input: input) == CommandResult { stdout: expected }
+  })
+}
+
+test "more names than registers are refused, and so is a bad count" with scenarios {
+  too_many = refusal("the workload names 3 registers, but the controller has only 2")
+  with_tool(() => {
+    limits = "live 10\nrate 1/4\n"
+    names = "a = new\nb = a\nc = b\n"
+    expect run_command("", input: "{limits}registers 2\n{names}") == too_many
+    expect run_command("--registers 2", input: "{limits}registers 3\n{names}") == too_many
+    expect run_command("--registers 2", input: "{limits}wait 1\nrepeat 0\n{names}end") == too_many
+    expect run_command("", input: "{limits}registers 4\nwait 1\nregisters 4\n")
+      == refusal("line 5: that limit has already been declared")
+    expect run_command("--registers 3", input: "{limits}registers 0\n{names}")
+      == refusal("line 3: the number of registers must be from 1 to 4294967295")
+    expect run_command("lists --rate 1/2 --registers 4294967295 --heap 12")
+      == refusal("these limits need more than the 4,294,967,295 cells that links can address")
+    ran = run_command("lists --registers {each(0, 4_294_967_296)}")
+    expect ran.exit_code == 2 and ran.stdout == ""
+  })
+}
+
 test "a run that can't begin says why" with scenarios {
   with_tool(() => {
     expect run_command("x") == refusal("\"x\": no such file or folder")
@@ -211,6 +341,28 @@ test "the printed figures are those of the printed ticks" (seed: u64) with scena
     expect figure(sections[2], "port conflicts") == rows.count(row => row.is_conflict)
     expect figure(sections[2], "smallest free reserve") == rows.map(row => row.free).min()
     expect run_command(options, input: input).stdout.contains(sections[2])
+  })
+}
+
+// The lines of a report that don't depend on the register count.
+fn lines_of_the_run(report: Str) -> List<Text> {
+  report.lines()
+    .filter(line => not line.starts_with("  registers") and not line.starts_with("  safe heap"))
+    .map(line => "{line.cut_text(", of ").0.cut_text(" The safe heap").0}")
+}
+
+test "registers that aren't named change nothing in a given heap" (seed: u64) with scenarios {
+  var rng = random.new(seed)
+  steps = random_steps(edit rng, 3, rng.below(200))
+  input = "r1 = nil\nr2 = nil\nr3 = nil\n" + steps.map(step => source_line(step)).join("\n")
+  options = "--live {rng.between(3, 30)} --rate 7/8 --heap {rng.between(3, 40)} --trace 1-9999"
+  register_count = 3 + rng.below(1 << rng.below(24))
+  with_tool(() => {
+    plain = run_command(options, input: input)
+    declared = run_command("{options} --registers {register_count}", input: input)
+    expect figure(declared.stdout, "registers") == register_count
+    expect lines_of_the_run(declared.stdout) == lines_of_the_run(plain.stdout)
+    expect declared.exit_code == plain.exit_code
   })
 }
 

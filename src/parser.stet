@@ -1,16 +1,17 @@
 // Reads a workload's text. README.md describes the language.
-import ./controller { Op, Register, Side, nil_register }
+import ./controller { Op, Register, RegisterCount, Side, nil_register }
 import ./sizing { Rate }
 import ./unit { CellCount }
 import ./workload { Count, Instruction, Step, Workload, steps_fit }
 
 pub table Problem | message: Str {
-  unknown_line    | "expected live, rate, wait, repeat, end, or an assignment with spaces around ="
+  unknown_line    | "expected live, rate, registers, wait, repeat, end, or an assignment with spaces around ="
   bad_name        | "a register's name is letters, digits and _, and isn't a number or a keyword"
   bad_side        | "a cell's links are .left and .right"
   bad_count       | "expected a whole number from 0 to 9223372036854775807"
   bad_live        | "the live limit must be from 1 to 4294967295 cells"
   bad_rate        | "a rate is A/W, with A from 1 to 4294967295 allocations, and W > A ticks"
+  bad_registers   | "the number of registers must be from 1 to 4294967295"
   limit_twice     | "that limit has already been declared"
   limit_in_loop   | "a limit can't be declared inside a repeat"
   never_set       | "this reads a register that no line sets"
@@ -21,6 +22,7 @@ pub table Problem | message: Str {
 
 pub data SyntaxError { line: Int, problem: Problem }
 
+// `registers` isn't one of these, so a register may have that name.
 const keywords: List<Text> = ["nil", "new", "wait", "repeat", "end", "live", "rate"]
 
 type Name { register: Register, first_line: Int, is_set: Bool }
@@ -93,6 +95,10 @@ fn Parser.add_line(edit self, words: [Str]) fails Problem {
     ["rate", rate] => {
       @check_declaration(@workload.rate is not none)
       @workload.rate = Rate.read(rate) else fail Problem.bad_rate
+    }
+    ["registers", count] => {
+      @check_declaration(@workload.register_count is not none)
+      @workload.register_count = parse_registers(count) else fail Problem.bad_registers
     }
     else => fail Problem.unknown_line
   }
@@ -167,3 +173,5 @@ fn parse_side(word: Str) -> Side fails Problem { Side.from_name(word) else fail 
 fn parse_count(word: Str) -> Int fails Problem { word.parse_digits(10) else fail Problem.bad_count }
 
 fn parse_live(word: Str) -> CellCount? { CellCount.of(try word.parse_digits(10)) }
+
+fn parse_registers(word: Str) -> RegisterCount? { RegisterCount.of(try word.parse_digits(10)) }

@@ -18,7 +18,7 @@ fn error_in(text: Str) -> (Int, Problem)? {
 const every_kind_of_line = """
   live 10  # A comment
   rate 2/7
-
+  registers 3
   a = new
   b = new a nil
   repeat 1
@@ -34,7 +34,7 @@ const every_kind_of_line = """
 test "each kind of line is read" {
   workload = parse(every_kind_of_line)
   expect workload.live == 10 and workload.rate == Rate { allocations: 2, ticks: 7 }
-  expect workload.register_names == ["a", "b"]
+  expect workload.register_count == 3 and workload.register_names == ["a", "b"]
   expect steps(every_kind_of_line) == [
     Step { op: :allocate(1, 0, 0), ticks: 1, line: 4 },
     Step { op: :allocate(2, 1, 0), ticks: 1, line: 5 },
@@ -45,6 +45,12 @@ test "each kind of line is read" {
     Step { op: :move(1, 0), ticks: 1, line: 12 },
     Step { op: :idle, ticks: 5, line: 13 },
   ]
+}
+
+test "the register count is optional, and `registers` is still a name" {
+  expect parse("registers = new").register_count is none
+  workload = parse("registers = new\nregisters 4294967295\nregisters.left = registers")
+  expect workload.register_count == 4_294_967_295 and workload.register_names == ["registers"]
 }
 
 test lines_run {
@@ -123,6 +129,13 @@ test error_in {
   "rate 4"                                  => (1, :bad_rate)
   "live 1\nlive 1"                          => (2, :limit_twice)
   "repeat 2\nrate 1/2\nend"                 => (2, :limit_in_loop)
+  "registers 0"                             => (1, :bad_registers)
+  "registers 4294967296"                    => (1, :bad_registers)
+  "registers -1"                            => (1, :bad_registers)
+  "registers many"                          => (1, :bad_registers)
+  "registers"                               => (1, :unknown_line)
+  "registers 4\nwait 1\nregisters 4"        => (3, :limit_twice)
+  "repeat 0\nregisters 4\nend"              => (2, :limit_in_loop)
   "head = new\n\ntail = haed"               => (3, :never_set)
   "end"                                     => (1, :stray_end)
   "wait 1\nrepeat 2\nrepeat 2\nend"         => (2, :missing_end)

@@ -5,6 +5,7 @@ import ./sizing { Limits, max_marking_ticks }
 import ./unit { CellCount }
 
 // `heap` is the size that was run, and `safe_heap` is the one that's recommended.
+// `register_count` includes any registers that the workload doesn't name.
 pub data Design { limits: Limits, register_count: Size, safe_heap: CellCount, heap: CellCount }
 
 pub fn describe_design(design: Design) -> Text {

@@ -1,7 +1,7 @@
-// A workload: the controller's program, and the limits that it declares.
+// A workload: the controller's program, and the limits and register count that it declares.
 part workload_rules, proofs/workload
 
-import ./controller { Op }
+import ./controller { Op, RegisterCount }
 import ./sizing { Rate }
 import ./unit { CellCount }
 
@@ -16,6 +16,7 @@ pub type Instruction = step(Step) | repeat(Count) | end(Size)
 pub data Workload {
   live: CellCount? = none,
   rate: Rate? = none,
+  register_count: RegisterCount? = none,
   // Register 1's name comes first.
   register_names: List<Text> = [],
   code: List<Instruction> = [],

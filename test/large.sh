@@ -49,6 +49,12 @@ expect_line '  ticks                  1,000,000'
 echo 'a = new' | "$PROGRAM" --live 4294967294 --rate 1/1000000000000 > out
 expect_line '  smallest free reserve  4,294,967,294 cells, at tick 1'
 
+# Nor do the most registers take any memory or time, with a snapshot every few ticks.
+printf 'registers 4294967295\na = new\nwait 10000000\n' |
+  timeout 60 "$PROGRAM" --live 1 --rate 1/1000 --heap 1 > out
+expect_line '  registers              4,294,967,295'
+expect_line '  longest marking        1 tick, of 4,294,967,297 allowed for'
+
 # A recorded workload that gives each of its records a name of its own takes seconds.
 awk 'BEGIN { for (i = 0; i < 50000; i++) print "r" i " = new\nwait 9998\nr" i " = nil" }' > named
 timeout 60 "$PROGRAM" named --live 10 --rate 1/10000 > out

@@ -33,4 +33,5 @@ expect_text err 'no such file or folder'
 
 expect_exit 0 "$PROGRAM" --help
 expect_text out usage
+expect_text out '--registers COUNT'
 expect_text out '--trace FIRST-LAST'
