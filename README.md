@@ -10,7 +10,7 @@ A cycle-by-cycle simulator of an invented memory that collects its own garbage t
     tmp/main --live 5000 --rate 8/200 examples/motion.load    # tries other limits
     tmp/main --registers 16 examples/motion.load              # sizes for 16 registers
 
-It exits with 0 after a clean run, 1 if the workload exceeded a limit or went through nil, 2 if the run couldn't begin, 3 after a stall and 4 if output was lost.
+It exits with 0 after a clean run, 1 if the workload exceeded a limit or went through nil, 2 if the run couldn't begin, 3 after a stall and 4 if output was lost. A workload that lasts for no ticks gets its safe heap but no verdict, and exits with 2.
 
 ## Workloads
 A workload is the controller's program, in a file or on standard input. Each record is a cell with two links. Any name is a register, which starts as nil. Put spaces between words, and `#` before a comment.

@@ -147,6 +147,9 @@ fn simulate_and_report(workload: Workload, design: Design, traced: TickRange?) -
   }
 
   io.write_stdout(report.describe_design(design))
+  if workload.has_no_ticks() {
+    fail Refusal { message: "nothing to run: the workload lasts for no ticks" }
+  }
 
   // The unit promises nothing once a limit is broken, so the run ends just before that tick.
   whole = audit(workload, design.limits)

@@ -91,11 +91,71 @@ test "a heap that's too small stalls, and a later offense is still reported" wit
   })
 }
 
-test "an empty workload just sizes the heap" with scenarios {
+// The Design section at `--live 10 --rate 1/4`, with its blank line.
+fn small_design(register_count: Int, safe_heap: Int) -> Text {
+  """
+    Design
+      live limit             10 cells
+      rate limit             1 allocation in any 4 ticks
+      registers              {register_count}
+      safe heap              {safe_heap} cells
+
+
+    """
+}
+
+fn nothing_to_run(design: Text) -> CommandResult {
+  CommandResult { ..refusal("nothing to run: the workload lasts for no ticks"), stdout: design }
+}
+
+test "an empty workload sizes the heap, and gets no verdict" with scenarios {
   with_tool(() => {
     ran = run_command("--live 1000 --rate 1/2")
-    expect ran.exit_code == 0 and ran.stdout.contains("safe heap              10,004 cells\n")
-    expect ran.stdout.contains("smallest free reserve  10,004 cells\n")
+    expect ran.exit_code == 2 and ran.stdout.ends_with("safe heap              10,004 cells\n\n")
+    expect run_command("--live 10 --rate 1/4 --registers 16")
+      == nothing_to_run(small_design(16, 47))
+  })
+}
+
+test "nor does any other workload with no ticks get a trace, a run or a verdict" with scenarios {
+  options = each("", "--trace 1-5", "--heap 1")
+  (lines, design) = each(
+    ("", small_design(0, 35)),
+    ("# nothing happens\nwait 0\nrepeat 0\n  a = new\nend\n", small_design(1, 35)),
+    ("repeat 9223372036854775807\nrepeat 0\nwait 1\nend\nwait 0\nend", small_design(0, 35)),
+  )
+
+  with_tool(() => {
+    expect run_command(options, input: "live 10\nrate 1/4\n{lines}") == nothing_to_run(design)
+    expect verdict(options, input: "live 10\nrate 1/4\n{lines}\nwait 1")
+      == (0, "OK: the workload kept to its limits, and never stalled.\n")
+  })
+}
+
+test "an offense in the first tick is reported, though no tick is run" with scenarios {
+  expected = small_design(1, 35) + """
+    Run with 35 cells
+      ticks                  0
+      allocated              0 cells
+      freed                  0 cells
+      most live              0 cells
+      collections begun      0
+      longest marking        0 ticks, of 21 allowed for
+      deepest mark queue     0 links
+      deepest barrier queue  0 links
+      port conflicts         0
+        store while marking  0
+        load while marking   0
+        while sweeping       0
+      smallest free reserve  35 cells
+
+    NIL LINK at tick 1, line 3: the register doesn't hold a cell.
+
+    """
+
+  with_tool(() => {
+    expect run_command("", input: "live 10\nrate 1/4\na = a.left\n")
+      == CommandResult { exit_code: 1, stdout: expected }
   })
 }
 
@@ -217,7 +277,7 @@ test "more names than registers are refused, and so is a bad count" with scenari
     names = "a = new\nb = a\nc = b\n"
     expect run_command("", input: "{limits}registers 2\n{names}") == too_many
     expect run_command("--registers 2", input: "{limits}registers 3\n{names}") == too_many
-    expect run_command("--registers 2", input: "{limits}wait 1\nrepeat 0\n{names}end") == too_many
+    expect run_command("--registers 2", input: "{limits}repeat 0\n{names}end") == too_many
     expect run_command("", input: "{limits}registers 4\nwait 1\nregisters 4\n")
       == refusal("line 5: that limit has already been declared")
     expect run_command("--registers 3", input: "{limits}registers 0\n{names}")

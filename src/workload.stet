@@ -22,6 +22,12 @@ pub data Workload {
   code: List<Instruction> = [],
 }
 
+// It may still have declarations, and waits and repeats that come to nothing.
+pub fn Workload.has_no_ticks(self) -> Bool {
+  var cursor = Cursor()
+  cursor.next(self) is none
+}
+
 // A position in a workload's steps, which starts before the first.
 pub type Cursor {
   at: Size,

@@ -31,6 +31,11 @@ expect_text out 'STALL at tick 3, line 4'
 expect_exit 2 "$PROGRAM" missing
 expect_text err 'no such file or folder'
 
+# A generator that fails before it prints anything doesn't look like a pass.
+true | expect_exit 2 "$PROGRAM" --live 10 --rate 1/4
+expect_text out 'safe heap              35 cells'
+expect_text err 'nothing to run'
+
 expect_exit 0 "$PROGRAM" --help
 expect_text out usage
 expect_text out '--registers COUNT'
