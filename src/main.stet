@@ -60,7 +60,7 @@ fn read_workload(file: cli.File?) -> Workload fails Refusal {
 
 fn choose_design(options: Options, workload: Workload) -> Design fails Refusal {
   claim if succeeds {
-    sizing.is_safe_from(result.limits, workload.register_names.size, result.safe_heap)
+    sizing.is_safe_from(result.limits, result.register_count, result.safe_heap)
       and result.heap == (options.heap else result.safe_heap)
       and result.limits.live == (options.live else workload.live)
       and result.limits.rate == (options.rate else workload.rate)
@@ -114,8 +114,8 @@ fn run_with_trace(workload: Workload, heap: CellCount, last_tick: Int, shown: Ti
 }
 
 fn simulate_and_report(workload: Workload, design: Design, traced: TickRange?) -> Exit {
-  proved require workload.is_valid()
-  proved require sizing.is_safe_from(design.limits, workload.register_names.size, design.safe_heap)
+  proved require workload.is_valid(), workload.register_names.size <= design.register_count
+  proved require sizing.is_safe_from(design.limits, design.register_count, design.safe_heap)
 
   // No stall is ever reported at the recommended size, or at a larger one.
   claim before report.describe_verdict(_, stall, _) {

@@ -51,6 +51,24 @@ pub spec fn Run.is_run_of(self, workload: Workload, capacity: Int, last_tick: In
   }
 }
 
+// A heap that's recommended for some limits and a register count, or a larger one, never stalls on
+// any workload that keeps to those limits and names no more registers.
+pub proof fn recommended_heap_never_stalls(
+  limits: Limits,
+  register_count: Size,
+  capacity: CellCount,
+  workload: Workload,
+  last_tick: Int,
+  outcome: Run,
+) {
+  require keeps_to(workload, limits, last_tick), workload.register_names.size <= register_count
+  require outcome.is_run_of(workload, capacity, last_tick)
+  claim if sizing.safe_heap(limits, register_count) is some(recommended)
+      and capacity >= recommended {
+    outcome.stall is none
+  }
+}
+
 pub spec fn can_run(workload: Workload, last_tick: Int) -> Bool {
   workload.is_valid()
     and every tick in 1..=last_tick { not timeline.goes_through_nil(workload, tick) }

@@ -78,9 +78,12 @@ pub spec fn is_safe(limits: Limits, register_count: Int, cells: Int) -> Bool {
   every swept in 0..=cells { has_free_cell(limits, register_count, cells, swept) }
 }
 
-// A heap of `fewest` cells is safe, and so is every larger one.
+// A heap of `fewest` cells is safe, and so is every larger one, for a workload that names any
+// number of the registers.
 pub spec fn is_safe_from(limits: Limits, register_count: Int, fewest: Int) -> Bool {
-  every cells in fewest..=max_cells { is_safe(limits, register_count, cells) }
+  every cells in fewest..=max_cells {
+    every named in 0..=register_count { is_safe(limits, named, cells) }
+  }
 }
 
 // The two reasons at the top of this file. Each count includes the allocation that needs the cell.
