@@ -133,6 +133,19 @@ fn simulate_and_report(workload: Workload, design: Design, traced: TickRange?) -
     }
   }
 
+  // A workload is refused here if it has no ticks, and only then. It gets no trace or verdict.
+  claim if fails Refusal(_) { workload.ends_by(0) }
+  claim if workload.ends_by(0) {
+    fails and run_with_trace never called and report.describe_verdict never called
+  }
+
+  // "OK" is the verdict with no stall and no offense, and it always follows a tick that was run.
+  claim before report.describe_verdict(_, stall, offense) {
+    if stall is none and offense is none {
+      last report.describe_run(_, run, _) returned _ and run.ticks >= 1
+    }
+  }
+
   // The first offense is reported, and none is if the workload keeps to its limits.
   claim before report.describe_verdict(_, _, offense) {
     if offense is some(found) {

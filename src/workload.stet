@@ -24,6 +24,8 @@ pub data Workload {
 
 // It may still have declarations, and waits and repeats that come to nothing.
 pub fn Workload.has_no_ticks(self) -> Bool {
+  claim result == @ends_by(0)
+
   var cursor = Cursor()
   cursor.next(self) is none
 }
