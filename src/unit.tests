@@ -76,6 +76,15 @@ test "a cell that's allocated as the engine sweeps it is kept" {
   expect unit.reserve() == 1
 }
 
+test "the cell that was freed last is allocated first" {
+  var unit = Unit(4, 1)
+  allocate = Op.allocate(a, nil_register, nil_register)
+  _ = unit.run([allocate, allocate, :move(a, nil_register)])
+  _ = unit.idle_until_snapshot()
+  expect unit.run(List.filled(3, Op.idle)) == [:snapshot, :free, :free]
+  for cell in [2, 1, 3] { expect unit.tick(allocate).controller_cell == cell }
+}
+
 test "only an allocation stalls in a full heap" {
   var unit = Unit(1, 1)
   _ = unit.tick(:allocate(a, nil_register, nil_register))
