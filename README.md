@@ -52,9 +52,10 @@ That's about 1.7 L at one allocation in ten ticks, and 10 L at one in two. R com
 ## What's proved and what's tested
 The claims judge a workload on an ideal memory that has no collector and never reuses a cell. src/timeline.stet says what it means to keep to the limits there, and src/graph.stet which cells are live.
 
-**Proved,** for any workload that has been read, any limits and any heap:
-- **No stall.** At the recommended size or any larger one, the run never stalls. It goes on until the workload ends, or until just before its first offense. Along the way, marking ends within R + 2L ticks, and a cell that survives a sweep was live at that snapshot or has been allocated since.
+**Proved,** for any workload that has been read, any limits, any register count and any heap:
+- **No stall.** At the size that's recommended for some limits and R registers, or any larger one, no workload that names at most R registers ever stalls. A workload that names more isn't run. The run goes on until the workload ends, or until just before its first offense. Along the way, marking ends within R + 2L ticks, and a cell that survives a sweep was live at that snapshot or has been allocated since.
 - **The first offense.** An offense that's found is real, has the right tick, line and kind, and is the first. If none is found, every tick keeps to both limits and none goes through nil. That covers the sliding rate window and the count of live cells, which is also the number of cells that the unit's registers reach.
+- **No empty pass.** The verdict has neither a stall nor an offense only if at least one tick was run. A workload is refused as nothing to run only if it has no ticks, and such a workload never gets a trace or a verdict.
 - **No lost cell.** No cell that the controller can reach is ever free. Each operation does what it would with no collector, and the collector changes no link of a cell that stays in use.
 - **No lost link.** When a store overwrites a link of an unmarked cell, both old links are queued, even if both ports touch that cell in that tick. A link stays queued while its cell is unmarked, and the sweep waits for both queues to empty.
 - **One access.** In a tick, each port reads once and writes once at most, and only at the cell that's reported for it. Both reads come before any write, and the ports never write to the same cell.
@@ -65,14 +66,15 @@ The claims judge a workload on an ideal memory that has no collector and never r
 - They begin once the workload has been read. Of the reader, it's only proved that each step names registers that exist, and that none sets nil.
 - The claims' definition of a loop is close to the code's, so loops are also tested against unrolling them.
 - They end at the verdict that's handed to the report, and don't cover its wording or the exit code's number.
-- They don't show that every good workload and set of limits is accepted, that the recommended size is the formula's and no larger, or that a stall in a smaller `--heap` is reported at the right tick. Those are tested.
+- They don't show that every good workload, set of limits and register count is accepted, that the recommended size is the formula's and no larger, or that a stall in a smaller `--heap` is reported at the right tick. Those are tested.
 - "One access" covers the cells. The registers, the two queues and the list of free cells use neither port.
 - They don't limit the host's time or memory. Outside the unit's tick, they don't rule out a panic or a hang, and indexes and sums are checked at run time.
 
 **Only tested:**
 - The report's figures. On drawn workloads, each tick is compared with a plain unit, and the depths, conflicts and smallest reserve are recounted from those ticks. The printed report is also compared with the printed trace.
 - What a workload's text means, the options, the trace and the wording.
-- That registers which hold nil don't slow a run, with half a million of them.
+- That registers which hold nil don't slow a run, with half a million that are named, or four billion that are only declared. Those that aren't named also leave a given heap's trace and figures as they are.
+- That a workload with no ticks still gets its Design section, and that other refusals come first.
 - That the recommended size isn't lavish. For one tiny set of limits, some workload stalls with one cell fewer, and at a million live cells, one stalls with a tenth fewer.
 
 Tests also check the proved rules without the claims' definitions: on every possible workload for four tiny sets of limits, on greedy random workloads, and against a model that traces the heap at every tick.
