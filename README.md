@@ -80,4 +80,4 @@ The claims judge a workload on an ideal memory that has no collector and never r
 Tests also check the proved rules without the claims' definitions: on every possible workload for four tiny sets of limits, on greedy random workloads, and against a model that traces the heap at every tick.
 
 ## Size and speed
-It simulates about 35 million ticks a second, those of a `wait` included, and takes about 50 MB for a million live cells in a heap of 3.3 million. Links have 32 bits, so a heap has at most 4,294,967,295 cells.
+It simulates about 35 million ticks a second, those of a `wait` included, and takes about 50 MB for a million live cells in a heap of 3.3 million. A cell takes the host's memory once it has been used. So although a large register count takes none itself, its safe heap is large and seldom collected, and a long run uses more of its cells. Links have 32 bits, so a heap has at most 4,294,967,295 cells.
