@@ -11,6 +11,8 @@ None.
 5. Each port makes at most one access in a tick.
 6. The queue depths, conflicts and reserve that I'm shown are those of the run.
 7. I'm never told "OK" unless at least one tick was run.
+8. Queues that are recommended for my limits and my register count never overflow on any workload that keeps to those limits and names no more registers, in any heap, and nor do larger queues.
+9. No tick that's run leaves a queue holding more than its size, and no link is dropped to make it fit. I'm told the first tick that would overflow, and never of one that wouldn't.
 
 ## Other rules
 - A rate is at most A allocations in any W consecutive ticks. That lets a designer declare a burst at the start of each frame, which an average would hide.
@@ -24,14 +26,18 @@ None.
 - `--live` and `--rate` take the place of the workload's own limits. Each limit has to come from one or the other.
 - The register count is from 1 to 4294967295, and `--registers` takes the place of the `registers` line. Like a limit, that line can't be given twice or inside a repeat, and a bad one is refused with its line number, even if the option is given.
 - A workload that names more registers than the count is refused with both numbers. Every name counts, even one in a `repeat 0`, and `registers` is a good name.
-- Registers that the workload doesn't name stay nil and cost no time or memory. In a given `--heap`, they change only the safe heap and the marking ticks allowed for.
-- A workload that lasts for no ticks gets its Design section, and no trace, Run section or verdict. It's then refused with "nothing to run". Every other refusal comes first, and prints no Design. A workload that offends in its first tick is reported like any other.
-- A run ends just before its first offending tick or its first stall, and its figures cover only the ticks that ran.
-- The limits are judged as if nothing stalled. So a run that stalls in a small `--heap` also reports any later offense, and then exits with 1.
+- Registers that the workload doesn't name stay nil and cost no time or memory. In a given `--heap`, they change only the safe sizes, the marking ticks allowed for and the bits that `--memory` counts.
+- A workload that lasts for no ticks gets its Design section, and its Memory section if that's asked for, but no trace, Run section or verdict. It's then refused with "nothing to run". Every other refusal comes first, and prints neither section. A workload that offends in its first tick is reported like any other.
+- A run ends just before its first tick that offends, stalls or overflows. Its trace and its figures, `most live` included, cover only the ticks that ran.
+- A queue overflows in a tick that would end with more links in it than its size, even a snapshot. A full queue is fine, and a link that leaves in a tick makes room in that tick. A tick that stalls or offends isn't run, so it can't overflow.
+- An overflow is reported with the controller's line in that tick and the depth that the tick would have ended with. If both queues overflow, each gets a line, the mark queue first. There's then no "OK" and no stall.
+- `--mark-queue` and `--barrier-queue` each take 1 to 1000000000000 links. Room that isn't used costs no time or memory, and with no overflow the sizes change nothing about the run.
+- `--memory` counts the sizes in use, whether given or safe, and all of the controller's registers, whether named or not. Its section comes straight after Design, before any trace.
+- The limits are judged as if nothing stalled or overflowed. So a run that does either also reports any later offense, on the last line, and then exits with 1.
 - If one tick exceeds both limits, it's the rate that's reported.
 - A cell that's freed in one tick can be allocated in the next. Queue depths and the reserve are measured at the end of each tick.
 - The cell that was freed last is allocated first.
 - A port conflict is a tick in which both ports access the same cell. It delays neither.
-- The engine serves the barrier queue before the mark queue. Neither has a fixed size.
+- The engine serves the barrier queue before the mark queue.
 - Reading a register that no line sets is refused as a likely typing mistake.
 - A line, and so a comment, ends with LF, CR LF or CR, in any mix.
