@@ -49,6 +49,18 @@ Each cell's links are queued once in a collection, so no number of stores can pr
 
 That's about 1.7 L at one allocation in ten ticks, and 10 L at one in two. R comes from `--registers` or the `registers` line, and the size holds for any workload that names no more than that. With neither, R is the number of names in the workload, so the size doesn't hold for a controller with more. The top of src/sizing.stet gives the argument, and src/proofs/simulation.stet joins it to the unit.
 
+### The queues
+Their safe sizes, in links, don't depend on the rate or the heap:
+
+    mark queue       R + L + floor(L / 3)
+    barrier queue    min(R, L) + 1
+
+Both queues are empty when a snapshot is taken. Only the cells that were live then can be marked, by either port, and each just once. So at most L cells have their links queued in a collection.
+
+**The mark queue** gets at most R links from the snapshot. Marking a cell from this queue takes one link out and puts two in, which gains one link for one cell. The barrier can do better: a store marks one cell, its two links lead to two more, and those put four links in the mark queue and take none out. That gains four links for three cells, and nothing gains more, so L cells add at most L + floor(L / 3).
+
+**The barrier queue** grows only by a store into a white cell, which puts two links in. The engine takes one out in every tick that begins with any there. So from empty, the first such store leaves two links, and each further one gains one. Each uses up a white cell that a register holds, and there are at most min(R, L) of those. The controller can load another, but that takes a tick, in which a link leaves.
+
 ## What's proved and what's tested
 The claims judge a workload on an ideal memory that has no collector and never reuses a cell. src/timeline.stet says what it means to keep to the limits there, and src/graph.stet which cells are live.
 

@@ -91,7 +91,8 @@ fn choose_design(options: Options, workload: Workload) -> Design fails Refusal {
     message: "these limits need more than the {max_cells.with_commas()} cells that links can address",
   }
 
-  Design { limits, register_count, safe_heap, heap: options.heap else safe_heap }
+  safe_queues = sizing.safe_queues(live, register_count)
+  Design { limits, register_count, safe_heap, heap: options.heap else safe_heap, safe_queues }
 }
 
 fn run_with_trace(workload: Workload, heap: CellCount, last_tick: Int, shown: TickRange) -> Run {

@@ -41,6 +41,8 @@ test "a workload within its limits gets the whole report" with scenarios {
       rate limit             1 allocation in any 4 ticks
       registers              1
       safe heap              12 cells
+      safe mark queue        5 links
+      safe barrier queue     2 links
 
     Run with 12 cells
       ticks                  130
@@ -92,13 +94,15 @@ test "a heap that's too small stalls, and a later offense is still reported" wit
 }
 
 // The Design section at `--live 10 --rate 1/4`, with its blank line.
-fn small_design(register_count: Int, safe_heap: Int) -> Text {
+fn small_design(register_count: Int, safe_heap: Int, mark: Int, barrier: Str) -> Text {
   """
     Design
       live limit             10 cells
       rate limit             1 allocation in any 4 ticks
       registers              {register_count}
       safe heap              {safe_heap} cells
+      safe mark queue        {mark} links
+      safe barrier queue     {barrier}
 
 
     """
@@ -109,20 +113,31 @@ fn nothing_to_run(design: Text) -> CommandResult {
 }
 
 test "an empty workload sizes the heap, and gets no verdict" with scenarios {
+  sizes = """
+    safe heap              10,004 cells
+      safe mark queue        1,333 links
+      safe barrier queue     1 link
+
+
+    """
+
   with_tool(() => {
     ran = run_command("--live 1000 --rate 1/2")
-    expect ran.exit_code == 2 and ran.stdout.ends_with("safe heap              10,004 cells\n\n")
+    expect ran.exit_code == 2 and ran.stdout.ends_with(sizes)
     expect run_command("--live 10 --rate 1/4 --registers 16")
-      == nothing_to_run(small_design(16, 47))
+      == nothing_to_run(small_design(16, 47, 29, "11 links"))
   })
 }
 
 test "nor does any other workload with no ticks get a trace, a run or a verdict" with scenarios {
   options = each("", "--trace 1-5", "--heap 1")
   (lines, design) = each(
-    ("", small_design(0, 35)),
-    ("# nothing happens\nwait 0\nrepeat 0\n  a = new\nend\n", small_design(1, 35)),
-    ("repeat 9223372036854775807\nrepeat 0\nwait 1\nend\nwait 0\nend", small_design(0, 35)),
+    ("", small_design(0, 35, 13, "1 link")),
+    ("# nothing happens\nwait 0\nrepeat 0\n  a = new\nend\n", small_design(1, 35, 14, "2 links")),
+    (
+      "repeat 9223372036854775807\nrepeat 0\nwait 1\nend\nwait 0\nend",
+      small_design(0, 35, 13, "1 link"),
+    ),
   )
 
   with_tool(() => {
@@ -133,7 +148,7 @@ test "nor does any other workload with no ticks get a trace, a run or a verdict"
 }
 
 test "an offense in the first tick is reported, though no tick is run" with scenarios {
-  expected = small_design(1, 35) + """
+  expected = small_design(1, 35, 14, "2 links") + """
     Run with 35 cells
       ticks                  0
       allocated              0 cells
@@ -167,6 +182,8 @@ test "the heap is sized for the registers that are declared" with scenarios {
       rate limit             1 allocation in any 4 ticks
       registers              16
       safe heap              47 cells
+      safe mark queue        29 links
+      safe barrier queue     11 links
 
     Run with 47 cells
       ticks                  120
@@ -206,6 +223,8 @@ test "--registers takes the place of the line, and a workload may use them all" 
       rate limit             1 allocation in any 4 ticks
       registers              16
       safe heap              47 cells
+      safe mark queue        29 links
+      safe barrier queue     11 links
 
     Run with 47 cells
       ticks                  1,250
@@ -245,6 +264,8 @@ test "a billion registers change only what's allowed for" with scenarios {
       rate limit             1 allocation in any 4 ticks
       registers              1,000,000,000
       safe heap              777,777,786 cells
+      safe mark queue        1,000,000,002 links
+      safe barrier queue     3 links
 
     Run with 8 cells
       ticks                  5
@@ -407,7 +428,7 @@ test "the printed figures are those of the printed ticks" (seed: u64) with scena
 // The lines of a report that don't depend on the register count.
 fn lines_of_the_run(report: Str) -> List<Text> {
   report.lines()
-    .filter(line => not line.starts_with("  registers") and not line.starts_with("  safe heap"))
+    .filter(line => not line.starts_with("  registers") and not line.starts_with("  safe "))
     .map(line => "{line.cut_text(", of ").0.cut_text(" The safe heap").0}")
 }
 

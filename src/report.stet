@@ -2,11 +2,17 @@
 import ./audit { Offense }
 import ./simulation { Run, Stall }
 import ./sizing { Limits, max_marking_ticks }
-import ./unit { CellCount }
+import ./unit { CellCount, QueueSizes }
 
 // `heap` is the size that was run, and `safe_heap` is the one that's recommended.
 // `register_count` includes any registers that the workload doesn't name.
-pub data Design { limits: Limits, register_count: Size, safe_heap: CellCount, heap: CellCount }
+pub data Design {
+  limits: Limits,
+  register_count: Size,
+  safe_heap: CellCount,
+  heap: CellCount,
+  safe_queues: QueueSizes,
+}
 
 pub fn describe_design(design: Design) -> Text {
   rate = design.limits.rate
@@ -15,6 +21,8 @@ pub fn describe_design(design: Design) -> Text {
     ("rate limit", "{rate.allocations.with_noun("allocation")} in any {ticks(rate.ticks)}"),
     ("registers", design.register_count.with_commas()),
     ("safe heap", cells(design.safe_heap)),
+    ("safe mark queue", links(design.safe_queues.mark)),
+    ("safe barrier queue", links(design.safe_queues.barrier)),
   ])
 }
 
@@ -79,5 +87,7 @@ fn section(title: Str, rows: [(Str, Text)]) -> Text {
 fn place(tick: Int, line: Int) -> Text { "tick {tick.with_commas()}, line {line}" }
 
 fn cells(count: Int) -> Text { count.with_noun("cell") }
+
+fn links(count: Int) -> Text { count.with_noun("link") }
 
 fn ticks(count: Int) -> Text { count.with_noun("tick") }

@@ -16,7 +16,8 @@ test "each figure is shown under its own label" {
     smallest_reserve_tick: 8123,
   }
 
-  design = Design { limits, register_count: 4, safe_heap: 1450, heap: 1300 }
+  safe_queues = QueueSizes { mark: 1337, barrier: 5 }
+  design = Design { limits, register_count: 4, safe_heap: 1450, heap: 1300, safe_queues }
   expect describe_run(design, run, 999) == """
     Run with 1,300 cells
       ticks                  90,000

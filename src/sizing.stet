@@ -1,4 +1,5 @@
-// Works out a heap size at which a workload that keeps to its limits can't stall.
+// Works out a heap size at which a workload that keeps to its limits can't stall, and queue sizes
+// at which it can't overflow.
 //
 // A collection's snapshot and marking take at most M ticks, and its sweep takes N, the heap's size.
 // A cell that the sweep passes over was live at that collection's snapshot, or was allocated since.
@@ -10,7 +11,7 @@
 //
 // The second comes true at some point in the sweep and then stays true, since the engine sweeps
 // faster than the controller allocates. The heap is sized so that the first lasts until then.
-import ./unit { CellCount, max_cells }
+import ./unit { CellCount, QueueSizes, max_cells }
 
 // At most `allocations` in any `ticks` consecutive ticks. No heap can sustain an allocation in
 // every tick, because the engine frees at most one cell in a tick and none while it's marking.
@@ -34,6 +35,11 @@ pub data Limits { live: CellCount, rate: Rate }
 
 // The most links that marking follows: one from each register, and two from each live cell.
 pub fn max_marking_ticks(live: CellCount, register_count: Size) -> Int { register_count + 2 * live }
+
+// These are enough at any rate and in any heap. README.md says why.
+pub fn safe_queues(live: CellCount, register_count: Size) -> QueueSizes {
+  QueueSizes { mark: register_count + live + live / 3, barrier: min(register_count, live) + 1 }
+}
 
 // Returns none if the heap would need more cells than a link can address.
 pub fn safe_heap(limits: Limits, register_count: Size) -> CellCount? {

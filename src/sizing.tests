@@ -12,6 +12,14 @@ test safe_heap {
   limits(max_cells, max_cells, 1 << 32), 16 => none
 }
 
+test safe_queues {
+  1004, 5                => QueueSizes { mark: 1343, barrier: 6 }
+  2, 16                  => QueueSizes { mark: 18, barrier: 3 }
+  3, 3                   => QueueSizes { mark: 7, barrier: 4 }
+  1, 0                   => QueueSizes { mark: 1, barrier: 1 }
+  max_cells, 0xffff_ffff => QueueSizes { mark: 10_021_590_355, barrier: 4_294_967_296 }
+}
+
 // Counts the allocations of a controller that allocates as early as it may.
 fn greedy_allocations(rate: Rate, ticks: Int) -> Int {
   var count = 0

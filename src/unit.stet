@@ -24,6 +24,9 @@ pub const max_cells = 0xffff_ffff
 
 pub type CellCount = Int where 1 <= it <= max_cells
 
+// A number of links for each queue: how many it holds, or how many it has room for.
+pub data QueueSizes { mark: Int, barrier: Int }
+
 pub type Unit {
   pub readonly capacity: CellCount,
   registers: RegisterFile,

@@ -1,6 +1,6 @@
 import random
 import ./model { random_op }
-import ./sizing { Limits, Rate, max_marking_ticks, safe_heap }
+import ./sizing { Limits, Rate, max_marking_ticks, safe_heap, safe_queues }
 
 const a: Register = 1
 const b: Register = 2
@@ -188,6 +188,11 @@ fn Unit.checked_tick(edit self, op: Op) -> Activity {
   activity
 }
 
+fn Unit.expect_safe_depths(self, live: CellCount, register_count: Size) {
+  safe = safe_queues(live, register_count)
+  expect @mark_queue.size <= safe.mark and @barrier_queue.size <= safe.barrier
+}
+
 // States with the same key have the same futures. It leaves out which color is black, the links of
 // cells that neither port can reach, and the order of the free cells, since the search tries each.
 fn State.key(self) -> List<u8> {
@@ -245,6 +250,7 @@ fn explore(live: CellCount, rate: Rate?, register_count: Size, capacity: CellCou
         if action == :give_way { findings.gives_way = true }
         findings.longest_marking = max(findings.longest_marking, next.marking_ticks)
         expect next.marking_ticks <= max_marking_ticks(live, register_count)
+        next.unit.expect_safe_depths(live, register_count)
 
         key = next.key()
         if not seen.has(key) {
@@ -307,5 +313,6 @@ test "a greedy random workload loses no cell, and never stalls at the safe size"
     }
 
     expect state.marking_ticks <= max_marking_ticks(live, register_count)
+    state.unit.expect_safe_depths(live, register_count)
   }
 }
