@@ -8,7 +8,7 @@ import ./audit { audit, is_first_offense }
 import ./controller { RegisterCount }
 import ./parser
 import ./report { Design }
-import ./simulation { Run }
+import ./simulation { Run, is_stall }
 import ./sizing { Limits, Rate }
 import ./timeline { keeps_to }
 import ./trace { TickRange }
@@ -44,6 +44,7 @@ table Exit    | code: u8 {
   refused     | 2
   stall       | 3
   output_lost | 4
+  overflow    | 5
 }
 
 // Why a run couldn't begin.
@@ -92,23 +93,30 @@ fn choose_design(options: Options, workload: Workload) -> Design fails Refusal {
   }
 
   safe_queues = sizing.safe_queues(live, register_count)
-  Design { limits, register_count, safe_heap, heap: options.heap else safe_heap, safe_queues }
+  heap = options.heap else safe_heap
+  Design { limits, register_count, safe_heap, heap, safe_queues, queues: safe_queues }
 }
 
-fn run_with_trace(workload: Workload, heap: CellCount, last_tick: Int, shown: TickRange) -> Run {
+fn run_with_trace(workload: Workload, design: Design, last_tick: Int, shown: TickRange) -> Run {
   proved require simulation.can_run(workload, last_tick)
-  claim if succeeds { result.is_run_of(workload, heap, last_tick) }
+  claim if succeeds { result.is_run_of(workload, design.heap, last_tick) }
 
   var buffer = trace.heading()
-  run = simulation.run(workload, heap, last_tick, (tick, step, activity, memory) => {
-    if shown.first <= tick <= shown.last {
-      buffer.add(trace.line(workload.register_names, tick, step, activity, memory))
-      if buffer.size >= trace_buffer_bytes or tick == shown.last {
-        io.write_stdout(buffer)
-        buffer.clear()
+  run = simulation.run(
+    workload,
+    design.heap,
+    design.queues,
+    last_tick,
+    (tick, step, activity, memory) => {
+      if shown.first <= tick <= shown.last {
+        buffer.add(trace.line(workload.register_names, tick, step, activity, memory))
+        if buffer.size >= trace_buffer_bytes or tick == shown.last {
+          io.write_stdout(buffer)
+          buffer.clear()
+        }
       }
-    }
-  })
+    },
+  )
 
   io.write_stdout(buffer + "\n")
   run
@@ -119,18 +127,18 @@ fn simulate_and_report(workload: Workload, design: Design, traced: TickRange?) -
   proved require sizing.is_safe_from(design.limits, design.register_count, design.safe_heap)
 
   // No stall is ever reported at the recommended size, or at a larger one.
-  claim before report.describe_verdict(_, stall, _) {
-    design.heap < design.safe_heap or stall is none
+  claim before report.describe_verdict(_, halt, _) {
+    design.heap < design.safe_heap or not is_stall(halt)
   }
 
   claim if succeeds and design.heap >= design.safe_heap { result != :stall }
 
-  // Unless it stalls, the run goes on to the workload's end or to its first offense.
+  // Unless it halts, the run goes on to the workload's end or to its first offense.
   claim before report.describe_run(_, run, _) {
-    if run.stall is none {
+    if run.halt is none {
       workload.ends_by(run.ticks) or not keeps_to(workload, design.limits, run.ticks + 1)
     } else {
-      design.heap < design.safe_heap
+      design.heap < design.safe_heap or not is_stall(run.halt)
     }
   }
 
@@ -140,9 +148,9 @@ fn simulate_and_report(workload: Workload, design: Design, traced: TickRange?) -
     fails and run_with_trace never called and report.describe_verdict never called
   }
 
-  // "OK" is the verdict with no stall and no offense, and it always follows a tick that was run.
-  claim before report.describe_verdict(_, stall, offense) {
-    if stall is none and offense is none {
+  // "OK" is the verdict with no halt and no offense, and it always follows a tick that was run.
+  claim before report.describe_verdict(_, halt, offense) {
+    if halt is none and offense is none {
       last report.describe_run(_, run, _) returned _ and run.ticks >= 1
     }
   }
@@ -169,20 +177,25 @@ fn simulate_and_report(workload: Workload, design: Design, traced: TickRange?) -
   whole = audit(workload, design.limits)
   last_tick = if whole.offense is some(offense) { offense.tick - 1 } else { Int.max_value() }
   run = if traced is some(shown) {
-    run_with_trace(workload, design.heap, last_tick, shown)
+    run_with_trace(workload, design, last_tick, shown)
   } else {
-    simulation.run(workload, design.heap, last_tick, (_, _, _, _) => {})
+    simulation.run(workload, design.heap, design.queues, last_tick, (_, _, _, _) => {})
   }
 
-  most_live = if run.stall is none {
+  most_live = if run.halt is none {
     whole.most_live
   } else {
     audit(workload, design.limits, last_tick: run.ticks).most_live
   }
 
   io.write_stdout(report.describe_run(design, run, most_live))
-  io.write_stdout(report.describe_verdict(design, run.stall, whole.offense))
-  if whole.offense is not none { :offense } else if run.stall is not none { :stall } else { :clean }
+  io.write_stdout(report.describe_verdict(design, run.halt, whole.offense))
+  if whole.offense is not none { return :offense }
+  halt = run.halt else return :clean
+  match halt.cause {
+    :stall => :stall
+    :overflow(_) => :overflow
+  }
 }
 
 fn complain(exit: Exit, message: Str) -> u8 {

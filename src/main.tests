@@ -51,8 +51,8 @@ test "a workload within its limits gets the whole report" with scenarios {
       most live              3 cells
       collections begun      10
       longest marking        0 ticks, of 7 allowed for
-      deepest mark queue     0 links
-      deepest barrier queue  0 links
+      deepest mark queue     0 links, of 5
+      deepest barrier queue  0 links, of 2
       port conflicts         5
         store while marking  0
         load while marking   0
@@ -156,8 +156,8 @@ test "an offense in the first tick is reported, though no tick is run" with scen
       most live              0 cells
       collections begun      0
       longest marking        0 ticks, of 21 allowed for
-      deepest mark queue     0 links
-      deepest barrier queue  0 links
+      deepest mark queue     0 links, of 14
+      deepest barrier queue  0 links, of 2
       port conflicts         0
         store while marking  0
         load while marking   0
@@ -192,8 +192,8 @@ test "the heap is sized for the registers that are declared" with scenarios {
       most live              2 cells
       collections begun      3
       longest marking        2 ticks, of 36 allowed for
-      deepest mark queue     2 links
-      deepest barrier queue  0 links
+      deepest mark queue     2 links, of 29
+      deepest barrier queue  0 links, of 11
       port conflicts         0
         store while marking  0
         load while marking   0
@@ -233,8 +233,8 @@ test "--registers takes the place of the line, and a workload may use them all" 
       most live              10 cells
       collections begun      16
       longest marking        36 ticks, of 36 allowed for
-      deepest mark queue     17 links
-      deepest barrier queue  0 links
+      deepest mark queue     17 links, of 29
+      deepest barrier queue  0 links, of 11
       port conflicts         2
         store while marking  0
         load while marking   0
@@ -274,8 +274,8 @@ test "a billion registers change only what's allowed for" with scenarios {
       most live              2 cells
       collections begun      1
       longest marking        0 ticks, of 1,000,000,004 allowed for
-      deepest mark queue     0 links
-      deepest barrier queue  0 links
+      deepest mark queue     0 links, of 1,000,000,002
+      deepest barrier queue  0 links, of 3
       port conflicts         0
         store while marking  0
         load while marking   0

@@ -1,10 +1,10 @@
 // Words the outcome of a run for the designer.
 import ./audit { Offense }
-import ./simulation { Run, Stall }
+import ./simulation { Halt, Run }
 import ./sizing { Limits, max_marking_ticks }
 import ./unit { CellCount, QueueSizes }
 
-// `heap` is the size that was run, and `safe_heap` is the one that's recommended.
+// `heap` and `queues` are the sizes in use, and the safe ones are those that are recommended.
 // `register_count` includes any registers that the workload doesn't name.
 pub data Design {
   limits: Limits,
@@ -12,6 +12,7 @@ pub data Design {
   safe_heap: CellCount,
   heap: CellCount,
   safe_queues: QueueSizes,
+  queues: QueueSizes,
 }
 
 pub fn describe_design(design: Design) -> Text {
@@ -41,8 +42,8 @@ pub fn describe_run(design: Design, run: Run, most_live: Int) -> Text {
       "longest marking",
       "{ticks(run.longest_marking)}, of {marking_bound.with_commas()} allowed for",
     ),
-    ("deepest mark queue", run.deepest_mark_queue.with_noun("link")),
-    ("deepest barrier queue", run.deepest_barrier_queue.with_noun("link")),
+    ("deepest mark queue", depth(run.deepest_mark_queue, design.queues.mark)),
+    ("deepest barrier queue", depth(run.deepest_barrier_queue, design.queues.barrier)),
     ("port conflicts", conflicts.total().with_commas()),
     ("  store while marking", conflicts.stores_while_marking.with_commas()),
     ("  load while marking", conflicts.loads_while_marking.with_commas()),
@@ -51,19 +52,33 @@ pub fn describe_run(design: Design, run: Run, most_live: Int) -> Text {
   ])
 }
 
-pub fn describe_verdict(design: Design, stall: Stall?, offense: Offense?) -> Text {
+pub fn describe_verdict(design: Design, halt: Halt?, offense: Offense?) -> Text {
   var verdict = ""
-  if stall is some(found) {
-    verdict.add("STALL at {place(found.tick, found.line)}: no cell is free. ")
-    verdict.add("The safe heap is {cells(design.safe_heap)}.\n")
-  }
-
+  if halt is some(found) { verdict.add(describe_halt(found, design)) }
   if offense is some(found) { verdict.add("{describe_offense(found, design.limits)}\n") }
   if verdict.is_empty() {
     "OK: the workload kept to its limits, and never stalled.\n"
   } else {
     verdict
   }
+}
+
+fn describe_halt(halt: Halt, design: Design) -> Text {
+  at = place(halt.tick, halt.line)
+  match halt.cause {
+    :stall => "STALL at {at}: no cell is free. The safe heap is {cells(design.safe_heap)}.\n"
+    :overflow(needed) => {
+      (room, safe) = (design.queues, design.safe_queues)
+      describe_overflow(at, "mark", needed.mark, room.mark, safe.mark)
+        + describe_overflow(at, "barrier", needed.barrier, room.barrier, safe.barrier)
+    }
+  }
+}
+
+// Returns nothing for a queue that has room.
+fn describe_overflow(at: Str, queue: Str, needed: Int, room: Int, safe: Int) -> Text {
+  if needed <= room { return "" }
+  "OVERFLOW at {at}: the {queue} queue needs {links(needed)}. Its safe size is {links(safe)}.\n"
 }
 
 fn describe_offense(offense: Offense, limits: Limits) -> Text {
@@ -85,6 +100,8 @@ fn section(title: Str, rows: [(Str, Text)]) -> Text {
 }
 
 fn place(tick: Int, line: Int) -> Text { "tick {tick.with_commas()}, line {line}" }
+
+fn depth(deepest: Int, room: Int) -> Text { "{links(deepest)}, of {room.with_commas()}" }
 
 fn cells(count: Int) -> Text { count.with_noun("cell") }
 

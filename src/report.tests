@@ -1,8 +1,16 @@
 import ./simulation { Conflicts }
 import ./sizing { Rate }
 
+const design = Design {
+  limits: Limits { live: 1000, rate: Rate { allocations: 2, ticks: 30 } },
+  register_count: 4,
+  safe_heap: 1450,
+  heap: 1300,
+  safe_queues: QueueSizes { mark: 1337, barrier: 5 },
+  queues: QueueSizes { mark: 1100, barrier: 2 },
+}
+
 test "each figure is shown under its own label" {
-  limits = Limits { live: 1000, rate: Rate { allocations: 2, ticks: 30 } }
   run = Run {
     ticks: 90_000,
     allocations: 5000,
@@ -16,8 +24,6 @@ test "each figure is shown under its own label" {
     smallest_reserve_tick: 8123,
   }
 
-  safe_queues = QueueSizes { mark: 1337, barrier: 5 }
-  design = Design { limits, register_count: 4, safe_heap: 1450, heap: 1300, safe_queues }
   expect describe_run(design, run, 999) == """
     Run with 1,300 cells
       ticks                  90,000
@@ -26,8 +32,8 @@ test "each figure is shown under its own label" {
       most live              999 cells
       collections begun      21
       longest marking        1,500 ticks, of 2,004 allowed for
-      deepest mark queue     12 links
-      deepest barrier queue  1 link
+      deepest mark queue     12 links, of 1,100
+      deepest barrier queue  1 link, of 2
       port conflicts         17
         store while marking  3
         load while marking   5
@@ -36,4 +42,18 @@ test "each figure is shown under its own label" {
 
 
     """
+}
+
+fn overflow_verdict(mark: Int, barrier: Int) -> Text {
+  halt = Halt { tick: 2500, line: 7, cause: :overflow(QueueSizes { mark, barrier }) }
+  describe_verdict(design, halt, none)
+}
+
+test "each queue that overflows gets a line, and one that's only full doesn't" {
+  at = "OVERFLOW at tick 2,500, line 7"
+  mark = "{at}: the mark queue needs 1,102 links. Its safe size is 1,337 links.\n"
+  barrier = "{at}: the barrier queue needs 3 links. Its safe size is 5 links.\n"
+  expect overflow_verdict(1102, 2) == mark
+  expect overflow_verdict(1100, 3) == barrier
+  expect overflow_verdict(1102, 3) == mark + barrier
 }

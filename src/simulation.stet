@@ -5,7 +5,7 @@ import ./controller { Op, nil }
 import ./graph { Graph }
 import ./sizing { Limits }
 import ./timeline { allocations_by, keeps_to, live_at, memory_at, op_at }
-import ./unit { Activity, CellCount, Collection, History, Unit }
+import ./unit { Activity, CellCount, Collection, History, QueueSizes, Unit }
 import ./workload { Cursor, Step, Workload }
 
 // The ticks in which both ports accessed the same cell.
@@ -19,8 +19,14 @@ pub fn Conflicts.total(self) -> Int {
   @stores_while_marking + @loads_while_marking + @while_sweeping
 }
 
-// The tick in which an allocation found no free cell.
-pub data Stall { tick: Int, line: Int }
+pub type Cause =
+  | stall                         // An allocation found no free cell.
+  | overflow(needed: QueueSizes)  // The tick would have ended with these depths.
+
+// The first tick that couldn't be run, and the controller's line in it.
+pub data Halt { tick: Int, line: Int, cause: Cause }
+
+pub spec fn is_stall(halt: Halt?) -> Bool { halt is some(found) and found.cause is :stall }
 
 // Depths and reserves are measured at the end of each tick.
 pub data Run {
@@ -35,17 +41,17 @@ pub data Run {
   smallest_reserve: Int,
   // The first tick that left so small a reserve, or 0 if nothing was allocated.
   smallest_reserve_tick: Int = 0,
-  stall: Stall? = none,
+  halt: Halt? = none,
 }
 
 // A workload that keeps to its limits never stalls in a heap that's safe for them, and nothing but
-// a stall ends a run early.
+// a stall or an overflow ends a run early.
 pub spec fn Run.is_run_of(self, workload: Workload, capacity: Int, last_tick: Int) -> Bool {
-  if @stall is none {
+  if @halt is none {
     return @ticks == max(last_tick, 0) or workload.ends_by(@ticks)
   }
 
-  every limits: Limits {
+  not is_stall(@halt) or every limits: Limits {
     not sizing.is_safe(limits, workload.register_names.size, capacity)
       or not keeps_to(workload, limits, last_tick)
   }
@@ -65,7 +71,7 @@ pub proof fn recommended_heap_never_stalls(
   require outcome.is_run_of(workload, capacity, last_tick)
   claim if sizing.safe_heap(limits, register_count) is some(recommended)
       and capacity >= recommended {
-    outcome.stall is none
+    not is_stall(outcome.halt)
   }
 }
 
@@ -74,11 +80,12 @@ pub spec fn can_run(workload: Workload, last_tick: Int) -> Bool {
     and every tick in 1..=last_tick { not timeline.goes_through_nil(workload, tick) }
 }
 
-// Runs until the workload ends or stalls, or `last_tick` has passed. `observe` is called at the end
-// of each tick.
+// Runs until the workload ends, stalls or overflows a queue, or `last_tick` has passed. `observe`
+// is called at the end of each tick that's run.
 pub inline fn run<E>(
   workload: Workload,
   capacity: CellCount,
+  queues: QueueSizes,
   last_tick: Int,
   observe: fn(Int, Step, Activity, Unit) fails E,
 ) -> Run fails E {
@@ -91,7 +98,7 @@ pub inline fn run<E>(
   proof has_run_nothing(memory, workload)
   while cursor.next(workload) is some(step) {
     invariant cursor.is_in(workload) and totals.ticks == cursor.elapsed(workload)
-    invariant 0 <= totals.ticks <= max(last_tick, 0) and totals.stall is none
+    invariant 0 <= totals.ticks <= max(last_tick, 0) and totals.halt is none
 
     for done in 0..step.ticks {
       invariant totals.ticks + step.ticks - done == cursor.elapsed(workload)
@@ -103,7 +110,7 @@ pub inline fn run<E>(
       prove op_at(workload, totals.ticks + 1) == step.op
       if memory.would_stall(step.op) {
         proof only_an_offense_stalls(memory, workload, totals.ticks, last_tick)
-        totals.stall = Stall { tick: totals.ticks + 1, line: step.line }
+        totals.halt = Halt { tick: totals.ticks + 1, line: step.line, cause: :stall }
         return totals
       }
 
@@ -111,6 +118,14 @@ pub inline fn run<E>(
       proof agrees_with_audit(memory, workload, totals.ticks)
       activity = memory.tick(step.op)
       proof has_run_one_more(before, memory, activity, workload, totals.ticks)
+
+      // A tick's depths are found by trying it. If they don't fit, nothing of it is kept or shown.
+      depths = memory.depths()
+      if not depths.fit_in(queues) {
+        totals.halt = Halt { tick: totals.ticks + 1, line: step.line, cause: :overflow(depths) }
+        return totals
+      }
+
       totals.ticks += 1
       totals.record_engine(activity, memory, edit snapshot_tick)
       totals.record_controller(step.op, activity, memory)

@@ -3,8 +3,15 @@ import ./model { random_steps, workload_of }
 import ./parser
 import ./plain_unit { PlainUnit, Tick }
 
-fn run_text(text: Str, capacity: CellCount, last_tick: Int = 1_000_000) -> Run {
-  run(parser.parse(text), capacity, last_tick, (_, _, _, _) => {})
+const roomy = QueueSizes { mark: 1000, barrier: 1000 }
+
+fn run_text(
+  text: Str,
+  capacity: CellCount,
+  last_tick: Int = 1_000_000,
+  queues: QueueSizes = roomy,
+) -> Run {
+  run(parser.parse(text), capacity, queues, last_tick, (_, _, _, _) => {})
 }
 
 // The comments give the tick, and what the engine does in a heap of four cells.
@@ -39,14 +46,15 @@ test "the figures are those of a run that was worked by hand" {
 
 test "a run stops at the first allocation that finds no cell" {
   stalled = run_text(worked_by_hand, 2)
-  expect stalled.stall == Stall { tick: 3, line: 3 }
+  expect stalled.halt == Halt { tick: 3, line: 3, cause: :stall }
   expect stalled.ticks == 2 and stalled.smallest_reserve == 0
 }
 
 test "a cell that's freed in one tick can be allocated in the next, and no sooner" {
   // Ticks 1 and 2 are the first collection, 3 is a snapshot and 4 frees the cell.
-  expect run_text("a = new\na = nil\nwait 1\na = new", 1).stall == Stall { tick: 4, line: 4 }
-  expect run_text("a = new\na = nil\nwait 2\na = new", 1).stall is none
+  expect run_text("a = new\na = nil\nwait 1\na = new", 1).halt
+    == Halt { tick: 4, line: 4, cause: :stall }
+  expect run_text("a = new\na = nil\nwait 2\na = new", 1).halt is none
 }
 
 test "a run stops after its last tick, even in a wait" {
@@ -54,8 +62,22 @@ test "a run stops after its last tick, even in a wait" {
   expect run_text(worked_by_hand, 4, last_tick).ticks == last_tick
 }
 
+test "a full queue is fine, and a run stops before the first tick that would overflow one" {
+  expect run_text(worked_by_hand, 4, queues: QueueSizes { mark: 2, barrier: 2 })
+    == run_text(worked_by_hand, 4)
+
+  (queues, tick, line, needed) = each(
+    (QueueSizes { mark: 1, barrier: 2 }, 6, 5, QueueSizes { mark: 2, barrier: 0 }),
+    (QueueSizes { mark: 2, barrier: 1 }, 7, 6, QueueSizes { mark: 1, barrier: 2 }),
+  )
+
+  halt = Halt { tick, line, cause: :overflow(needed) }
+  expect run_text(worked_by_hand, 4, queues: queues)
+    == Run { ..run_text(worked_by_hand, 4, tick - 1), halt }
+}
+
 // Works each figure out from the whole list of ticks.
-fn recount(ticks: [Tick], capacity: CellCount, stall: Stall?) -> Run {
+fn recount(ticks: [Tick], capacity: CellCount, halt: Halt?) -> Run {
   shared = ticks
     .filter(tick => tick.activity.engine_cell != nil)
     .filter(tick => tick.activity.controller_cell == tick.activity.engine_cell)
@@ -77,7 +99,7 @@ fn recount(ticks: [Tick], capacity: CellCount, stall: Stall?) -> Run {
     },
     smallest_reserve,
     smallest_reserve_tick: lowest_at.map(index => index + 1) else 0,
-    stall,
+    halt,
   }
 }
 
@@ -85,12 +107,19 @@ fn plain_run(
   steps: [Step],
   register_count: Size,
   capacity: CellCount,
+  queues: QueueSizes,
   last_tick: Int,
-) -> (List<Tick>, Stall?) {
+) -> (List<Tick>, Halt?) {
   var unit = PlainUnit(capacity, register_count), ticks = List<Tick>()
   for step in steps {
     for _ in 0..min(step.ticks, last_tick - ticks.size) {
-      tick = unit.tick(step.op) else return (ticks, Stall { tick: ticks.size + 1, line: step.line })
+      stall = Halt { tick: ticks.size + 1, line: step.line, cause: :stall }
+      tick = unit.tick(step.op) else return (ticks, stall)
+      if tick.mark_depth > queues.mark or tick.barrier_depth > queues.barrier {
+        needed = QueueSizes { mark: tick.mark_depth, barrier: tick.barrier_depth }
+        return (ticks, Halt { ..stall, cause: :overflow(needed) })
+      }
+
       ticks.push(tick)
     }
   }
@@ -99,14 +128,14 @@ fn plain_run(
 }
 
 // Runs a drawn workload in a drawn heap, and compares each tick and each figure with a plain run's.
-fn checked_run(seed: u64) -> Run {
+fn checked_run(seed: u64, queues: QueueSizes = roomy) -> Run {
   var rng = random.new(seed), seen = List<Tick>()
   register_count = rng.between(1, 5)
   steps = random_steps(edit rng, register_count, rng.below(300))
   capacity: CellCount = rng.between(1, 40)
   last_tick = if rng.chance(0.2) { rng.below(200) } else { Int.max_value() }
   workload = workload_of(steps, register_count)
-  figures = run(workload, capacity, last_tick, (number, step, activity, memory) => {
+  figures = run(workload, capacity, queues, last_tick, (number, step, activity, memory) => {
     seen.push(Tick {
       op: step.op,
       activity,
@@ -118,9 +147,9 @@ fn checked_run(seed: u64) -> Run {
     expect number == seen.size
   })
 
-  (ticks, stall) = plain_run(steps, register_count, capacity, last_tick)
+  (ticks, halt) = plain_run(steps, register_count, capacity, queues, last_tick)
   expect seen == ticks
-  expect figures == recount(ticks, capacity, stall)
+  expect figures == recount(ticks, capacity, halt)
   figures
 }
 
@@ -135,6 +164,19 @@ test "the drawn workloads have every kind of conflict, deep queues and stalls" {
   expect runs.any(drawn => drawn.conflicts.while_sweeping > 1)
   expect runs.any(drawn => drawn.deepest_mark_queue > 5)
   expect runs.any(drawn => drawn.deepest_barrier_queue > 2)
-  expect runs.any(drawn => drawn.stall is not none)
-  expect runs.any(drawn => drawn.stall is none and drawn.collections > 5)
+  expect runs.any(drawn => drawn.halt?.cause == Cause.stall)
+  expect runs.any(drawn => drawn.halt is none and drawn.collections > 5)
+}
+
+test "small queues overflow just where a plain unit's would" (seed: u64) {
+  _ = checked_run(seed, QueueSizes { mark: each(1, 3, 6), barrier: each(1, 2) })
+}
+
+test "the drawn workloads overflow each queue, and also fill both and carry on" {
+  runs = List.filled_by(100, seed => checked_run(u64(seed), QueueSizes { mark: 6, barrier: 2 }))
+  expect runs.any(drawn => drawn.halt?.cause is some(:overflow(needed)) and needed.mark > 6)
+  expect runs.any(drawn => drawn.halt?.cause is some(:overflow(needed)) and needed.barrier > 2)
+  expect runs.any(drawn => {
+    drawn.halt is none and drawn.deepest_mark_queue == 6 and drawn.deepest_barrier_queue == 2
+  })
 }

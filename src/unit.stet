@@ -27,6 +27,10 @@ pub type CellCount = Int where 1 <= it <= max_cells
 // A number of links for each queue: how many it holds, or how many it has room for.
 pub data QueueSizes { mark: Int, barrier: Int }
 
+pub inline fn QueueSizes.fit_in(self, room: QueueSizes) -> Bool {
+  @mark <= room.mark and @barrier <= room.barrier
+}
+
 pub type Unit {
   pub readonly capacity: CellCount,
   registers: RegisterFile,
@@ -79,6 +83,11 @@ pub fn Unit.reserve(self) -> Int {
   claim if @is_well_formed() { result == @free_count() } by { counts_free_cells(self) }
 
   @capacity + 1 - @cells.end() + @freed.size
+}
+
+// The queues here take every link that they're given. It's the run that holds them to their sizes.
+pub inline fn Unit.depths(self) -> QueueSizes {
+  QueueSizes { mark: @mark_queue.size, barrier: @barrier_queue.size }
 }
 
 pub fn Unit.would_stall(self, op: Op) -> Bool {

@@ -22,7 +22,7 @@ compare() {
     { echo "failed, or took over $seconds s, with many registers and --heap $1: $2"; exit 1; }
 
   for names in few many; do
-    grep -v -e registers -e '^  safe ' $names.out | sed 's/, of .* allowed for//' > $names.run
+    grep -v -e registers -e '^  safe ' $names.out | sed 's/, of .*//' > $names.run
   done
 
   diff few.run many.run
