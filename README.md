@@ -1,16 +1,17 @@
 # nostall
 
-A cycle-by-cycle simulator of an invented memory that collects its own garbage through a second port. Give it a workload, with limits on live data and allocation rate. It calculates a heap size at which allocation never waits, runs the workload in that heap, and reports queue depths, port conflicts and the smallest free reserve. A workload that exceeds its limits is reported at the first tick in which it does.
+A cycle-by-cycle simulator of an invented memory that collects its own garbage through a second port. Give it a workload, with limits on live data and allocation rate. It calculates a heap size at which allocation never waits and queue sizes that never overflow, runs the workload with those, and reports queue depths, port conflicts and the smallest free reserve. A workload that exceeds its limits is reported at the first tick in which it does.
 
     stet build                                      # writes tmp/main
     tmp/main examples/motion.load                   # a motion controller, within its limits
     tmp/main examples/leak.load                     # exceeds its live limit at tick 4,952
     tmp/main examples/dense.load --heap 2900        # stalls, in less than its safe heap
+    tmp/main examples/motion.load --mark-queue 23   # overflows, in less than its safe queue
     tmp/main examples/conflict.load --trace 8-11    # both ports touch one cell
     tmp/main --live 5000 --rate 8/200 examples/motion.load    # tries other limits
     tmp/main --registers 16 examples/motion.load              # sizes for 16 registers
 
-It exits with 0 after a clean run, 1 if the workload exceeded a limit or went through nil, 2 if the run couldn't begin, 3 after a stall and 4 if output was lost. A workload that lasts for no ticks gets its safe heap but no verdict, and exits with 2.
+It exits with 0 after a clean run, 1 if the workload exceeded a limit or went through nil, 2 if the run couldn't begin, 3 after a stall, 4 if output was lost and 5 after a queue overflowed. A workload that lasts for no ticks gets its safe sizes but no verdict, and exits with 2.
 
 ## Workloads
 A workload is the controller's program, in a file or on standard input. Each record is a cell with two links. Any name is a register, which starts as nil. Put spaces between words, and `#` before a comment.
@@ -60,6 +61,8 @@ Both queues are empty when a snapshot is taken. Only the cells that were live th
 **The mark queue** gets at most R links from the snapshot. Marking a cell from this queue takes one link out and puts two in, which gains one link for one cell. The barrier can do better: a store marks one cell, its two links lead to two more, and those put four links in the mark queue and take none out. That gains four links for three cells, and nothing gains more, so L cells add at most L + floor(L / 3).
 
 **The barrier queue** grows only by a store into a white cell, which puts two links in. The engine takes one out in every tick that begins with any there. So from empty, the first such store leaves two links, and each further one gains one. Each uses up a white cell that a register holds, and there are at most min(R, L) of those. The controller can load another, but that takes a tick, in which a link leaves.
+
+`--mark-queue LINKS` and `--barrier-queue LINKS` run with another size. The run then ends just before the first tick that would leave more links in a queue than its size, and the verdict says how many that tick needs.
 
 ## What's proved and what's tested
 The claims judge a workload on an ideal memory that has no collector and never reuses a cell. src/timeline.stet says what it means to keep to the limits there, and src/graph.stet which cells are live.

@@ -1,6 +1,6 @@
 // nostall [WORKLOAD]
 //
-// Sizes a heap for a workload's limits, runs the workload in it, and reports what happened.
+// Sizes a heap and queues for a workload's limits, runs the workload, and reports what happened.
 import cli
 import io
 import system
@@ -12,21 +12,25 @@ import ./simulation { Run, is_stall }
 import ./sizing { Limits, Rate }
 import ./timeline { keeps_to }
 import ./trace { TickRange }
-import ./unit { CellCount, max_cells }
+import ./unit { CellCount, QueueSizes, max_cells }
 import ./workload { Workload }
 
 const trace_buffer_bytes = 1 << 16
 
-// Sizes the heap of a two-port collecting memory, and runs a workload in it tick by tick. It reads
-// standard input if no workload is named.
+type LinkCount = Int where 1 <= it <= 1_000_000_000_000
+
+// Sizes the heap and queues of a two-port collecting memory, and runs a workload in it tick by
+// tick. It reads standard input if no workload is named.
 data Options {
   workload: cli.File?,
   live: CellCount?,  // the most live cells, in place of the workload's own limit
   rate: Rate?,       // at most A allocations in any W ticks, in place of the workload's own limit
   // how many registers the controller has, in place of the workload's own count
   registers: RegisterCount?,
-  heap: CellCount?,   // run with this many cells, in place of the safe size
-  trace: TickRange?,  // show what both ports do in these ticks
+  heap: CellCount?,           // run with this many cells, in place of the safe size
+  mark_queue: LinkCount?,     // give the mark queue this many links, in place of the safe size
+  barrier_queue: LinkCount?,  // give the barrier queue this many links, in place of the safe size
+  trace: TickRange?,          // show what both ports do in these ticks
 }
 
 Options is cli.Cli {
@@ -35,6 +39,8 @@ Options is cli.Cli {
   rate as "--rate A/W",
   registers as "--registers COUNT",
   heap as "--heap CELLS",
+  mark_queue as "--mark-queue LINKS",
+  barrier_queue as "--barrier-queue LINKS",
   trace as "--trace FIRST-LAST"
 }
 
@@ -93,8 +99,13 @@ fn choose_design(options: Options, workload: Workload) -> Design fails Refusal {
   }
 
   safe_queues = sizing.safe_queues(live, register_count)
+  queues = QueueSizes {
+    mark: options.mark_queue else safe_queues.mark,
+    barrier: options.barrier_queue else safe_queues.barrier,
+  }
+
   heap = options.heap else safe_heap
-  Design { limits, register_count, safe_heap, heap, safe_queues, queues: safe_queues }
+  Design { limits, register_count, safe_heap, heap, safe_queues, queues }
 }
 
 fn run_with_trace(workload: Workload, design: Design, last_tick: Int, shown: TickRange) -> Run {

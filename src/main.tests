@@ -425,7 +425,7 @@ test "the printed figures are those of the printed ticks" (seed: u64) with scena
   })
 }
 
-// The lines of a report that don't depend on the register count.
+// The lines of a report that don't depend on the register count, or on room that isn't used.
 fn lines_of_the_run(report: Str) -> List<Text> {
   report.lines()
     .filter(line => not line.starts_with("  registers") and not line.starts_with("  safe "))
@@ -447,6 +447,253 @@ test "registers that aren't named change nothing in a given heap" (seed: u64) wi
   })
 }
 
+fn expect_report(arguments: Str, input: Str, exit_code: Int, stdout: Text) {
+  with_tool(() => {
+    expect run_command(arguments, input: input) == CommandResult { exit_code, stdout }
+  })
+}
+
+// A store in the tick of a snapshot sends two cells through the barrier, each with two links.
+const fills_the_mark_queue = """
+  live 3
+  rate 3/20
+  a = new
+  b = new a a
+  a.left = b
+  a.right = b
+  c = new a b
+  wait 5
+  c.left = nil
+  wait 10
+  """
+
+test "a workload can fill the safe mark queue" with scenarios {
+  expected = """
+    Design
+      live limit             3 cells
+      rate limit             3 allocations in any 20 ticks
+      registers              3
+      safe heap              9 cells
+      safe mark queue        7 links
+      safe barrier queue     4 links
+
+        tick  line  controller                 cell  engine           marks barrier   free
+          11     9  c.left = nil                  3  snapshot             3       2      6
+          12    10  wait                          -  mark 1               5       1      6
+          13    10  wait                          -  mark 2               7       0      6
+          14    10  wait                          -  skip 1               6       0      6
+
+    Run with 9 cells
+      ticks                  21
+      allocated              3 cells
+      freed                  0 cells
+      most live              3 cells
+      collections begun      2
+      longest marking        9 ticks, of 9 allowed for
+      deepest mark queue     7 links, of 7
+      deepest barrier queue  2 links, of 4
+      port conflicts         0
+        store while marking  0
+        load while marking   0
+        while sweeping       0
+      smallest free reserve  6 cells, at tick 5
+
+    OK: the workload kept to its limits, and never stalled.
+
+    """
+
+  expect_report("--trace 11-14", fills_the_mark_queue, 0, expected)
+}
+
+test "with a link fewer it overflows, and that tick is in no trace or figure" with scenarios {
+  expected = """
+    Design
+      live limit             3 cells
+      rate limit             3 allocations in any 20 ticks
+      registers              3
+      safe heap              9 cells
+      safe mark queue        7 links
+      safe barrier queue     4 links
+
+        tick  line  controller                 cell  engine           marks barrier   free
+          11     9  c.left = nil                  3  snapshot             3       2      6
+          12    10  wait                          -  mark 1               5       1      6
+
+    Run with 9 cells
+      ticks                  12
+      allocated              3 cells
+      freed                  0 cells
+      most live              3 cells
+      collections begun      2
+      longest marking        1 tick, of 9 allowed for
+      deepest mark queue     5 links, of 6
+      deepest barrier queue  2 links, of 4
+      port conflicts         0
+        store while marking  0
+        load while marking   0
+        while sweeping       0
+      smallest free reserve  6 cells, at tick 5
+
+    OVERFLOW at tick 13, line 10: the mark queue needs 7 links. Its safe size is 7 links.
+
+    """
+
+  expect_report("--mark-queue 6 --trace 11-14", fills_the_mark_queue, 5, expected)
+}
+
+test "both queues can overflow in one tick, and a later offense is still reported" with scenarios {
+  input = "live 4\nrate 4/40\na = new\nb = new a a\nc = new b b\nd = new a a\nb = nil\n"
+    + "wait 4\nc.left = nil\nd.left = nil\nwait 5\nb = new\n"
+  expected = """
+    Design
+      live limit             4 cells
+      rate limit             4 allocations in any 40 ticks
+      registers              4
+      safe heap              12 cells
+      safe mark queue        9 links
+      safe barrier queue     5 links
+
+    Run with 8 cells
+      ticks                  10
+      allocated              4 cells
+      freed                  0 cells
+      most live              4 cells
+      collections begun      2
+      longest marking        0 ticks, of 12 allowed for
+      deepest mark queue     3 links, of 3
+      deepest barrier queue  2 links, of 2
+      port conflicts         0
+        store while marking  0
+        load while marking   0
+        while sweeping       0
+      smallest free reserve  4 cells, at tick 4
+
+    OVERFLOW at tick 11, line 10: the mark queue needs 5 links. Its safe size is 9 links.
+    OVERFLOW at tick 11, line 10: the barrier queue needs 3 links. Its safe size is 5 links.
+    RATE LIMIT EXCEEDED at tick 17, line 12: 5 allocations in 17 ticks.
+
+    """
+
+  expect_report("--heap 8 --mark-queue 3 --barrier-queue 2", input, 1, expected)
+}
+
+test "a snapshot can overflow, and what its tick allocates is never live" with scenarios {
+  input = "live 4\nrate 4/40\na = new\nb = a\nwait 1\nc = new\n"
+  expected = """
+    Design
+      live limit             4 cells
+      rate limit             4 allocations in any 40 ticks
+      registers              3
+      safe heap              8 cells
+      safe mark queue        8 links
+      safe barrier queue     4 links
+
+    Run with 2 cells
+      ticks                  3
+      allocated              1 cell
+      freed                  0 cells
+      most live              1 cell
+      collections begun      1
+      longest marking        0 ticks, of 11 allowed for
+      deepest mark queue     0 links, of 1
+      deepest barrier queue  0 links, of 4
+      port conflicts         0
+        store while marking  0
+        load while marking   0
+        while sweeping       0
+      smallest free reserve  1 cell, at tick 1
+
+    OVERFLOW at tick 4, line 6: the mark queue needs 2 links. Its safe size is 8 links.
+
+    """
+
+  expect_report("--heap 2 --mark-queue 1", input, 5, expected)
+}
+
+test "a tick that stalls can't overflow" with scenarios {
+  input = "live 4\nrate 4/40\na = new\nb = a\nc = new\n"
+  expected = """
+    Design
+      live limit             4 cells
+      rate limit             4 allocations in any 40 ticks
+      registers              3
+      safe heap              8 cells
+      safe mark queue        8 links
+      safe barrier queue     4 links
+
+    Run with 1 cell
+      ticks                  2
+      allocated              1 cell
+      freed                  0 cells
+      most live              1 cell
+      collections begun      1
+      longest marking        0 ticks, of 11 allowed for
+      deepest mark queue     0 links, of 1
+      deepest barrier queue  0 links, of 4
+      port conflicts         0
+        store while marking  0
+        load while marking   0
+        while sweeping       0
+      smallest free reserve  0 cells, at tick 1
+
+    STALL at tick 3, line 5: no cell is free. The safe heap is 8 cells.
+
+    """
+
+  expect_report("--heap 1 --mark-queue 1", input, 3, expected)
+}
+
+test "nor can a tick that offends" with scenarios {
+  input = "live 4\nrate 4/40\na = new\nb = a\nwait 1\nc = new\n"
+  with_tool(() => {
+    expect verdict("--heap 2 --mark-queue 1 --live 1", input: input)
+      == (1, "LIVE LIMIT EXCEEDED at tick 4, line 6: 2 cells are live.\n")
+  })
+}
+
+test "a queue has from 1 to 1000000000000 links" with scenarios {
+  option = each("--mark-queue", "--barrier-queue")
+  with_tool(() => {
+    for size in ["0", "-1", "1000000000001", "many"] {
+      ran = run_command("{option} {size}", input: "live 3\nrate 1/4\nwait 1\n")
+      expect ran.exit_code == 2 and ran.stdout == "" and ran.stderr.contains(option)
+    }
+
+    expect run_command("lists {option} 1").stdout.contains(" 0 links, of 1\n")
+    expect run_command("lists {option} 1000000000000").stdout
+      .contains(" 0 links, of 1,000,000,000,000\n")
+  })
+}
+
+test "the sizes only cut a run short, before the first row that doesn't fit" (seed: u64)
+    with scenarios {
+  var rng = random.new(seed)
+  steps = random_steps(edit rng, 3, rng.below(200))
+  input = "r1 = nil\nr2 = nil\nr3 = nil\n" + steps.map(step => source_line(step)).join("\n")
+  options = "--live {rng.between(3, 30)} --rate 7/8 --heap {rng.between(3, 40)} --trace 1-9999"
+  (mark, barrier) = (rng.between(1, 6), rng.between(1, 3))
+  with_tool(() => {
+    safe = run_command(options, input: input).stdout
+    fixed =
+      run_command("{options} --mark-queue {mark} --barrier-queue {barrier}", input: input).stdout
+    expect not safe.contains("OVERFLOW")
+
+    rows = safe.split_text("\n\n").list()[1].lines()[1..]
+    first =
+      rows.map(line => read_row(line)).find_where(row => row.marks > mark or row.barrier > barrier)
+    if first is some(ticks) {
+      sections = fixed.split_text("\n\n").list()
+      expect sections[1].lines()[1..] == rows[..ticks]
+      expect figure(sections[2], "ticks") == ticks
+      expect figure(sections[2], "most live") == most_live_in(steps, ticks - 3)
+      expect sections[3].starts_with("OVERFLOW at tick {(ticks + 1).with_commas()}, ")
+      expect not sections[3].contains("STALL") and not sections[3].contains("OK")
+    } else {
+      expect lines_of_the_run(fixed) == lines_of_the_run(safe)
+    }
+  })
+}
+
 const motion: [u8] = embed "../examples/motion.load"
 const dense: [u8] = embed "../examples/dense.load"
 const leak: [u8] = embed "../examples/leak.load"
@@ -454,6 +701,7 @@ const leak: [u8] = embed "../examples/leak.load"
 test "the examples end as README.md says" with scenarios {
   with_tool(() => {
     expect verdict("", input: motion.utf8_lossy()).0 == 0
+    expect verdict("--mark-queue 23", input: motion.utf8_lossy()).0 == 5
     expect verdict("--heap 2900", input: dense.utf8_lossy()).0 == 3
     expect verdict("", input: leak.utf8_lossy())
       == (1, "LIVE LIMIT EXCEEDED at tick 4,952, line 7: 101 cells are live.\n")

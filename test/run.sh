@@ -28,6 +28,10 @@ expect_text out 'LIVE LIMIT EXCEEDED at tick 3, line 4'
 expect_exit 3 "$PROGRAM" pair --heap 1
 expect_text out 'STALL at tick 3, line 4'
 
+printf 'live 1\nrate 1/9\na = new\nb = a\nwait 1\n' > shared
+expect_exit 5 "$PROGRAM" shared --heap 1 --mark-queue 1
+expect_text out 'OVERFLOW at tick 3, line 5: the mark queue needs 2 links'
+
 expect_exit 2 "$PROGRAM" missing
 expect_text err 'no such file or folder'
 
@@ -39,4 +43,6 @@ expect_text err 'nothing to run'
 expect_exit 0 "$PROGRAM" --help
 expect_text out usage
 expect_text out '--registers COUNT'
+expect_text out '--mark-queue LINKS'
+expect_text out '--barrier-queue LINKS'
 expect_text out '--trace FIRST-LAST'
