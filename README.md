@@ -4,6 +4,7 @@ A cycle-by-cycle simulator of an invented memory that collects its own garbage t
 
     stet build                                      # writes tmp/main
     tmp/main examples/motion.load                   # a motion controller, within its limits
+    tmp/main examples/motion.load --memory          # counts the unit's bits too
     tmp/main examples/leak.load                     # exceeds its live limit at tick 4,952
     tmp/main examples/dense.load --heap 2900        # stalls, in less than its safe heap
     tmp/main examples/motion.load --mark-queue 23   # overflows, in less than its safe queue
@@ -63,6 +64,9 @@ Both queues are empty when a snapshot is taken. Only the cells that were live th
 **The barrier queue** grows only by a store into a white cell, which puts two links in. The engine takes one out in every tick that begins with any there. So from empty, the first such store leaves two links, and each further one gains one. Each uses up a white cell that a register holds, and there are at most min(R, L) of those. The controller can load another, but that takes a tick, in which a link leaves.
 
 `--mark-queue LINKS` and `--barrier-queue LINKS` run with another size. The run then ends just before the first tick that would leave more links in a queue than its size, and the verdict says how many that tick needs.
+
+### The memory that it takes
+`--memory` counts the unit's bits, at the sizes in use. A link has the fewest bits that tell nil and all of the heap's cells apart, so 255 cells take 8 bits and 256 take 9. A cell is two links and two bits of color. The free list has a link for each cell, each queue has its size in links, and each of the R registers has one. A record's own data isn't counted.
 
 ## What's proved and what's tested
 The claims judge a workload on an ideal memory that has no collector and never reuses a cell. src/timeline.stet says what it means to keep to the limits there, and src/graph.stet which cells are live.

@@ -30,6 +30,7 @@ data Options {
   heap: CellCount?,           // run with this many cells, in place of the safe size
   mark_queue: LinkCount?,     // give the mark queue this many links, in place of the safe size
   barrier_queue: LinkCount?,  // give the barrier queue this many links, in place of the safe size
+  memory: Bool,               // show how many bits the unit takes
   trace: TickRange?,          // show what both ports do in these ticks
 }
 
@@ -133,7 +134,12 @@ fn run_with_trace(workload: Workload, design: Design, last_tick: Int, shown: Tic
   run
 }
 
-fn simulate_and_report(workload: Workload, design: Design, traced: TickRange?) -> Exit {
+fn simulate_and_report(
+  workload: Workload,
+  design: Design,
+  shows_memory: Bool,
+  traced: TickRange?,
+) -> Exit {
   proved require workload.is_valid(), workload.register_names.size <= design.register_count
   proved require sizing.is_safe_from(design.limits, design.register_count, design.safe_heap)
 
@@ -180,6 +186,7 @@ fn simulate_and_report(workload: Workload, design: Design, traced: TickRange?) -
   }
 
   io.write_stdout(report.describe_design(design))
+  if shows_memory { io.write_stdout(report.describe_memory(design)) }
   if workload.has_no_ticks() {
     fail Refusal { message: "nothing to run: the workload lasts for no ticks" }
   }
@@ -217,7 +224,8 @@ fn main() -> u8 {
   options = cli.read<Options>("nostall") catch e { return cli.report(e) }
   {
     workload = read_workload(options.workload)
-    simulate_and_report(workload, choose_design(options, workload), options.trace).code
+    design = choose_design(options, workload)
+    simulate_and_report(workload, design, options.memory, options.trace).code
   } catch failure {
     match failure {
       Refusal(refusal) => complain(:refused, refusal.message)

@@ -694,6 +694,85 @@ test "the sizes only cut a run short, before the first row that doesn't fit" (se
   })
 }
 
+test "the memory comes before the trace, and a workload can fill the safe barrier queue"
+    with scenarios {
+  input = "live 3\nrate 3/20\na = new\nb = new a a\nc = new a a\na.left = a\na.right = a\n"
+    + "wait 5\na.left = nil\nb.left = nil\nc.left = nil\nwait 8\n"
+  expected = """
+    Design
+      live limit             3 cells
+      rate limit             3 allocations in any 20 ticks
+      registers              3
+      safe heap              9 cells
+      safe mark queue        7 links
+      safe barrier queue     4 links
+
+    Memory with 4-bit links
+      heap                   90 bits
+      free list              36 bits
+      mark queue             12 bits
+      barrier queue          16 bits
+      registers              12 bits
+      total                  166 bits
+
+        tick  line  controller                 cell  engine           marks barrier   free
+          11     9  a.left = nil                  1  snapshot             3       2      6
+          12    10  b.left = nil                  2  skip 1               3       3      6
+          13    11  c.left = nil                  3  skip 1               3       4      6
+          14    12  wait                          -  skip 1               3       3      6
+
+    Run with 9 cells
+      ticks                  21
+      allocated              3 cells
+      freed                  0 cells
+      most live              3 cells
+      collections begun      2
+      longest marking        9 ticks, of 9 allowed for
+      deepest mark queue     3 links, of 3
+      deepest barrier queue  4 links, of 4
+      port conflicts         0
+        store while marking  0
+        load while marking   0
+        while sweeping       0
+      smallest free reserve  6 cells, at tick 3
+
+    OK: the workload kept to its limits, and never stalled.
+
+    """
+
+  expect_report("--mark-queue 3 --barrier-queue 4 --memory --trace 11-14", input, 0, expected)
+}
+
+test "a workload with no ticks gets its memory, and other refusals don't" with scenarios {
+  options =
+    "--live 100 --rate 1/4 --registers 16 --heap 256" + " --barrier-queue 1000000000000 --memory"
+  expected = """
+    Design
+      live limit             100 cells
+      rate limit             1 allocation in any 4 ticks
+      registers              16
+      safe heap              347 cells
+      safe mark queue        149 links
+      safe barrier queue     17 links
+
+    Memory with 9-bit links
+      heap                   5,120 bits
+      free list              2,304 bits
+      mark queue             1,341 bits
+      barrier queue          9,000,000,000,000 bits
+      registers              144 bits
+      total                  9,000,000,008,909 bits
+
+
+    """
+
+  with_tool(() => {
+    expect run_command(options) == nothing_to_run(expected)
+    expect run_command("--memory --live 1")
+      == refusal("there's no rate limit: add a line such as 'rate 1/10', or pass --rate")
+  })
+}
+
 const motion: [u8] = embed "../examples/motion.load"
 const dense: [u8] = embed "../examples/dense.load"
 const leak: [u8] = embed "../examples/leak.load"
@@ -705,6 +784,30 @@ test "the examples end as README.md says" with scenarios {
     expect verdict("--heap 2900", input: dense.utf8_lossy()).0 == 3
     expect verdict("", input: leak.utf8_lossy())
       == (1, "LIVE LIMIT EXCEEDED at tick 4,952, line 7: 101 cells are live.\n")
+  })
+}
+
+test "the motion example's queues and memory are those of its safe sizes" with scenarios {
+  sizes = """
+      safe mark queue        1,343 links
+      safe barrier queue     6 links
+
+    Memory with 11-bit links
+      heap                   30,432 bits
+      free list              13,948 bits
+      mark queue             14,773 bits
+      barrier queue          66 bits
+      registers              55 bits
+      total                  59,274 bits
+
+    Run with 1,268 cells
+    """
+
+  with_tool(() => {
+    report = run_command("--memory", input: motion.utf8_lossy()).stdout
+    expect report.contains(sizes)
+    expect report.contains("mark queue     24 links, of 1,343\n")
+    expect report.contains("barrier queue  1 link, of 6\n")
   })
 }
 

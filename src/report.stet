@@ -1,8 +1,10 @@
 // Words the outcome of a run for the designer.
 import ./audit { Offense }
 import ./simulation { Halt, Run }
-import ./sizing { Limits, max_marking_ticks }
+import ./sizing { Limits, link_bits, max_marking_ticks }
 import ./unit { CellCount, QueueSizes }
+
+const color_bits = 2
 
 // `heap` and `queues` are the sizes in use, and the safe ones are those that are recommended.
 // `register_count` includes any registers that the workload doesn't name.
@@ -25,6 +27,23 @@ pub fn describe_design(design: Design) -> Text {
     ("safe mark queue", links(design.safe_queues.mark)),
     ("safe barrier queue", links(design.safe_queues.barrier)),
   ])
+}
+
+pub fn describe_memory(design: Design) -> Text {
+  link = link_bits(design.heap)
+  var parts: List<(Str, Int)> = [
+    ("heap", design.heap * (2 * link + color_bits)),
+    ("free list", design.heap * link),
+    ("mark queue", design.queues.mark * link),
+    ("barrier queue", design.queues.barrier * link),
+    ("registers", design.register_count * link),
+  ]
+
+  parts.push(("total", parts.sum(((_, bits)) => bits)))
+  section(
+    "Memory with {link}-bit links",
+    parts.map(((label, bits)) => (label, bits.with_noun("bit"))),
+  )
 }
 
 pub fn describe_run(design: Design, run: Run, most_live: Int) -> Text {

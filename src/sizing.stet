@@ -41,6 +41,9 @@ pub fn safe_queues(live: CellCount, register_count: Size) -> QueueSizes {
   QueueSizes { mark: register_count + live + live / 3, barrier: min(register_count, live) + 1 }
 }
 
+// The fewest bits that tell nil and all of the cells apart.
+pub fn link_bits(cells: CellCount) -> Int { cells.bit_width() }
+
 // Returns none if the heap would need more cells than a link can address.
 pub fn safe_heap(limits: Limits, register_count: Size) -> CellCount? {
   claim if result is some(cells) { is_safe_from(limits, register_count, cells) }

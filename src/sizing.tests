@@ -20,6 +20,14 @@ test safe_queues {
   max_cells, 0xffff_ffff => QueueSizes { mark: 10_021_590_355, barrier: 4_294_967_296 }
 }
 
+test link_bits {
+  1         => 1
+  2         => 2
+  255       => 8
+  256       => 9
+  max_cells => 32
+}
+
 // Counts the allocations of a controller that allocates as early as it may.
 fn greedy_allocations(rate: Rate, ticks: Int) -> Int {
   var count = 0

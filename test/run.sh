@@ -45,4 +45,5 @@ expect_text out usage
 expect_text out '--registers COUNT'
 expect_text out '--mark-queue LINKS'
 expect_text out '--barrier-queue LINKS'
+expect_text out '--memory'
 expect_text out '--trace FIRST-LAST'
