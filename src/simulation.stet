@@ -120,14 +120,20 @@ pub inline fn run<E>(
       proof has_run_one_more(before, memory, activity, workload, totals.ticks)
 
       // A tick's depths are found by trying it. If they don't fit, nothing of it is kept or shown.
-      depths = memory.depths()
-      if not depths.fit_in(queues) {
-        totals.halt = Halt { tick: totals.ticks + 1, line: step.line, cause: :overflow(depths) }
-        return totals
+      // Most ticks are those of a sweep, which leaves both queues empty.
+      if activity.action is not :sweep | :free {
+        depths = memory.depths()
+        if not depths.fit_in(queues) {
+          totals.halt = Halt { tick: totals.ticks + 1, line: step.line, cause: :overflow(depths) }
+          return totals
+        }
+
+        totals.deepest_mark_queue = max(totals.deepest_mark_queue, depths.mark)
+        totals.deepest_barrier_queue = max(totals.deepest_barrier_queue, depths.barrier)
       }
 
       totals.ticks += 1
-      totals.record_engine(activity, memory, edit snapshot_tick)
+      totals.record_engine(activity, edit snapshot_tick)
       totals.record_controller(step.op, activity, memory)
       observe(totals.ticks, step, activity, memory)
     }
@@ -136,7 +142,7 @@ pub inline fn run<E>(
   totals
 }
 
-inline fn Run.record_engine(edit self, activity: Activity, memory: Unit, edit snapshot_tick: Int) {
+inline fn Run.record_engine(edit self, activity: Activity, edit snapshot_tick: Int) {
   match activity.action {
     :snapshot => {
       @collections += 1
@@ -146,9 +152,6 @@ inline fn Run.record_engine(edit self, activity: Activity, memory: Unit, edit sn
     :sweep => {}
     :free => @freed += 1
   }
-
-  @deepest_mark_queue = max(@deepest_mark_queue, memory.mark_queue.size)
-  @deepest_barrier_queue = max(@deepest_barrier_queue, memory.barrier_queue.size)
 }
 
 inline fn Run.record_controller(edit self, op: Op, activity: Activity, memory: Unit) {

@@ -25,7 +25,7 @@ pub const max_cells = 0xffff_ffff
 pub type CellCount = Int where 1 <= it <= max_cells
 
 // A number of links for each queue: how many it holds, or how many it has room for.
-pub data QueueSizes { mark: Int, barrier: Int }
+pub data QueueSizes { mark: Int, barrier: Int } where mark >= 0 and barrier >= 0
 
 pub inline fn QueueSizes.fit_in(self, room: QueueSizes) -> Bool {
   @mark <= room.mark and @barrier <= room.barrier
