@@ -8,7 +8,7 @@ import ./audit { audit, is_first_offense }
 import ./controller { RegisterCount }
 import ./parser
 import ./report { Design }
-import ./simulation { Run, is_stall }
+import ./simulation { Run, is_overflow, is_stall }
 import ./sizing { Limits, Rate }
 import ./timeline { keeps_to }
 import ./trace { TickRange }
@@ -77,6 +77,12 @@ fn choose_design(options: Options, workload: Workload) -> Design fails Refusal {
       and workload.register_names.size <= result.register_count
   }
 
+  claim if succeeds {
+    sizing.are_safe_queues(result.limits.live, result.register_count, result.safe_queues)
+      and result.queues.mark == (options.mark_queue else result.safe_queues.mark)
+      and result.queues.barrier == (options.barrier_queue else result.safe_queues.barrier)
+  }
+
   live = options.live else workload.live else fail Refusal {
     message: "there's no live limit: add a line such as 'live 100', or pass --live",
   }
@@ -111,7 +117,9 @@ fn choose_design(options: Options, workload: Workload) -> Design fails Refusal {
 
 fn run_with_trace(workload: Workload, design: Design, last_tick: Int, shown: TickRange) -> Run {
   proved require simulation.can_run(workload, last_tick)
-  claim if succeeds { result.is_run_of(workload, design.heap, last_tick) }
+  claim if succeeds {
+    result.is_run_of(workload, design.heap, design.queues, last_tick)
+  }
 
   var buffer = trace.heading()
   run = simulation.run(
@@ -142,6 +150,9 @@ fn simulate_and_report(
 ) -> Exit {
   proved require workload.is_valid(), workload.register_names.size <= design.register_count
   proved require sizing.is_safe_from(design.limits, design.register_count, design.safe_heap)
+  proved require sizing.are_safe_queues(
+    design.limits.live, design.register_count, design.safe_queues,
+  )
 
   // No stall is ever reported at the recommended size, or at a larger one.
   claim before report.describe_verdict(_, halt, _) {
@@ -150,12 +161,21 @@ fn simulate_and_report(
 
   claim if succeeds and design.heap >= design.safe_heap { result != :stall }
 
+  // Nor is an overflow, with the recommended queues or larger ones, in any heap.
+  claim before report.describe_verdict(_, halt, _) {
+    not design.safe_queues.fit_in(design.queues) or not is_overflow(halt)
+  }
+
+  claim if succeeds and design.safe_queues.fit_in(design.queues) { result != :overflow }
+
   // Unless it halts, the run goes on to the workload's end or to its first offense.
   claim before report.describe_run(_, run, _) {
     if run.halt is none {
       workload.ends_by(run.ticks) or not keeps_to(workload, design.limits, run.ticks + 1)
+    } else if is_stall(run.halt) {
+      design.heap < design.safe_heap
     } else {
-      design.heap < design.safe_heap or not is_stall(run.halt)
+      not design.safe_queues.fit_in(design.queues)
     }
   }
 

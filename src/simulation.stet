@@ -28,6 +28,8 @@ pub data Halt { tick: Int, line: Int, cause: Cause }
 
 pub spec fn is_stall(halt: Halt?) -> Bool { halt is some(found) and found.cause is :stall }
 
+pub spec fn is_overflow(halt: Halt?) -> Bool { halt is some(found) and found.cause is :overflow(_) }
+
 // Depths and reserves are measured at the end of each tick.
 pub data Run {
   ticks: Int = 0,
@@ -44,16 +46,25 @@ pub data Run {
   halt: Halt? = none,
 }
 
-// A workload that keeps to its limits never stalls in a heap that's safe for them, and nothing but
-// a stall or an overflow ends a run early.
-pub spec fn Run.is_run_of(self, workload: Workload, capacity: Int, last_tick: Int) -> Bool {
-  if @halt is none {
-    return @ticks == max(last_tick, 0) or workload.ends_by(@ticks)
-  }
-
-  not is_stall(@halt) or every limits: Limits {
-    not sizing.is_safe(limits, workload.register_names.size, capacity)
-      or not keeps_to(workload, limits, last_tick)
+// A workload that keeps to its limits never stalls in a heap that's safe for them, or overflows
+// queues that are. Nothing else ends a run early.
+pub spec fn Run.is_run_of(
+  self,
+  workload: Workload,
+  capacity: Int,
+  queues: QueueSizes,
+  last_tick: Int,
+) -> Bool {
+  halt = @halt else return @ticks == max(last_tick, 0) or workload.ends_by(@ticks)
+  match halt.cause {
+    :stall => every limits: Limits {
+      not sizing.is_safe(limits, workload.register_names.size, capacity)
+        or not keeps_to(workload, limits, last_tick)
+    }
+    :overflow(_) => every limits: Limits {
+      not sizing.are_safe_queues(limits.live, workload.register_names.size, queues)
+        or not keeps_to(workload, limits, last_tick)
+    }
   }
 }
 
@@ -63,15 +74,33 @@ pub proof fn recommended_heap_never_stalls(
   limits: Limits,
   register_count: Size,
   capacity: CellCount,
+  queues: QueueSizes,
   workload: Workload,
   last_tick: Int,
   outcome: Run,
 ) {
   require keeps_to(workload, limits, last_tick), workload.register_names.size <= register_count
-  require outcome.is_run_of(workload, capacity, last_tick)
+  require outcome.is_run_of(workload, capacity, queues, last_tick)
   claim if sizing.safe_heap(limits, register_count) is some(recommended)
       and capacity >= recommended {
     not is_stall(outcome.halt)
+  }
+}
+
+// Nor do queues that are recommended for them ever overflow, or larger ones, in any heap.
+pub proof fn recommended_queues_never_overflow(
+  limits: Limits,
+  register_count: Size,
+  capacity: CellCount,
+  queues: QueueSizes,
+  workload: Workload,
+  last_tick: Int,
+  outcome: Run,
+) {
+  require keeps_to(workload, limits, last_tick), workload.register_names.size <= register_count
+  require outcome.is_run_of(workload, capacity, queues, last_tick)
+  claim if sizing.safe_queues(limits.live, register_count).fit_in(queues) {
+    not is_overflow(outcome.halt)
   }
 }
 
@@ -90,7 +119,7 @@ pub inline fn run<E>(
   observe: fn(Int, Step, Activity, Unit) fails E,
 ) -> Run fails E {
   proved require can_run(workload, last_tick)
-  claim if succeeds { result.is_run_of(workload, capacity, last_tick) }
+  claim if succeeds { result.is_run_of(workload, capacity, queues, last_tick) }
 
   var memory = Unit(capacity, workload.register_names.size)
   var totals = Run { smallest_reserve: capacity }, snapshot_tick = 0
@@ -124,6 +153,7 @@ pub inline fn run<E>(
       if activity.action is not :sweep | :free {
         depths = memory.depths()
         if not depths.fit_in(queues) {
+          proof only_an_offense_overflows(memory, workload, queues, totals.ticks + 1, last_tick)
           totals.halt = Halt { tick: totals.ticks + 1, line: step.line, cause: :overflow(depths) }
           return totals
         }

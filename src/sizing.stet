@@ -38,6 +38,8 @@ pub fn max_marking_ticks(live: CellCount, register_count: Size) -> Int { registe
 
 // These are enough at any rate and in any heap. README.md says why.
 pub fn safe_queues(live: CellCount, register_count: Size) -> QueueSizes {
+  claim are_safe_queues(live, register_count, result)
+
   QueueSizes { mark: register_count + live + live / 3, barrier: min(register_count, live) + 1 }
 }
 
@@ -93,6 +95,11 @@ pub spec fn is_safe_from(limits: Limits, register_count: Int, fewest: Int) -> Bo
   every cells in fewest..=max_cells {
     every named in 0..=register_count { is_safe(limits, named, cells) }
   }
+}
+
+// `simulation.run` claims that a workload within this limit never overflows such queues.
+pub spec fn are_safe_queues(live: Int, register_count: Int, queues: QueueSizes) -> Bool {
+  queues.mark >= register_count + live + live / 3 and queues.barrier > min(register_count, live)
 }
 
 // The two reasons at the top of this file. Each count includes the allocation that needs the cell.

@@ -11,7 +11,7 @@
 // the cell turns black, and both of its old links join the barrier queue. So each cell's links are
 // queued once in a collection however often they're overwritten, and stores can't prolong marking.
 // The heap sizes in sizing.stet depend on that, and on the timings above.
-part unit_rules, unit_pace, proofs/unit, proofs/unit_pace
+part unit_rules, unit_pace, unit_queues, proofs/unit, proofs/unit_pace, proofs/unit_queues
 
 import ./bank { Bank, Cell, Color, Port, free_cell }
 import ./controller { Link, Op, Register, Side, nil, nil_register }
@@ -60,7 +60,10 @@ type Job = snapshot | mark(Link) | sweep(Link)
 
 // All of the cells are free, and the first tick takes a snapshot.
 pub fn Unit.new(capacity: CellCount, register_count: Size) -> Unit {
-  claim result.is_sound(), result.keeps_pace(), result.capacity == capacity
+  claim result.is_sound(),
+    result.keeps_pace(),
+    result.has_short_queues(),
+    result.capacity == capacity
   claim result.graph() == Graph.empty(register_count)
   claim result.history == History.empty(register_count)
 
@@ -98,7 +101,7 @@ pub fn Unit.would_stall(self, op: Op) -> Bool {
 
 pub inline fn Unit.tick(edit self, op: Op) -> Activity {
   require not @would_stall(op)
-  proved require @is_sound(), @keeps_pace(), @can_serve(op)
+  proved require @is_sound(), @keeps_pace(), @has_short_queues(), @can_serve(op)
 
   // Every tick completes, whatever the engine is doing.
   claim never panics
@@ -115,6 +118,9 @@ pub inline fn Unit.tick(edit self, op: Op) -> Activity {
 
   // The collection keeps to the timings and counts that the heap was sized by.
   claim @keeps_pace(), @history == history_after(old self, op, result)
+
+  // The queues keep to the bounds that they were sized by.
+  claim @has_short_queues()
 
   // Each port writes to one cell at most.
   claim every link: Link {
@@ -141,6 +147,7 @@ pub inline fn Unit.tick(edit self, op: Op) -> Activity {
   proof tick_keeps_sound(before, self, op, activity)
   proof tick_hides_collector(before, self, op, activity)
   proof tick_keeps_pace(before, self, op, activity)
+  proof tick_keeps_queues_short(before, self, op, activity)
   activity
 }
 
@@ -152,6 +159,7 @@ inline fn Unit.drive_ports(edit self, op: Op) -> Activity {
   claim every link: Link { changes_safely(old self, self, op, result, link) }
   claim every link: Link { stays_queued(old self, self, link) }
   claim does_no_extra_work(old self, self, op, result)
+  claim moves_few_links(old self, self, op, result)
 
   match @next_job() {
     :snapshot => {

@@ -8,6 +8,7 @@ spec fn has_run(memory: Unit, workload: Workload, ticks: Int) -> Bool {
   snapshot_at = ticks - memory.history.current.ticks
   memory.is_sound()
     and memory.keeps_pace()
+    and memory.has_short_queues()
     and memory.graph().registers.size == workload.register_names.size + 1
     and memory.graph().mirrors(memory_at(workload, ticks))
     and is_recorded(memory.history.current, workload, ticks)
@@ -24,7 +25,7 @@ spec fn is_recorded(collection: Collection, workload: Workload, last_tick: Int) 
 }
 
 proof fn has_run_nothing(memory: Unit, workload: Workload) {
-  require memory.is_sound(), memory.keeps_pace()
+  require memory.is_sound(), memory.keeps_pace(), memory.has_short_queues()
   require memory.graph() == Graph.empty(workload.register_names.size)
   require memory.history == History.empty(workload.register_names.size)
   claim has_run(memory, workload, 0)
@@ -39,7 +40,10 @@ proof fn has_run_one_more(
   workload: Workload,
   ticks: Int,
 ) {
-  require has_run(before, workload, ticks), after.is_sound(), after.keeps_pace()
+  require has_run(before, workload, ticks),
+    after.is_sound(),
+    after.keeps_pace(),
+    after.has_short_queues()
   require before.graph()
     .leads_to(op_at(workload, ticks + 1), activity.controller_cell, after.graph())
   require after.history == unit.history_after(before, op_at(workload, ticks + 1), activity)
@@ -106,5 +110,28 @@ proof fn finds_a_free_cell(memory: Unit, workload: Workload, limits: Limits, tic
 
     // Yet in a safe heap, one of the two reasons holds at this point of the sweep.
     prove sizing.has_free_cell(limits, workload.register_names.size, memory.capacity, memory.swept)
+  }
+}
+
+proof fn only_an_offense_overflows(
+  memory: Unit,
+  workload: Workload,
+  queues: QueueSizes,
+  ticks: Int,
+  last_tick: Int,
+) {
+  require has_run(memory, workload, ticks), ticks <= last_tick, not memory.depths().fit_in(queues)
+  claim every limits: Limits {
+    not sizing.are_safe_queues(limits.live, workload.register_names.size, queues)
+      or not keeps_to(workload, limits, last_tick)
+  }
+
+  snapshot_at = ticks - memory.history.current.ticks
+  timeline.nothing_is_live_at_first(workload)
+  unit.depths_are_bounded(memory)
+  prove every limits: Limits {
+    if keeps_to(workload, limits, last_tick) { live_at(workload, snapshot_at) <= limits.live }
+  } by {
+    prove snapshot_at == 0 or not timeline.offends(workload, limits, snapshot_at)
   }
 }

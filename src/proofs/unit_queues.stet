@@ -1,0 +1,76 @@
+// Shows that a tick keeps the unit's queues short, and what that gives. The terms are in
+// unit_queues.stet.
+part of unit
+
+// These are the bounds in README.md, with the cells that were live at the snapshot for L.
+pub proof fn depths_are_bounded(unit: Unit) {
+  require unit.keeps_pace(), unit.has_short_queues()
+
+  spec register_count = unit.graph().registers.size - 1
+  spec live = unit.history.current.snapshot.live_count()
+  claim unit.mark_queue.size <= register_count + live + live / 3
+  claim unit.barrier_queue.size <= min(register_count, live) + 1
+
+  current = unit.history.current
+  pigeonhole(current.marked, cell => cell, current.snapshot.live_cells())
+}
+
+proof fn tick_keeps_queues_short(before: Unit, after: Unit, op: Op, activity: Activity) {
+  require is_paced_tick(before, after, op, activity), moves_few_links(before, after, op, activity)
+  require before.has_short_queues()
+  claim after.has_short_queues()
+
+  is_barrier = runs_barrier(before, op, activity)
+  prove after.registers.links.size == before.registers.links.size
+  prove activity.action != :snapshot or before.has_empty_queues()
+  prove activity.action != :mark or not before.has_empty_queues()
+  prove after.history.current.marked.size
+    == (if activity.action == :snapshot { 0 } else { before.history.current.marked.size })
+      + Int(is_barrier)
+      + Int(activity.action == :mark)
+  some_roots_are_not_white(before, after, op, activity)
+  if activity.action != :snapshot { white_roots_come_one_at_a_time(before, after, op, activity) }
+}
+
+// Neither the nil register nor one that was just stored through holds a white cell.
+proof fn some_roots_are_not_white(before: Unit, after: Unit, op: Op, activity: Activity) {
+  require before.is_sound(), is_tick(before, after, op, activity)
+  claim after.white_root_count()
+    <= after.registers.links.size - 1 - Int(runs_barrier(before, op, activity))
+
+  roots = after.registers.links
+  prove roots.size > 0 and roots[0] == nil
+  counting.count_is_less(roots, root => after.is_white(root), root => root != nil)
+  counting.count_is_less(roots, root => root != nil, _ => true)
+  if op is :store(holder, _, _) {
+    prove changes_safely(before, after, op, activity, activity.controller_cell)
+    prove roots[holder] == activity.controller_cell
+    prove not after.is_white(activity.controller_cell)
+  }
+}
+
+// Between snapshots no cell turns white. An operation sets one register at most, and a store sets
+// none.
+proof fn white_roots_come_one_at_a_time(before: Unit, after: Unit, op: Op, activity: Activity) {
+  require before.is_sound(), is_tick(before, after, op, activity), activity.action != :snapshot
+  claim after.white_root_count()
+    <= before.white_root_count() + if runs_barrier(before, op, activity) { -1 } else { 1 }
+
+  roots = before.registers.links
+  prove every link: Link { not after.is_white(link) or before.is_white(link) }
+  counting.count_is_less(roots, root => after.is_white(root), root => before.is_white(root))
+  if op is :store(holder, _, _) {
+    prove changes_safely(before, after, op, activity, activity.controller_cell)
+    prove roots[holder] == activity.controller_cell
+    prove not after.is_white(activity.controller_cell)
+  }
+
+  if op is :move(to, _) | :allocate(to, _, _) | :load(to, _, _) {
+    if to < roots.size {
+      prove after.registers.links == roots.with_item_at(to, after.registers.links[to])
+      count_with(roots, to, after.registers.links[to], root => after.is_white(root))
+    } else {
+      prove after.registers.links == roots
+    }
+  }
+}
