@@ -121,6 +121,9 @@ fn run_with_trace(workload: Workload, design: Design, last_tick: Int, shown: Tic
     result.is_run_of(workload, design.heap, design.queues, last_tick)
   }
 
+  claim if succeeds { result.keeps_to_queues(workload, design.heap, design.queues) }
+  claim if succeeds and result.halt is some(halt) { halt.tick <= last_tick }
+
   var buffer = trace.heading()
   run = simulation.run(
     workload,
@@ -177,6 +180,17 @@ fn simulate_and_report(
     } else {
       not design.safe_queues.fit_in(design.queues)
     }
+  }
+
+  // The verdict has the first tick that would overflow, and never one that offends.
+  claim before report.describe_verdict(_, halt, _) {
+    last report.describe_run(_, run, _) returned _
+      and halt == run.halt
+      and run.keeps_to_queues(workload, design.heap, design.queues)
+  }
+
+  claim before report.describe_verdict(_, halt, _) {
+    if halt is some(found) { keeps_to(workload, design.limits, found.tick) }
   }
 
   // A workload is refused here if it has no ticks, and only then. It gets no trace or verdict.

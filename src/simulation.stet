@@ -1,5 +1,5 @@
 // Runs a workload on the unit, and keeps the figures that the report shows.
-part proofs/simulation
+part simulation_rules, proofs/simulation
 
 import ./controller { Op, nil }
 import ./graph { Graph }
@@ -120,6 +120,8 @@ pub inline fn run<E>(
 ) -> Run fails E {
   proved require can_run(workload, last_tick)
   claim if succeeds { result.is_run_of(workload, capacity, queues, last_tick) }
+  claim if succeeds { result.keeps_to_queues(workload, capacity, queues) }
+  claim if succeeds and result.halt is some(halt) { halt.tick <= last_tick }
 
   var memory = Unit(capacity, workload.register_names.size)
   var totals = Run { smallest_reserve: capacity }, snapshot_tick = 0
@@ -127,6 +129,8 @@ pub inline fn run<E>(
   proof has_run_nothing(memory, workload)
   while cursor.next(workload) is some(step) {
     invariant cursor.is_in(workload) and totals.ticks == cursor.elapsed(workload)
+    invariant is_unit_at(memory, workload, totals.ticks) and memory.capacity == capacity
+    invariant totals.keeps_to_queues(workload, capacity, queues)
     invariant 0 <= totals.ticks <= max(last_tick, 0) and totals.halt is none
 
     for done in 0..step.ticks {
@@ -134,6 +138,10 @@ pub inline fn run<E>(
 
       // The unit mirrors the ideal memory, and its history is that of the workload.
       invariant has_run(memory, workload, totals.ticks)
+
+      // It's just the unit that it would be if its queues had no limit, so no link was dropped.
+      invariant is_unit_at(memory, workload, totals.ticks) and memory.capacity == capacity
+      invariant totals.keeps_to_queues(workload, capacity, queues)
 
       if totals.ticks >= last_tick { return totals }
       prove op_at(workload, totals.ticks + 1) == step.op
@@ -146,6 +154,9 @@ pub inline fn run<E>(
       spec before = memory
       proof agrees_with_audit(memory, workload, totals.ticks)
       activity = memory.tick(step.op)
+      prove next_unit(before, step.op) is some(next) and identical(next, memory)
+      prove is_unit_at(memory, workload, totals.ticks + 1)
+      prove depths_at(workload, capacity, totals.ticks + 1) == memory.depths()
       proof has_run_one_more(before, memory, activity, workload, totals.ticks)
 
       // A tick's depths are found by trying it. If they don't fit, nothing of it is kept or shown.
