@@ -59,3 +59,30 @@ expect_line '  longest marking        1 tick, of 4,294,967,297 allowed for'
 awk 'BEGIN { for (i = 0; i < 50000; i++) print "r" i " = new\nwait 9998\nr" i " = nil" }' > named
 timeout 60 "$PROGRAM" named --live 10 --rate 1/10000 > out
 expect_line '  ticks                  500,000,000'
+
+# A full binary tree of a million cells, whose leaves all link to one more, has a link in the mark
+# queue for each cell. A queue that's just full is fine, and one link fewer overflows.
+awk 'BEGIN {
+  print "live 1048576\nrate 1/4\nanchor = new\nwait 3"
+  for (level = 1; level <= 19; level++) print "repeat 2"
+  print "tree = new anchor anchor\nwait 3"
+  for (level = 1; level <= 19; level++) {
+    print "left" level " = right" level "\nright" level " = tree\nend"
+    print "tree = new left" level " right" level "\nleft" level " = nil\nright" level " = nil\nwait 1"
+  }
+  print "wait 20000000"
+}' > tree
+"$PROGRAM" tree --mark-queue 1048576 > out
+expect_line '  safe mark queue        1,398,141 links'
+expect_line '  deepest mark queue     1,048,576 links, of 1,048,576'
+code=0
+"$PROGRAM" tree --mark-queue 1048575 > out || code=$?
+[ "$code" = 5 ]
+grep -q '^OVERFLOW .* the mark queue needs 1,048,576 links' out
+
+# Room that isn't used takes no memory or time, and the most bits are still counted exactly.
+printf 'registers 4294967295\na = new\nwait 10000000\n' |
+  timeout 60 "$PROGRAM" --live 1 --rate 1/1000 --heap 4294967295 --memory \
+    --mark-queue 1000000000000 --barrier-queue 1000000000000 > out
+expect_line 'Memory with 32-bit links'
+expect_line '  total                  64,558,345,748,350 bits'
