@@ -52,7 +52,7 @@ Each cell's links are queued once in a collection, so no number of stores can pr
 That's about 1.7 L at one allocation in ten ticks, and 10 L at one in two. R comes from `--registers` or the `registers` line, and the size holds for any workload that names no more than that. With neither, R is the number of names in the workload, so the size doesn't hold for a controller with more. The top of src/sizing.stet gives the argument, and src/proofs/simulation.stet joins it to the unit.
 
 ### The queues
-Their safe sizes, in links, don't depend on the rate or the heap:
+The queues' safe sizes, in links, don't depend on the rate or the heap:
 
     mark queue       R + L + floor(L / 3)
     barrier queue    min(R, L) + 1
@@ -61,7 +61,7 @@ Both queues are empty when a snapshot is taken. Only the cells that were live th
 
 **The mark queue** gets at most R links from the snapshot. Marking a cell from this queue takes one link out and puts two in, which gains one link for one cell. The barrier can do better: a store marks one cell, its two links lead to two more, and those put four links in the mark queue and take none out. That gains four links for three cells, and nothing gains more, so L cells add at most L + floor(L / 3).
 
-**The barrier queue** grows only by a store into a white cell, which puts two links in. The engine takes one out in every tick that begins with any there. So from empty, the first such store leaves two links, and each further one gains one. Each uses up a white cell that a register holds, and there are at most min(R, L) of those. The controller can load another, but that takes a tick, in which a link leaves.
+**The barrier queue** grows only by a store into a white cell, which puts two links in. The engine takes one out in every tick that begins with any there. So from empty, the first such store leaves two links, and each further one gains one. Each uses up a white cell that a register holds, and there are at most min(R, L) of those. The controller can load another, but that takes a tick, in which a link leaves. src/unit_queues.stet states both arguments as a rule that each tick keeps.
 
 `--mark-queue LINKS` and `--barrier-queue LINKS` run with another size. The run then ends just before the first tick that would leave more links in a queue than its size, and the verdict says how many that tick needs.
 
@@ -71,10 +71,12 @@ Both queues are empty when a snapshot is taken. Only the cells that were live th
 ## What's proved and what's tested
 The claims judge a workload on an ideal memory that has no collector and never reuses a cell. src/timeline.stet says what it means to keep to the limits there, and src/graph.stet which cells are live.
 
-**Proved,** for any workload that has been read, any limits, any register count and any heap:
-- **No stall.** At the size that's recommended for some limits and R registers, or any larger one, no workload that names at most R registers ever stalls. A workload that names more isn't run. The run goes on until the workload ends, or until just before its first offense. Along the way, marking ends within R + 2L ticks, and a cell that survives a sweep was live at that snapshot or has been allocated since.
+**Proved,** for any workload that has been read, any limits, any register count, any heap and any queues:
+- **No stall.** At the size that's recommended for some limits and R registers, or any larger one, no workload that names at most R registers ever stalls. A workload that names more isn't run. Unless a queue overflows, the run goes on until the workload ends, or until just before its first offense. Along the way, marking ends within R + 2L ticks, and a cell that survives a sweep was live at that snapshot or has been allocated since.
+- **No overflow.** With the queues that are recommended for some limits and R registers, or any larger ones, no workload that names at most R registers ever overflows, in any heap.
+- **The first overflow.** No tick that's run leaves a queue with more links than its size, and up to there the unit is just what it would be if its queues had no limit, so no link is dropped. An overflow that's found is in the very next tick, and has that tick's line and the depths that it would have ended with, of which at least one doesn't fit. That tick neither stalls nor offends.
 - **The first offense.** An offense that's found is real, has the right tick, line and kind, and is the first. If none is found, every tick keeps to both limits and none goes through nil. That covers the sliding rate window and the count of live cells, which is also the number of cells that the unit's registers reach.
-- **No empty pass.** The verdict has neither a stall nor an offense only if at least one tick was run. A workload is refused as nothing to run only if it has no ticks, and such a workload never gets a trace or a verdict.
+- **No empty pass.** The verdict has no stall, overflow or offense only if at least one tick was run. A workload is refused as nothing to run only if it has no ticks, and such a workload never gets a trace or a verdict.
 - **No lost cell.** No cell that the controller can reach is ever free. Each operation does what it would with no collector, and the collector changes no link of a cell that stays in use.
 - **No lost link.** When a store overwrites a link of an unmarked cell, both old links are queued, even if both ports touch that cell in that tick. A link stays queued while its cell is unmarked, and the sweep waits for both queues to empty.
 - **One access.** In a tick, each port reads once and writes once at most, and only at the cell that's reported for it. Both reads come before any write, and the ports never write to the same cell.
@@ -84,19 +86,22 @@ The claims judge a workload on an ideal memory that has no collector and never r
 **Where the proofs stop:**
 - They begin once the workload has been read. Of the reader, it's only proved that each step names registers that exist, and that none sets nil.
 - The claims' definition of a loop is close to the code's, so loops are also tested against unrolling them.
-- They end at the verdict that's handed to the report, and don't cover its wording or the exit code's number.
-- They don't show that every good workload, set of limits and register count is accepted, that the recommended size is the formula's and no larger, or that a stall in a smaller `--heap` is reported at the right tick. Those are tested.
+- They end at the verdict that's handed to the report, and don't cover its wording, which queues get a line in it, or the exit code's number.
+- They don't show that every good workload, set of limits and register count is accepted, or that the recommended sizes are the formulas' and no larger. Those are tested.
+- "The first overflow" takes a tick's depths from the unit's own code. That those are the depths of the unit described above is tested against a plain unit.
 - "One access" covers the cells. The registers, the two queues and the list of free cells use neither port.
 - They don't limit the host's time or memory. Outside the unit's tick, they don't rule out a panic or a hang, and indexes and sums are checked at run time.
 
 **Only tested:**
 - The report's figures. On drawn workloads, each tick is compared with a plain unit, and the depths, conflicts and smallest reserve are recounted from those ticks. The printed report is also compared with the printed trace.
+- That the tick of an overflow is in no trace or figure.
+- The bits that `--memory` counts.
 - What a workload's text means, the options, the trace and the wording.
 - That registers which hold nil don't slow a run, with half a million that are named, or four billion that are only declared. Those that aren't named also leave a given heap's trace and figures as they are.
-- That a workload with no ticks still gets its Design section, and that other refusals come first.
-- That the recommended size isn't lavish. For one tiny set of limits, some workload stalls with one cell fewer, and at a million live cells, one stalls with a tenth fewer.
+- That a workload with no ticks still gets its Design and Memory sections, and that other refusals come first.
+- That the recommended sizes aren't lavish. For one tiny set of limits, some workload stalls with one cell fewer, and at a million live cells, one stalls with a tenth fewer. With three live cells and three registers, each safe queue is filled by some workload.
 
 Tests also check the proved rules without the claims' definitions: on every possible workload for four tiny sets of limits, on greedy random workloads, and against a model that traces the heap at every tick.
 
 ## Size and speed
-It simulates about 35 million ticks a second, those of a `wait` included, and takes about 50 MB for a million live cells in a heap of 3.3 million. A cell takes the host's memory once it has been used. So although a large register count takes none itself, its safe heap is large and seldom collected, and a long run uses more of its cells. Links have 32 bits, so a heap has at most 4,294,967,295 cells.
+It simulates about 35 million ticks a second, those of a `wait` included, and takes about 50 MB for a million live cells in a heap of 3.3 million. A cell, or a place in a queue, takes the host's memory only once it has been used. So although a large register count takes none itself, its safe heap is large and seldom collected, and a long run uses more of its cells. Links have 32 bits, so a heap has at most 4,294,967,295 cells.
