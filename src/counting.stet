@@ -1,4 +1,4 @@
-// Lemmas about how many of the numbers below a limit, or of a list's items, pass a test.
+// Lemmas about how many of the numbers below a limit pass a test.
 
 // A list that has each of them once, and nothing else, is as long as their count.
 pub proof fn count_by_listing(limit: Int, passes: fn(Int) -> Bool, listed: [Int]) {
@@ -22,15 +22,4 @@ pub spec fn listing(limit: Int, passes: fn(Int) -> Bool) -> [Int] {
 
   if limit <= 0 { return [] }
   listing(limit - 1, passes) + if passes(limit - 1) { [limit - 1] } else { [] }
-}
-
-// A stricter test passes no more of the items, and fewer if they differ on any.
-pub proof fn count_is_less<T: Exact>(items: [T], strict: fn(T) -> Bool, loose: fn(T) -> Bool) {
-  require every item in items { not strict(item) or loose(item) }
-  claim items.count(strict) <= items.count(loose)
-  claim every item in items {
-    strict(item) == loose(item) or items.count(strict) < items.count(loose)
-  }
-
-  if items.size > 0 { count_is_less(items[..items.size - 1], strict, loose) }
 }

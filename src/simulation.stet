@@ -130,7 +130,6 @@ pub inline fn run<E>(
   while cursor.next(workload) is some(step) {
     invariant cursor.is_in(workload) and totals.ticks == cursor.elapsed(workload)
     invariant is_unit_at(memory, workload, totals.ticks) and memory.capacity == capacity
-    invariant totals.keeps_to_queues(workload, capacity, queues)
     invariant 0 <= totals.ticks <= max(last_tick, 0) and totals.halt is none
 
     for done in 0..step.ticks {
@@ -141,6 +140,8 @@ pub inline fn run<E>(
 
       // It's just the unit that it would be if its queues had no limit, so no link was dropped.
       invariant is_unit_at(memory, workload, totals.ticks) and memory.capacity == capacity
+
+      // Every tick so far has fitted, so an overflow here is the first.
       invariant totals.keeps_to_queues(workload, capacity, queues)
 
       if totals.ticks >= last_tick { return totals }
@@ -154,9 +155,7 @@ pub inline fn run<E>(
       spec before = memory
       proof agrees_with_audit(memory, workload, totals.ticks)
       activity = memory.tick(step.op)
-      prove next_unit(before, step.op) is some(next) and identical(next, memory)
       prove is_unit_at(memory, workload, totals.ticks + 1)
-      prove depths_at(workload, capacity, totals.ticks + 1) == memory.depths()
       proof has_run_one_more(before, memory, activity, workload, totals.ticks)
 
       // A tick's depths are found by trying it. If they don't fit, nothing of it is kept or shown.

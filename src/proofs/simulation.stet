@@ -131,7 +131,5 @@ proof fn only_an_offense_overflows(
   unit.depths_are_bounded(memory)
   prove every limits: Limits {
     if keeps_to(workload, limits, last_tick) { live_at(workload, snapshot_at) <= limits.live }
-  } by {
-    prove snapshot_at == 0 or not timeline.offends(workload, limits, snapshot_at)
   }
 }

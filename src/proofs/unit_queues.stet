@@ -20,14 +20,6 @@ proof fn tick_keeps_queues_short(before: Unit, after: Unit, op: Op, activity: Ac
   require before.has_short_queues()
   claim after.has_short_queues()
 
-  is_barrier = runs_barrier(before, op, activity)
-  prove after.registers.links.size == before.registers.links.size
-  prove activity.action != :snapshot or before.has_empty_queues()
-  prove activity.action != :mark or not before.has_empty_queues()
-  prove after.history.current.marked.size
-    == (if activity.action == :snapshot { 0 } else { before.history.current.marked.size })
-      + Int(is_barrier)
-      + Int(activity.action == :mark)
   some_roots_are_not_white(before, after, op, activity)
   if activity.action != :snapshot { white_roots_come_one_at_a_time(before, after, op, activity) }
 }
@@ -37,16 +29,6 @@ proof fn some_roots_are_not_white(before: Unit, after: Unit, op: Op, activity: A
   require before.is_sound(), is_tick(before, after, op, activity)
   claim after.white_root_count()
     <= after.registers.links.size - 1 - Int(runs_barrier(before, op, activity))
-
-  roots = after.registers.links
-  prove roots.size > 0 and roots[0] == nil
-  counting.count_is_less(roots, root => after.is_white(root), root => root != nil)
-  counting.count_is_less(roots, root => root != nil, _ => true)
-  if op is :store(holder, _, _) {
-    prove changes_safely(before, after, op, activity, activity.controller_cell)
-    prove roots[holder] == activity.controller_cell
-    prove not after.is_white(activity.controller_cell)
-  }
 }
 
 // Between snapshots no cell turns white. An operation sets one register at most, and a store sets
@@ -58,19 +40,8 @@ proof fn white_roots_come_one_at_a_time(before: Unit, after: Unit, op: Op, activ
 
   roots = before.registers.links
   prove every link: Link { not after.is_white(link) or before.is_white(link) }
-  counting.count_is_less(roots, root => after.is_white(root), root => before.is_white(root))
-  if op is :store(holder, _, _) {
-    prove changes_safely(before, after, op, activity, activity.controller_cell)
-    prove roots[holder] == activity.controller_cell
-    prove not after.is_white(activity.controller_cell)
-  }
 
-  if op is :move(to, _) | :allocate(to, _, _) | :load(to, _, _) {
-    if to < roots.size {
-      prove after.registers.links == roots.with_item_at(to, after.registers.links[to])
-      count_with(roots, to, after.registers.links[to], root => after.is_white(root))
-    } else {
-      prove after.registers.links == roots
-    }
+  if op is :move(to, _) | :allocate(to, _, _) | :load(to, _, _) and to < roots.size {
+    prove after.registers.links == roots.with_item_at(to, after.registers.links[to])
   }
 }
