@@ -1,7 +1,7 @@
 # Notes
 
 ## Open questions
-None.
+- **Is a larger barrier queue acceptable for a controller that swaps?** The swap ticket says that the rest of the report is worked out as before, but the old safe barrier queue, min(R, L) + 1, would then break rule 8. Repeating `swap a.left a` down a list of L cells puts L + 1 links in that queue, with a single register. Rule 8 is kept: with `allow swap`, the safe barrier queue is L + 1. That differs only if there's at least one register and there are fewer registers than live cells, and it carries over to the queue in use and to `--memory`. If that's too much memory, `--barrier-queue` tries a smaller one on a given workload. A smaller safe size would need a new limit on swaps.
 
 ## Rules that must always hold
 1. A record that my controller can still reach is never freed or changed by the collector.
@@ -13,6 +13,8 @@ None.
 7. I'm never told "OK" unless at least one tick was run.
 8. Queues that are recommended for my limits and my register count never overflow on any workload that keeps to those limits and names no more registers, in any heap, and nor do larger queues.
 9. No tick that's run leaves a queue holding more than its size, and no link is dropped to make it fit. I'm told the first tick that would overflow, and never of one that wouldn't.
+10. A swap takes one tick and one access, exchanges just those two values, and loses no record that my controller can still reach.
+11. A workload that swaps is run only if it says `allow swap`.
 
 ## Other rules
 - A rate is at most A allocations in any W consecutive ticks. That lets a designer declare a burst at the start of each frame, which an average would hide.
@@ -27,6 +29,9 @@ None.
 - The register count is from 1 to 4294967295, and `--registers` takes the place of the `registers` line. Like a limit, that line can't be given twice or inside a repeat, and a bad one is refused with its line number, even if the option is given.
 - A workload that names more registers than the count is refused with both numbers. Every name counts, even one in a `repeat 0`, and `registers` is a good name.
 - Registers that the workload doesn't name stay nil and cost no time or memory. In a given `--heap`, they change only the safe sizes, the marking ticks allowed for and the bits that `--memory` counts.
+- `allow swap` is a limit, so it can't be given twice or inside a repeat, and it may come after the swaps. With it, Design has a `swap` row and the sizes allow for swaps, even if the workload has none.
+- A workload that swaps without `allow swap` is refused with its first swap's line number, even if that's in a `repeat 0`. A line that can't be read, or a repeat with no end, is reported ahead of that, and a register that no line sets after it.
+- A swap is a store in the count of port conflicts, and is a NIL LINK if it goes through a register that holds nil. It counts as a line that sets its second register. Neither register can be the word `nil`, and `swap` and `allow` are good names.
 - A workload that lasts for no ticks gets its Design section, and its Memory section if that's asked for, but no trace, Run section or verdict. It's then refused with "nothing to run". Every other refusal comes first, and prints neither section. A workload that offends in its first tick is reported like any other.
 - A run ends just before its first tick that offends, stalls or overflows. Its trace and its figures, `most live` included, cover only the ticks that ran.
 - A queue overflows in a tick that would end with more links in it than its size, even a snapshot. A full queue is fine, and a link that leaves in a tick makes room in that tick. A tick that stalls or offends isn't run, so it can't overflow.
