@@ -101,6 +101,7 @@ fn choose_design(options: Options, workload: Workload) -> Design fails Refusal {
   }
 
   limits = Limits { live, rate }
+  allows_swap = workload.allows_swap
   safe_heap = sizing.safe_heap(limits, register_count) else fail Refusal {
     message: "these limits need more than the {max_cells.with_commas()} cells that links can address",
   }
@@ -112,7 +113,7 @@ fn choose_design(options: Options, workload: Workload) -> Design fails Refusal {
   }
 
   heap = options.heap else safe_heap
-  Design { limits, register_count, safe_heap, heap, safe_queues, queues }
+  Design { limits, register_count, allows_swap, safe_heap, heap, safe_queues, queues }
 }
 
 fn run_with_trace(workload: Workload, design: Design, last_tick: Int, shown: TickRange) -> Run {

@@ -817,3 +817,14 @@ test "a leak is found in a file whose lines end with CR" with scenarios {
       == (1, "LIVE LIMIT EXCEEDED at tick 4,952, line 7: 101 cells are live.\n")
   })
 }
+
+test "`allow swap` adds a row to Design, and can be said only once" with scenarios {
+  with_tool(() => {
+    plain = run_command("lists --registers 3 --memory").stdout
+    expected = plain.replace("  safe heap", "  swap                   allowed\n  safe heap")
+    expect run_command("--registers 3 --memory", input: "{lists}\nallow swap")
+      == CommandResult { stdout: expected }
+    expect run_command("", input: "allow swap\nlive 2\nrate 1/10\na = new\nwait 3\nallow swap\n")
+      == refusal("line 6: that limit has already been declared")
+  })
+}

@@ -5,7 +5,7 @@ import ./unit { CellCount }
 import ./workload { Count, Instruction, Step, Workload, steps_fit }
 
 pub table Problem | message: Str {
-  unknown_line    | "expected live, rate, registers, wait, repeat, end, or an assignment with spaces around ="
+  unknown_line    | "expected live, rate, registers, allow swap, wait, repeat, end, or an assignment with spaces around ="
   bad_name        | "a register's name is letters, digits and _, and isn't a number or a keyword"
   bad_side        | "a cell's links are .left and .right"
   bad_count       | "expected a whole number from 0 to 9223372036854775807"
@@ -22,7 +22,7 @@ pub table Problem | message: Str {
 
 pub data SyntaxError { line: Int, problem: Problem }
 
-// `registers` isn't one of these, so a register may have that name.
+// `registers`, `allow` and `swap` aren't among these, so a register may have those names.
 const keywords: List<Text> = ["nil", "new", "wait", "repeat", "end", "live", "rate"]
 
 type Name { register: Register, first_line: Int, is_set: Bool }
@@ -99,6 +99,10 @@ fn Parser.add_line(edit self, words: [Str]) fails Problem {
     ["registers", count] => {
       @check_declaration(@workload.register_count is not none)
       @workload.register_count = parse_registers(count) else fail Problem.bad_registers
+    }
+    ["allow", "swap"] => {
+      @check_declaration(@workload.allows_swap)
+      @workload.allows_swap = true
     }
     else => fail Problem.unknown_line
   }

@@ -53,6 +53,12 @@ test "the register count is optional, and `registers` is still a name" {
   expect workload.register_count == 4_294_967_295 and workload.register_names == ["registers"]
 }
 
+test "swaps are allowed by a line of their own, and its words are still names" {
+  expect not parse("allow = new\nswap = allow\nallow = swap").allows_swap
+  workload = parse("allow = new\nallow swap\nswap = allow")
+  expect workload.allows_swap and workload.register_names == ["allow", "swap"]
+}
+
 test lines_run {
   ""                               => []
   "\u{feff}wait 1\r\n\twait 1\r\n" => [1, 2]
@@ -136,6 +142,10 @@ test error_in {
   "registers"                               => (1, :unknown_line)
   "registers 4\nwait 1\nregisters 4"        => (3, :limit_twice)
   "repeat 0\nregisters 4\nend"              => (2, :limit_in_loop)
+  "allow"                                   => (1, :unknown_line)
+  "allow swaps"                             => (1, :unknown_line)
+  "allow swap\nwait 1\nallow swap"          => (3, :limit_twice)
+  "repeat 0\nallow swap\nend"               => (2, :limit_in_loop)
   "head = new\n\ntail = haed"               => (3, :never_set)
   "end"                                     => (1, :stray_end)
   "wait 1\nrepeat 2\nrepeat 2\nend"         => (2, :missing_end)

@@ -11,6 +11,7 @@ const color_bits = 2
 pub data Design {
   limits: Limits,
   register_count: Size,
+  allows_swap: Bool,
   safe_heap: CellCount,
   heap: CellCount,
   safe_queues: QueueSizes,
@@ -19,14 +20,21 @@ pub data Design {
 
 pub fn describe_design(design: Design) -> Text {
   rate = design.limits.rate
-  section("Design", [
+  var rows: List<(Str, Text)> = [
     ("live limit", cells(design.limits.live)),
     ("rate limit", "{rate.allocations.with_noun("allocation")} in any {ticks(rate.ticks)}"),
     ("registers", design.register_count.with_commas()),
-    ("safe heap", cells(design.safe_heap)),
-    ("safe mark queue", links(design.safe_queues.mark)),
-    ("safe barrier queue", links(design.safe_queues.barrier)),
-  ])
+  ]
+
+  if design.allows_swap { rows.push(("swap", "allowed")) }
+  section(
+    "Design",
+    rows + [
+      ("safe heap", cells(design.safe_heap)),
+      ("safe mark queue", links(design.safe_queues.mark)),
+      ("safe barrier queue", links(design.safe_queues.barrier)),
+    ],
+  )
 }
 
 pub fn describe_memory(design: Design) -> Text {

@@ -4,6 +4,7 @@ import ./sizing { Rate }
 const design = Design {
   limits: Limits { live: 1000, rate: Rate { allocations: 2, ticks: 30 } },
   register_count: 4,
+  allows_swap: false,
   safe_heap: 1450,
   heap: 1300,
   safe_queues: QueueSizes { mark: 1337, barrier: 5 },

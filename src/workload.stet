@@ -17,6 +17,7 @@ pub data Workload {
   live: CellCount? = none,
   rate: Rate? = none,
   register_count: RegisterCount? = none,
+  allows_swap: Bool = false,
   // Register 1's name comes first.
   register_names: List<Text> = [],
   code: List<Instruction> = [],
