@@ -62,8 +62,9 @@ fn plain_audit(steps: [Step], register_count: Size, limits: Limits) -> Audit {
 
 test "the audit agrees with judging every tick" (seed: u64) {
   var rng = random.new(seed), memory = PlainMemory(3), steps = List<Step>()
+  may_swap = each(false, true)
   for line in 1..=rng.below(120) {
-    op = random_op(edit rng, 3)
+    op = random_op(edit rng, 3, may_swap)
     if memory.apply(op) or rng.chance(0.02) {
       steps.push(Step { op, ticks: if op == Op.idle { rng.between(1, 6) } else { 1 }, line })
     }

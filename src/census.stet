@@ -39,7 +39,7 @@ pub fn Census.goes_through_nil(self, op: Op) -> Bool {
   claim result == @graph().goes_through_nil(op)
 
   match op {
-    :load(_, holder, _) | :store(holder, _, _) => @registers[holder] == nil
+    :load(_, holder, _) | :store(holder, _, _) | :swap(holder, _, _) => @registers[holder] == nil
     :idle | :move(_, _) | :allocate(_, _, _) => false
   }
 }
@@ -63,6 +63,11 @@ pub inline fn Census.apply(edit self, op: Op) -> ignorable Link {
     :load(to, holder, side) => @overwrite(to, @cells[@registers[holder]].links[Int(side)])
     :store(holder, side, from) =>
       replace(edit @cells[@registers[holder]].links[Int(side)], @registers[from])
+    // The cell's old link is in a register afterward, so only the register's can be lost.
+    :swap(holder, side, other) => {
+      link = replace(edit @cells[@registers[holder]].links[Int(side)], @registers[other])
+      @overwrite(other, link)
+    }
   }
 
   @log.push(Entry { lost, did_allocate: op is :allocate(_, _, _) })

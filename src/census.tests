@@ -16,14 +16,32 @@ test "a cycle dies in the step that drops the last link to it" {
   expect census.count() == [1, 2, 2, 2, 2, 1]
 }
 
+test "a cell that's swapped with its own register dies with its other link, but not that one" {
+  var census = Census(2)
+  ops: List<Op> = [
+    :allocate(1, 0, 0),
+    :allocate(2, 0, 0),
+    :allocate(1, 1, 2),
+    :move(2, 0),
+    :swap(1, :left, 2),
+    :swap(1, :left, 2),
+    :swap(1, :left, 1),
+    :swap(1, :left, 1),
+  ]
+
+  for op in ops { census.apply(op) }
+  expect census.count() == [1, 2, 3, 3, 3, 3, 1, 0]
+}
+
 test "the counts are those of a trace after every step, however they're batched" (seed: u64) {
   var rng = random.new(seed)
+  may_swap = each(false, true)
   register_count = rng.between(1, 5)
   var census = Census(register_count), plain = PlainMemory(register_count)
   for _ in 0..6 {
     var expected = List<Int>()
     for _ in 0..rng.below(60) {
-      op = random_op(edit rng, register_count)
+      op = random_op(edit rng, register_count, may_swap)
       is_valid = plain.apply(op)
       expect census.goes_through_nil(op) == not is_valid
       if is_valid {

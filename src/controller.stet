@@ -22,6 +22,7 @@ pub type Op =
   | allocate(to: Register, left: Register, right: Register)
   | load(to: Register, cell: Register, side: Side)
   | store(cell: Register, side: Side, from: Register)
+  | swap(cell: Register, side: Side, other: Register)
 
 // The operation names only these registers and the nil register, and doesn't set the nil register.
 pub spec fn Op.fits(self, register_count: Int) -> Bool {
@@ -30,7 +31,11 @@ pub spec fn Op.fits(self, register_count: Int) -> Bool {
     :move(to, from) | :load(to, from, _) => 1 <= to <= register_count and from <= register_count
     :allocate(to, left, right) => 1 <= to <= register_count and max(left, right) <= register_count
     :store(holder, _, from) => max(holder, from) <= register_count
+    :swap(holder, _, other) => 1 <= other <= register_count and holder <= register_count
   }
 }
 
 pub spec fn Op.allocates(self) -> Bool { self is :allocate(_, _, _) }
+
+// To the engine, a swap is a store.
+pub spec fn Op.stores(self) -> Bool { self is :store(_, _, _) | :swap(_, _, _) }

@@ -72,7 +72,7 @@ pub spec fn Graph.live_cells(self) -> [Int] {
 }
 
 pub spec fn Graph.goes_through_nil(self, op: Op) -> Bool {
-  op is :load(_, holder, _) | :store(holder, _, _) and @held(holder) == nil
+  op is :load(_, holder, _) | :store(holder, _, _) | :swap(holder, _, _) and @held(holder) == nil
 }
 
 // In this function and the next, `fresh` is the cell that an allocation gets.
@@ -81,6 +81,7 @@ pub spec fn Graph.held_after(self, op: Op, fresh: Int, register: Int) -> Int {
     :move(to, from) if to == register => @held(from)
     :allocate(to, _, _) if to == register => fresh
     :load(to, holder, side) if to == register => @link(@held(holder), side)
+    :swap(holder, side, other) if other == register => @link(@held(holder), side)
     else => @held(register)
   }
 }
@@ -89,6 +90,7 @@ pub spec fn Graph.link_after(self, op: Op, fresh: Int, cell: Int, side: Side) ->
   match op {
     :allocate(_, left, right) if cell == fresh => @held(if side == :left { left } else { right })
     :store(holder, stored, from) if cell == @held(holder) and side == stored => @held(from)
+    :swap(holder, swapped, other) if cell == @held(holder) and side == swapped => @held(other)
     else => @link(cell, side)
   }
 }

@@ -374,6 +374,7 @@ fn source_line(step: Step) -> Text {
     :allocate(to, left, right) => "r{to} = new {name_of(left)} {name_of(right)}"
     :load(to, holder, side) => "r{to} = r{holder}.{side.name}"
     :store(holder, side, from) => "r{holder}.{side.name} = {name_of(from)}"
+    :swap(holder, side, other) => "swap r{holder}.{side.name} r{other}"
   }
 }
 

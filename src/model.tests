@@ -26,6 +26,10 @@ pub fn PlainMemory.apply(edit self, op: Op) -> Bool {
       cell = @registers[holder] else return false
       @cells[cell][Int(side)] = @registers[from]
     }
+    :swap(holder, side, other) => {
+      cell = @registers[holder] else return false
+      swap(edit @cells[cell][Int(side)], edit @registers[other])
+    }
   }
 
   true
@@ -44,11 +48,12 @@ pub fn PlainMemory.live(self) -> Int {
 }
 
 // Favors the operations that build linked structures over those that drop them.
-pub fn random_op(edit rng: random.Rng, register_count: Size) -> Op {
+pub fn random_op(edit rng: random.Rng, register_count: Size, may_swap: Bool = false) -> Op {
   named = Register(rng.between(1, register_count))
   first = Register(rng.between(0, register_count))
   second = Register(rng.between(1, register_count))
   side = Side.all[rng.below(2)]
+  if may_swap and rng.chance(0.25) { return :swap(named, side, second) }
   match rng.below(10) {
     0 => :idle
     1 => :move(named, first)
@@ -59,10 +64,15 @@ pub fn random_op(edit rng: random.Rng, register_count: Size) -> Op {
 }
 
 // Draws up to `length` lines, none of which goes through nil. Each is numbered by its position.
-pub fn random_steps(edit rng: random.Rng, register_count: Size, length: Int) -> List<Step> {
+pub fn random_steps(
+  edit rng: random.Rng,
+  register_count: Size,
+  length: Int,
+  may_swap: Bool = false,
+) -> List<Step> {
   var memory = PlainMemory(register_count), steps = List<Step>()
   for _ in 0..length {
-    op = random_op(edit rng, register_count)
+    op = random_op(edit rng, register_count, may_swap)
     ticks = if op == Op.idle { rng.between(1, 12) } else { 1 }
     if memory.apply(op) { steps.push(Step { op, ticks, line: steps.size + 1 }) }
   }
@@ -73,6 +83,7 @@ pub fn random_steps(edit rng: random.Rng, register_count: Size, length: Int) -> 
 pub fn workload_of(steps: [Step], register_count: Size) -> Workload {
   Workload {
     register_names: List.filled_by(register_count, index => "r{index + 1}"),
+    allows_swap: steps.any(step => step.op is :swap(_, _, _)),
     code: steps.map(step => :step(step)),
   }
 }

@@ -35,7 +35,7 @@ pub fn PlainUnit.tick(edit self, op: Op) -> Tick? {
   (engine_cell, planned) = @plan()
   links_seen = @links[engine_cell]
   controller_cell = @serve(op)
-  is_overwritten = op is :store(_, _, _) and controller_cell == engine_cell
+  is_overwritten = op is :store(_, _, _) | :swap(_, _, _) and controller_cell == engine_cell
   action = if planned == :mark and is_overwritten { Action.give_way } else { planned }
   if action == :mark {
     @shades[engine_cell] = :black
@@ -96,6 +96,12 @@ fn PlainUnit.serve(edit self, op: Op) -> Link {
       if @shades[cell] == :white { @barrier.append(without_nil(@links[cell])) }
       @shades[cell] = :black
       @links[cell][Int(side)] = @registers[from]
+      cell
+    }
+    :swap(holder, side, other) => {
+      link = @links[@registers[holder]][Int(side)]
+      cell = @serve(:store(holder, side, other))
+      @registers[other] = link
       cell
     }
   }

@@ -206,7 +206,7 @@ inline fn Run.record_controller(edit self, op: Op, activity: Activity, memory: U
   if not is_conflict(activity) { return }
   if activity.action is :sweep | :free {
     @conflicts.while_sweeping += 1
-  } else if op is :store(_, _, _) {
+  } else if op is :store(_, _, _) | :swap(_, _, _) {
     @conflicts.stores_while_marking += 1
   } else {
     @conflicts.loads_while_marking += 1

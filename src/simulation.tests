@@ -93,7 +93,9 @@ fn recount(ticks: [Tick], capacity: CellCount, halt: Halt?) -> Run {
     deepest_mark_queue: ticks.map(tick => tick.mark_depth).max() else 0,
     deepest_barrier_queue: ticks.map(tick => tick.barrier_depth).max() else 0,
     conflicts: Conflicts {
-      stores_while_marking: shared.count(tick => tick.is_marking() and tick.op is :store(_, _, _)),
+      stores_while_marking: shared.count(
+        tick => tick.is_marking() and tick.op is :store(_, _, _) | :swap(_, _, _)
+      ),
       loads_while_marking: shared.count(tick => tick.is_marking() and tick.op is :load(_, _, _)),
       while_sweeping: shared.count(tick => not tick.is_marking()),
     },
@@ -128,10 +130,10 @@ fn plain_run(
 }
 
 // Runs a drawn workload in a drawn heap, and compares each tick and each figure with a plain run's.
-fn checked_run(seed: u64, queues: QueueSizes = roomy) -> Run {
+fn checked_run(seed: u64, queues: QueueSizes = roomy, may_swap: Bool = false) -> Run {
   var rng = random.new(seed), seen = List<Tick>()
   register_count = rng.between(1, 5)
-  steps = random_steps(edit rng, register_count, rng.below(300))
+  steps = random_steps(edit rng, register_count, rng.below(300), may_swap)
   capacity: CellCount = rng.between(1, 40)
   last_tick = if rng.chance(0.2) { rng.below(200) } else { Int.max_value() }
   workload = workload_of(steps, register_count)
@@ -154,11 +156,12 @@ fn checked_run(seed: u64, queues: QueueSizes = roomy) -> Run {
 }
 
 test "the figures are those that a plain unit's ticks add up to" (seed: u64) {
-  _ = checked_run(seed)
+  _ = checked_run(seed, may_swap: each(false, true))
 }
 
 test "the drawn workloads have every kind of conflict, deep queues and stalls" {
-  runs = List.filled_by(100, seed => checked_run(u64(seed)))
+  may_swap = each(false, true)
+  runs = List.filled_by(100, seed => checked_run(u64(seed), may_swap: may_swap))
   expect runs.any(drawn => drawn.conflicts.stores_while_marking > 1)
   expect runs.any(drawn => drawn.conflicts.loads_while_marking > 1)
   expect runs.any(drawn => drawn.conflicts.while_sweeping > 1)
@@ -169,7 +172,7 @@ test "the drawn workloads have every kind of conflict, deep queues and stalls" {
 }
 
 test "small queues overflow just where a plain unit's would" (seed: u64) {
-  _ = checked_run(seed, QueueSizes { mark: each(1, 3, 6), barrier: each(1, 2) })
+  _ = checked_run(seed, QueueSizes { mark: each(1, 3, 6), barrier: each(1, 2) }, each(false, true))
 }
 
 test "the drawn workloads overflow each queue, and also fill both and carry on" {

@@ -61,6 +61,7 @@ fn describe_op(names: [Text], op: Op) -> Text {
     :allocate(to, left, right) => "{name(names, to)} = new {name(names, left)} {name(names, right)}"
     :load(to, holder, side) => "{name(names, to)} = {name(names, holder)}.{side.name}"
     :store(holder, side, from) => "{name(names, holder)}.{side.name} = {name(names, from)}"
+    :swap(holder, side, other) => "swap {name(names, holder)}.{side.name} {name(names, other)}"
   }
 }
 

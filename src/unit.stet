@@ -10,7 +10,8 @@
 // New cells are black. When the controller stores into a white cell, its own port does the marking:
 // the cell turns black, and both of its old links join the barrier queue. So each cell's links are
 // queued once in a collection however often they're overwritten, and stores can't prolong marking.
-// The heap sizes in sizing.stet depend on that, and on the timings above.
+// The heap sizes in sizing.stet depend on that, and on the timings above. A swap is a store that
+// also puts the overwritten link in a register.
 part unit_rules, unit_pace, unit_queues, proofs/unit, proofs/unit_pace, proofs/unit_queues
 
 import ./bank { Bank, Cell, Color, Port, free_cell }
@@ -170,7 +171,7 @@ inline fn Unit.drive_ports(edit self, op: Op) -> Activity {
       // The engine reads before the controller writes, since in the hardware they're simultaneous.
       seen = @cells.read(:engine, cell)
       controller_cell = @serve_controller(op)
-      is_overwritten = op is :store(_, _, _) and controller_cell == cell
+      is_overwritten = op is :store(_, _, _) | :swap(_, _, _) and controller_cell == cell
       Activity { controller_cell, engine_cell: cell, action: @mark(cell, seen, is_overwritten) }
     }
     :sweep(cell) => {
@@ -252,16 +253,24 @@ inline fn Unit.serve_controller(edit self, op: Op) -> Link {
       @store(cell, side, @registers.get(from))
       cell
     }
+    :swap(holder, side, other) => {
+      cell = @registers.get(holder)
+      overwritten = @store(cell, side, @registers.get(other))
+      @registers.set(other, overwritten)
+      cell
+    }
   }
 }
 
-inline fn Unit.store(edit self, cell: Link, side: Side, link: Link) {
+// Returns the link that was overwritten.
+inline fn Unit.store(edit self, cell: Link, side: Side, link: Link) -> ignorable Link {
   seen = @read_held(cell)
   if seen.color == @white { enqueue_links(edit @barrier_queue, seen) }
 
   var links = seen.links
   links[Int(side)] = link
   @cells.write(:controller, cell, Cell { links, color: @black })
+  seen.links[Int(side)]
 }
 
 inline fn Unit.take_free_cell(edit self) -> Link { @freed.pop() else Link(@cells.end()) }

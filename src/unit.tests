@@ -62,6 +62,21 @@ test "a link is followed though it's overwritten in the tick of the snapshot" {
   expect unit.idle_until_snapshot() == [:mark, :skip, :sweep, :sweep, :sweep]
 }
 
+test "the engine gives way to a swap, and follows the link that went to a register" {
+  var unit = parent_and_child()
+  _ = unit.tick(:idle)
+  expect unit.tick(:swap(a, :left, b))
+    == Activity { controller_cell: 2, engine_cell: 2, action: :give_way }
+  expect unit.all_cells()[2].links == [nil, nil] and unit.registers.links == [nil, 2, 1]
+  expect unit.idle_until_snapshot() == [:mark, :sweep, :sweep, :sweep]
+}
+
+test "a swap with the cell's own register links the cell to itself" {
+  var unit = parent_and_child()
+  expect unit.tick(:swap(a, :left, a)).controller_cell == 2
+  expect unit.all_cells()[2].links == [2, nil] and unit.registers.links == [nil, 1, nil]
+}
+
 test "a store in every tick doesn't prolong marking" {
   var unit = parent_and_child()
   expect unit.run(List.filled(7, Op.store(a, :left, a)))
@@ -144,7 +159,11 @@ fn View.reach(self, roots: [Link]) -> List<Link> {
 
 // What a memory with no collector would hold after the operation, or none if it goes through nil.
 fn View.after(self, op: Op, new_cell: Link) -> View? {
-  if op is :load(_, holder, _) | :store(holder, _, _) and @registers[holder] == nil { return none }
+  if op is :load(_, holder, _) | :store(holder, _, _) | :swap(holder, _, _)
+      and @registers[holder] == nil {
+    return none
+  }
+
   var next = copy self
   match op {
     :idle => {}
@@ -156,6 +175,10 @@ fn View.after(self, op: Op, new_cell: Link) -> View? {
     }
     :load(to, holder, side) => next.registers[to] = @links[@registers[holder]][Int(side)]
     :store(holder, side, from) => next.links[@registers[holder]][Int(side)] = @registers[from]
+    :swap(holder, side, other) => {
+      next.links[@registers[holder]][Int(side)] = @registers[other]
+      next.registers[other] = @links[@registers[holder]][Int(side)]
+    }
   }
 
   next

@@ -45,8 +45,7 @@ pub spec fn history_after(before: Unit, op: Op, activity: Activity) -> History {
 
 // The controller stores into a white cell. A snapshot takes effect at the start of its tick.
 spec fn runs_barrier(before: Unit, op: Op, activity: Activity) -> Bool {
-  op is :store(_, _, _)
-    and (activity.action == :snapshot or before.is_white(activity.controller_cell))
+  op.stores() and (activity.action == :snapshot or before.is_white(activity.controller_cell))
 }
 
 // Holds between ticks.
@@ -126,7 +125,7 @@ spec fn does_no_extra_work(before: Unit, after: Unit, op: Op, activity: Activity
         and not (is_barrier and stored == marked)))
     and (every link: Link {
       after.cell(link) == before.cell(link)
-        or (link == stored and op is :allocate(_, _, _) | :store(_, _, _))
+        or (link == stored and (op.allocates() or op.stores()))
         or (link == marked and activity.action is :mark | :free)
     })
     and every link: Link {

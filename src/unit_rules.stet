@@ -104,6 +104,11 @@ spec fn does_as_asked(before: Unit, after: Unit, op: Op, touched: Link) -> Bool 
       and after.registers.links == before.registers.links
       and links[Int(side)] == before.held(from)
       and links[1 - Int(side)] == old_links[1 - Int(side)]
+    :swap(holder, side, other) => touched != nil
+      and touched == before.held(holder)
+      and sets(before, after, other, old_links[Int(side)])
+      and links[Int(side)] == before.held(other)
+      and links[1 - Int(side)] == old_links[1 - Int(side)]
   }
 }
 
@@ -121,7 +126,7 @@ spec fn changes_safely(before: Unit, after: Unit, op: Op, activity: Activity, li
   was = before.cell(link)
   now = after.cell(link)
   is_touched = link == activity.controller_cell
-  is_stored = is_touched and op is :store(_, _, _)
+  is_stored = is_touched and op.stores()
   if is_touched and op is :allocate(_, _, _) { return after.is_black(link) }
   if link == activity.engine_cell and activity.action == :free {
     return before.is_white(link) and now == free_cell and not is_touched

@@ -17,7 +17,7 @@ spec fn is_applied(before: Census, op: Op, fresh: Link, lost: Link, after: Censu
 spec fn changes(before: Graph, op: Op, fresh: Int, lost: Int, after: Graph) -> Bool {
   overwritten = match op {
     :idle => 0
-    :move(to, _) | :allocate(to, _, _) | :load(to, _, _) => before.held(to)
+    :move(to, _) | :allocate(to, _, _) | :load(to, _, _) | :swap(_, _, to) => before.held(to)
     :store(holder, side, _) => before.link(before.held(holder), side)
   }
 
