@@ -78,7 +78,10 @@ fn choose_design(options: Options, workload: Workload) -> Design fails Refusal {
   }
 
   claim if succeeds {
-    sizing.are_safe_queues(result.limits.live, result.register_count, result.safe_queues)
+    sizing.are_safe_queues(
+      result.limits.live, result.register_count, result.allows_swap, result.safe_queues,
+    )
+      and result.allows_swap == workload.allows_swap
       and result.queues.mark == (options.mark_queue else result.safe_queues.mark)
       and result.queues.barrier == (options.barrier_queue else result.safe_queues.barrier)
   }
@@ -106,7 +109,7 @@ fn choose_design(options: Options, workload: Workload) -> Design fails Refusal {
     message: "these limits need more than the {max_cells.with_commas()} cells that links can address",
   }
 
-  safe_queues = sizing.safe_queues(live, register_count)
+  safe_queues = sizing.safe_queues(live, register_count, allows_swap)
   queues = QueueSizes {
     mark: options.mark_queue else safe_queues.mark,
     barrier: options.barrier_queue else safe_queues.barrier,
@@ -155,7 +158,7 @@ fn simulate_and_report(
   proved require workload.is_valid(), workload.register_names.size <= design.register_count
   proved require sizing.is_safe_from(design.limits, design.register_count, design.safe_heap)
   proved require sizing.are_safe_queues(
-    design.limits.live, design.register_count, design.safe_queues,
+    design.limits.live, design.register_count, workload.allows_swap, design.safe_queues,
   )
 
   // No stall is ever reported at the recommended size, or at a larger one.

@@ -829,3 +829,13 @@ test "`allow swap` adds a row to Design, and can be said only once" with scenari
       == refusal("line 6: that limit has already been declared")
   })
 }
+
+test "with fewer registers than cells, `allow swap` takes a larger barrier queue" with scenarios {
+  (register_count, heap, mark, barrier) = each((0, 35, 13, "1 link"), (1, 35, 14, "11 links"))
+  design = small_design(register_count, heap, mark, barrier)
+    .replace("  safe heap", "  swap                   allowed\n  safe heap")
+  with_tool(() => {
+    options = if register_count == 0 { "" } else { "--registers {register_count}" }
+    expect run_command(options, input: "live 10\nrate 1/4\nallow swap") == nothing_to_run(design)
+  })
+}

@@ -62,8 +62,9 @@ pub spec fn Run.is_run_of(
         or not keeps_to(workload, limits, last_tick)
     }
     :overflow(_) => every limits: Limits {
-      not sizing.are_safe_queues(limits.live, workload.register_names.size, queues)
-        or not keeps_to(workload, limits, last_tick)
+      not sizing.are_safe_queues(
+        limits.live, workload.register_names.size, workload.allows_swap, queues,
+      ) or not keeps_to(workload, limits, last_tick)
     }
   }
 }
@@ -87,10 +88,12 @@ pub proof fn recommended_heap_never_stalls(
   }
 }
 
-// Nor do queues that are recommended for them ever overflow, or larger ones, in any heap.
+// Nor do queues that are recommended for them ever overflow, or larger ones, in any heap. Those
+// that allow for swaps also hold for a workload that doesn't.
 pub proof fn recommended_queues_never_overflow(
   limits: Limits,
   register_count: Size,
+  allows_swap: Bool,
   capacity: CellCount,
   queues: QueueSizes,
   workload: Workload,
@@ -99,7 +102,8 @@ pub proof fn recommended_queues_never_overflow(
 ) {
   require keeps_to(workload, limits, last_tick), workload.register_names.size <= register_count
   require outcome.is_run_of(workload, capacity, queues, last_tick)
-  claim if sizing.safe_queues(limits.live, register_count).fit_in(queues) {
+  require allows_swap or not workload.allows_swap
+  claim if sizing.safe_queues(limits.live, register_count, allows_swap).fit_in(queues) {
     not is_overflow(outcome.halt)
   }
 }

@@ -37,10 +37,12 @@ pub data Limits { live: CellCount, rate: Rate }
 pub fn max_marking_ticks(live: CellCount, register_count: Size) -> Int { register_count + 2 * live }
 
 // These are enough at any rate and in any heap. README.md says why.
-pub fn safe_queues(live: CellCount, register_count: Size) -> QueueSizes {
-  claim are_safe_queues(live, register_count, result)
+pub fn safe_queues(live: CellCount, register_count: Size, allows_swap: Bool) -> QueueSizes {
+  claim are_safe_queues(live, register_count, allows_swap, result)
 
-  QueueSizes { mark: register_count + live + live / 3, barrier: min(register_count, live) + 1 }
+  // A store uses up a white cell that a register holds, but a swap can pick up the next as it does.
+  white_cells = if allows_swap and register_count > 0 { live } else { min(register_count, live) }
+  QueueSizes { mark: register_count + live + live / 3, barrier: white_cells + 1 }
 }
 
 // The fewest bits that tell nil and all of the cells apart.
@@ -97,9 +99,16 @@ pub spec fn is_safe_from(limits: Limits, register_count: Int, fewest: Int) -> Bo
   }
 }
 
-// `simulation.run` claims that a workload within this limit never overflows such queues.
-pub spec fn are_safe_queues(live: Int, register_count: Int, queues: QueueSizes) -> Bool {
-  queues.mark >= register_count + live + live / 3 and queues.barrier > min(register_count, live)
+// `simulation.run` claims that a workload within these limits never overflows such queues.
+pub spec fn are_safe_queues(
+  live: Int,
+  register_count: Int,
+  allows_swap: Bool,
+  queues: QueueSizes,
+) -> Bool {
+  queues.mark >= register_count + live + live / 3
+    and queues.barrier > min(register_count, live)
+    and (not allows_swap or register_count == 0 or queues.barrier > live)
 }
 
 // The two reasons at the top of this file. Each count includes the allocation that needs the cell.

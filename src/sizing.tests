@@ -13,11 +13,16 @@ test safe_heap {
 }
 
 test safe_queues {
-  1004, 5                => QueueSizes { mark: 1343, barrier: 6 }
-  2, 16                  => QueueSizes { mark: 18, barrier: 3 }
-  3, 3                   => QueueSizes { mark: 7, barrier: 4 }
-  1, 0                   => QueueSizes { mark: 1, barrier: 1 }
-  max_cells, 0xffff_ffff => QueueSizes { mark: 10_021_590_355, barrier: 4_294_967_296 }
+  1004, 5, false                => QueueSizes { mark: 1343, barrier: 6 }
+  2, 16, false                  => QueueSizes { mark: 18, barrier: 3 }
+  3, 3, false                   => QueueSizes { mark: 7, barrier: 4 }
+  1, 0, false                   => QueueSizes { mark: 1, barrier: 1 }
+  max_cells, 0xffff_ffff, false => QueueSizes { mark: 10_021_590_355, barrier: 4_294_967_296 }
+  1004, 5, true                 => QueueSizes { mark: 1343, barrier: 1005 }
+  2, 16, true                   => QueueSizes { mark: 18, barrier: 3 }
+  2, 1, true                    => QueueSizes { mark: 3, barrier: 3 }
+  1, 0, true                    => QueueSizes { mark: 1, barrier: 1 }
+  max_cells, 1, true            => QueueSizes { mark: 5_726_623_061, barrier: 4_294_967_296 }
 }
 
 test link_bits {

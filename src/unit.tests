@@ -106,6 +106,16 @@ test "only an allocation stalls in a full heap" {
   expect unit.would_stall(:allocate(a, a, a)) and not unit.would_stall(:store(a, :left, a))
 }
 
+test "one register that swaps its way down a list fills the safe barrier queue" {
+  live: CellCount = each(1..=12)
+  var unit = Unit(live, 1)
+  _ = unit.run([:allocate(a, a, a), :store(a, :left, a), :store(a, :right, a)])
+  _ = unit.run(List.filled(live - 1, Op.allocate(a, a, a)))
+  _ = unit.idle_until_snapshot()
+  _ = unit.run(List.filled(live, Op.swap(a, :left, a)))
+  expect unit.barrier_queue.size == safe_queues(live, 1, true).barrier
+}
+
 // The searches below try every workload, of any length, that keeps to some small limits. They do
 // that by trying every operation in every state that the unit can reach.
 
@@ -118,7 +128,7 @@ data State {
 
 data Findings { stalls: Bool = false, gives_way: Bool = false, longest_marking: Int = 0 }
 
-fn every_op(register_count: Size) -> List<Op> {
+fn every_op(register_count: Size, may_swap: Bool) -> List<Op> {
   var ops: List<Op> = [:idle]
   for named in Register(1)..=Register(register_count) {
     for other in nil_register..=Register(register_count) {
@@ -130,6 +140,7 @@ fn every_op(register_count: Size) -> List<Op> {
       for side in Side.all {
         ops.push(:store(named, side, other))
         if other != nil_register { ops.push(:load(named, other, side)) }
+        if other != nil_register and may_swap { ops.push(:swap(named, side, other)) }
       }
     }
   }
@@ -211,8 +222,8 @@ fn Unit.checked_tick(edit self, op: Op) -> Activity {
   activity
 }
 
-fn Unit.expect_safe_depths(self, live: CellCount, register_count: Size) {
-  safe = safe_queues(live, register_count)
+fn Unit.expect_safe_depths(self, live: CellCount, register_count: Size, may_swap: Bool) {
+  safe = safe_queues(live, register_count, may_swap)
   expect @mark_queue.size <= safe.mark and @barrier_queue.size <= safe.barrier
 }
 
@@ -254,12 +265,18 @@ fn State.each_choice(self, ops: [Op], live: Int, rate: Rate?, visit: fn(Op, [Int
 }
 
 // With no rate, the controller may allocate whenever there's a free cell.
-fn explore(live: CellCount, rate: Rate?, register_count: Size, capacity: CellCount) -> Findings {
+fn explore(
+  live: CellCount,
+  rate: Rate?,
+  register_count: Size,
+  capacity: CellCount,
+  may_swap: Bool = false,
+) -> Findings {
   var start = Unit(capacity, register_count)
   for link in 1..=capacity { start.cells.write(:engine, Link(link), free_cell) }
   start.freed = List.filled_by(capacity, index => Link(index + 1))
 
-  ops = every_op(register_count)
+  ops = every_op(register_count, may_swap)
   var findings = Findings {}, seen = Set<List<u8>>(), pending: List<State> = [State { unit: start }]
   while pending.pop() is some(state) {
     state.each_choice(ops, live, rate, (op, ages) => {
@@ -273,7 +290,7 @@ fn explore(live: CellCount, rate: Rate?, register_count: Size, capacity: CellCou
         if action == :give_way { findings.gives_way = true }
         findings.longest_marking = max(findings.longest_marking, next.marking_ticks)
         expect next.marking_ticks <= max_marking_ticks(live, register_count)
-        next.unit.expect_safe_depths(live, register_count)
+        next.unit.expect_safe_depths(live, register_count, may_swap)
 
         key = next.key()
         if not seen.has(key) {
@@ -289,7 +306,14 @@ fn explore(live: CellCount, rate: Rate?, register_count: Size, capacity: CellCou
 
 test "no workload on two cells and two registers loses a cell, or marks for too long" {
   set_time_limit(300s)
-  expect explore(2, none, 2, 2) == Findings { stalls: true, gives_way: true, longest_marking: 6 }
+  expect explore(2, none, 2, 2, may_swap: each(false, true))
+    == Findings { stalls: true, gives_way: true, longest_marking: 6 }
+}
+
+test "nor does any that swaps with fewer registers than cells, or overflow a safe queue" {
+  set_time_limit(300s)
+  expect explore(2, none, 1, 2, may_swap: true)
+    == Findings { stalls: true, gives_way: true, longest_marking: 5 }
 }
 
 test "no workload within small limits stalls at the safe size, and some do with a cell fewer" {
@@ -305,13 +329,14 @@ test "nor does any stall with a burst, with a second live cell or with a second 
   (live, allocations, ticks, register_count) = each((1, 2, 16, 1), (2, 1, 20, 1), (1, 1, 14, 2))
   rate = Rate { allocations, ticks }
   capacity = safe_heap(Limits { live, rate }, register_count) else panic("these limits are small")
-  expect not explore(live, rate, register_count, capacity).stalls
+  expect not explore(live, rate, register_count, capacity, each(false, true)).stalls
 }
 
 // Larger limits can only be sampled. This controller allocates whenever its limits let it, and
 // relinks its cells in between.
 test "a greedy random workload loses no cell, and never stalls at the safe size" (seed: u64) {
   var rng = random.new(seed)
+  may_swap = each(false, true)
   register_count = rng.between(2, 5)
   allocations = rng.between(1, 4)
   rate = Rate { allocations, ticks: allocations + rng.between(2, 12) }
@@ -320,7 +345,10 @@ test "a greedy random workload loses no cell, and never stalls at the safe size"
   var state = State { unit: Unit(capacity, register_count) }
   for _ in 0..400 {
     var candidates = List<Op>(), choice: (Op, List<Int>)? = none
-    for _ in 0..4 { candidates.push(random_op(edit rng, register_count)) }
+    for _ in 0..4 {
+      candidates.push(random_op(edit rng, register_count, may_swap))
+    }
+
     state.each_choice(candidates + [:idle], live, rate, (op, ages) => {
       if choice is none or op is :allocate(_, _, _) { choice = (op, ages) }
     })
@@ -336,6 +364,6 @@ test "a greedy random workload loses no cell, and never stalls at the safe size"
     }
 
     expect state.marking_ticks <= max_marking_ticks(live, register_count)
-    state.unit.expect_safe_depths(live, register_count)
+    state.unit.expect_safe_depths(live, register_count, may_swap)
   }
 }

@@ -122,8 +122,9 @@ proof fn only_an_offense_overflows(
 ) {
   require has_run(memory, workload, ticks), ticks <= last_tick, not memory.depths().fit_in(queues)
   claim every limits: Limits {
-    not sizing.are_safe_queues(limits.live, workload.register_names.size, queues)
-      or not keeps_to(workload, limits, last_tick)
+    not sizing.are_safe_queues(
+      limits.live, workload.register_names.size, workload.allows_swap, queues,
+    ) or not keeps_to(workload, limits, last_tick)
   }
 
   snapshot_at = ticks - memory.history.current.ticks
