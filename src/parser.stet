@@ -4,20 +4,21 @@ import ./sizing { Rate }
 import ./unit { CellCount }
 import ./workload { Count, Instruction, Step, Workload, steps_fit }
 
-pub table Problem | message: Str {
-  unknown_line    | "expected live, rate, registers, allow swap, wait, repeat, end, or an assignment with spaces around ="
-  bad_name        | "a register's name is letters, digits and _, and isn't a number or a keyword"
-  bad_side        | "a cell's links are .left and .right"
-  bad_count       | "expected a whole number from 0 to 9223372036854775807"
-  bad_live        | "the live limit must be from 1 to 4294967295 cells"
-  bad_rate        | "a rate is A/W, with A from 1 to 4294967295 allocations, and W > A ticks"
-  bad_registers   | "the number of registers must be from 1 to 4294967295"
-  limit_twice     | "that limit has already been declared"
-  limit_in_loop   | "a limit can't be declared inside a repeat"
-  never_set       | "this reads a register that no line sets"
-  stray_end       | "this end has no repeat"
-  missing_end     | "this repeat has no end"
-  too_long        | "the workload lasts for more ticks than can be counted"
+pub table Problem  | message: Str {
+  unknown_line     | "expected live, rate, registers, allow swap, swap, wait, repeat, end, or an assignment with spaces around ="
+  bad_name         | "a register's name is letters, digits and _, and isn't a number or a keyword"
+  bad_side         | "a cell's links are .left and .right"
+  bad_count        | "expected a whole number from 0 to 9223372036854775807"
+  bad_live         | "the live limit must be from 1 to 4294967295 cells"
+  bad_rate         | "a rate is A/W, with A from 1 to 4294967295 allocations, and W > A ticks"
+  bad_registers    | "the number of registers must be from 1 to 4294967295"
+  limit_twice      | "that limit has already been declared"
+  limit_in_loop    | "a limit can't be declared inside a repeat"
+  never_set        | "this reads a register that no line sets"
+  swap_not_allowed | "this swaps, but no line says 'allow swap'"
+  stray_end        | "this end has no repeat"
+  missing_end      | "this repeat has no end"
+  too_long         | "the workload lasts for more ticks than can be counted"
 }
 
 pub data SyntaxError { line: Int, problem: Problem }
@@ -34,6 +35,8 @@ type Parser {
   names: Map<Text, Name> = Map(),
   loops: List<OpenLoop> = [],
   line: Int = 0,
+  // A swap counts even in a `repeat 0`, which leaves no code.
+  first_swap_line: Int? = none,
   // The length so far of one pass of the innermost loop, or else of the whole workload.
   ticks: Int = 0,
 }
@@ -65,6 +68,10 @@ pub fn parse(text: Str) -> Workload fails SyntaxError {
     fail SyntaxError { line: open.line, problem: :missing_end }
   }
 
+  if parser.first_swap_line is some(line) and not parser.workload.allows_swap {
+    fail SyntaxError { line, problem: :swap_not_allowed }
+  }
+
   for text_of_name, name in parser.names {
     if not name.is_set {
       fail SyntaxError { line: name.first_line, problem: :never_set }
@@ -85,6 +92,7 @@ fn Parser.add_line(edit self, words: [Str]) fails Problem {
     [target, "=", "new", left, right] =>
       @add_step(:allocate(@target(target), @source(left), @source(right)), 1)
     [target, "=", source] => @add_step(@assignment(target, source), 1)
+    ["swap", link, other] => @add_swap(link, other)
     ["wait", ticks] => if Count.of(parse_count(ticks)) is some(count) { @add_step(:idle, count) }
     ["repeat", passes] => @open_loop(parse_count(passes))
     ["end"] => @close_loop()
@@ -118,6 +126,12 @@ fn Parser.assignment(edit self, target: Str, source: Str) -> Op fails Problem {
   }
 
   :move(@target(target), @source(source))
+}
+
+fn Parser.add_swap(edit self, link: Str, other: Str) fails Problem {
+  (holder, some(side)) = link.cut('.') else fail Problem.bad_side
+  @add_step(:swap(@register(holder), parse_side(side), @target(other)), 1)
+  @first_swap_line = @first_swap_line else @line
 }
 
 fn Parser.add_step(edit self, op: Op, ticks: Count) fails Problem {

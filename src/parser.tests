@@ -29,6 +29,8 @@ const every_kind_of_line = """
   a = b
   a = nil
   wait 5
+  swap b.right a
+  allow swap
   """
 
 test "each kind of line is read" {
@@ -44,6 +46,7 @@ test "each kind of line is read" {
     Step { op: :move(1, 2), ticks: 1, line: 11 },
     Step { op: :move(1, 0), ticks: 1, line: 12 },
     Step { op: :idle, ticks: 5, line: 13 },
+    Step { op: :swap(2, :right, 1), ticks: 1, line: 14 },
   ]
 }
 
@@ -57,6 +60,12 @@ test "swaps are allowed by a line of their own, and its words are still names" {
   expect not parse("allow = new\nswap = allow\nallow = swap").allows_swap
   workload = parse("allow = new\nallow swap\nswap = allow")
   expect workload.allows_swap and workload.register_names == ["allow", "swap"]
+}
+
+test "a swap sets its second register, and names its registers in the order that they're written" {
+  expect parse("allow swap\nswap a.left b\na = b").register_names == ["a", "b"]
+  expect steps("allow swap\nswap swap.left swap")
+    == [Step { op: :swap(1, :left, 1), ticks: 1, line: 2 }]
 }
 
 test lines_run {
@@ -146,6 +155,17 @@ test error_in {
   "allow swaps"                             => (1, :unknown_line)
   "allow swap\nwait 1\nallow swap"          => (3, :limit_twice)
   "repeat 0\nallow swap\nend"               => (2, :limit_in_loop)
+  "allow swap\nswap a.left nil"             => (2, :bad_name)
+  "allow swap\nswap nil.left a"             => (2, :bad_name)
+  "allow swap\nswap a.left b.left"          => (2, :bad_name)
+  "allow swap\nswap a.next a"               => (2, :bad_side)
+  "allow swap\nswap a b"                    => (2, :bad_side)
+  "allow swap\nswap a.left"                 => (2, :unknown_line)
+  "allow swap\nswap a.left b"               => (2, :never_set)
+  "swap a.left a # allow swap"              => (1, :swap_not_allowed)
+  "b = c\nswap a.left a\nswap a.left a"     => (2, :swap_not_allowed)
+  "repeat 0\nswap a.left a\nend"            => (2, :swap_not_allowed)
+  "swap a.left a\nrepeat 1"                 => (2, :missing_end)
   "head = new\n\ntail = haed"               => (3, :never_set)
   "end"                                     => (1, :stray_end)
   "wait 1\nrepeat 2\nrepeat 2\nend"         => (2, :missing_end)
