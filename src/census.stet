@@ -38,10 +38,9 @@ pub fn Census.new(register_count: Size) -> Census {
 pub fn Census.goes_through_nil(self, op: Op) -> Bool {
   claim result == @graph().goes_through_nil(op)
 
-  match op {
-    :load(_, holder, _) | :store(holder, _, _) | :swap(holder, _, _) => @registers[holder] == nil
-    :idle | :move(_, _) | :allocate(_, _, _) => false
-  }
+  // One pattern for all three makes the audit's loop measurably slower.
+  if op is :swap(holder, _, _) { return @registers[holder] == nil }
+  op is :load(_, holder, _) | :store(holder, _, _) and @registers[holder] == nil
 }
 
 // Returns the cell that was allocated, or nil.

@@ -230,6 +230,8 @@ inline fn enqueue(edit queue: Deque<Link>, link: Link) {
 
 // Returns the cell that the controller's port accessed, or nil.
 inline fn Unit.serve_controller(edit self, op: Op) -> Link {
+  // Most ticks are idle, and this is quicker than the match.
+  if op is :idle { return nil }
   match op {
     :idle => nil
     :move(to, from) => {
@@ -248,22 +250,17 @@ inline fn Unit.serve_controller(edit self, op: Op) -> Link {
       @registers.set(to, @read_held(cell).links[Int(side)])
       cell
     }
-    :store(holder, side, from) => {
+    :store(holder, side, from) | :swap(holder, side, from) => {
       cell = @registers.get(holder)
-      @store(cell, side, @registers.get(from))
-      cell
-    }
-    :swap(holder, side, other) => {
-      cell = @registers.get(holder)
-      overwritten = @store(cell, side, @registers.get(other))
-      @registers.set(other, overwritten)
+      overwritten = @store(cell, side, @registers.get(from))
+      if op is :swap(_, _, _) { @registers.set(from, overwritten) }
       cell
     }
   }
 }
 
 // Returns the link that was overwritten.
-inline fn Unit.store(edit self, cell: Link, side: Side, link: Link) -> ignorable Link {
+inline fn Unit.store(edit self, cell: Link, side: Side, link: Link) -> Link {
   seen = @read_held(cell)
   if seen.color == @white { enqueue_links(edit @barrier_queue, seen) }
 
