@@ -83,13 +83,21 @@ spec fn describes(entry: Entry, before: Graph, fresh: Int, after: Graph) -> Bool
     and every cell in 1..before.cells.size {
       node = before.cells[cell]
       if not after.is_live(cell) {
-        after.cells[cell] == node
+        after.cells[cell] == node or (cell == entry.lost and is_unhooked(cell, node, after))
       } else {
         cell == fresh
           or ((node.left == entry.lost or after.reaches(node.left))
             and (node.right == entry.lost or after.reaches(node.right)))
       }
     }
+}
+
+// A cell that's swapped with its own register can die in the step that changes it. It then links to
+// itself, in place of a link that's still live.
+spec fn is_unhooked(cell: Int, was: Node, after: Graph) -> Bool {
+  now = after.cells.get(cell) else return false
+  (now == Node { ..was, left: cell } and after.reaches(was.left))
+    or (now == Node { ..was, right: cell } and after.reaches(was.right))
 }
 
 // `count` has gone back to before the step at `index`. The visited cells are those that were live

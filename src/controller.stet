@@ -37,5 +37,7 @@ pub spec fn Op.fits(self, register_count: Int) -> Bool {
 
 pub spec fn Op.allocates(self) -> Bool { self is :allocate(_, _, _) }
 
+pub spec fn Op.swaps(self) -> Bool { self is :swap(_, _, _) }
+
 // To the engine, a swap is a store.
 pub spec fn Op.stores(self) -> Bool { self is :store(_, _, _) | :swap(_, _, _) }

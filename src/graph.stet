@@ -2,7 +2,7 @@
 // only for claims. The unit and the audit are both judged by these terms.
 part proofs/graph
 
-import ./controller { Op, Side, nil }
+import ./controller { Op, Register, Side, nil }
 import ./counting
 
 pub spec data Node { left: Int, right: Int }

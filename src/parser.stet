@@ -2,7 +2,7 @@
 import ./controller { Op, Register, RegisterCount, Side, nil_register }
 import ./sizing { Rate }
 import ./unit { CellCount }
-import ./workload { Count, Instruction, Step, Workload, steps_fit }
+import ./workload { Count, Instruction, Step, Workload, has_no_swap, steps_fit }
 
 pub table Problem  | message: Str {
   unknown_line     | "expected live, rate, registers, allow swap, swap, wait, repeat, end, or an assignment with spaces around ="
@@ -43,6 +43,7 @@ type Parser {
 
 spec fn Parser.is_valid(self) -> Bool {
   steps_fit(@workload.code, @names.size)
+    and (@first_swap_line is not none or has_no_swap(@workload.code))
     and @workload.register_names.size == 0
     and every _, name in @names { 1 <= name.register <= @names.size }
 }
@@ -85,6 +86,9 @@ pub fn parse(text: Str) -> Workload fails SyntaxError {
 
 fn Parser.add_line(edit self, words: [Str]) fails Problem {
   claim if succeeds and (old self).is_valid() { @is_valid() }
+
+  // No other line allows swaps.
+  claim if @workload.allows_swap { old @workload.allows_swap or words is ["allow", "swap"] }
 
   match words {
     [] => {}

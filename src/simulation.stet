@@ -127,6 +127,9 @@ pub inline fn run<E>(
   claim if succeeds { result.keeps_to_queues(workload, capacity, queues) }
   claim if succeeds and result.halt is some(halt) { halt.tick <= last_tick }
 
+  // The unit is never given a swap unless the workload allows them.
+  claim before Unit.tick(_, op) { workload.allows_swap or not op.swaps() }
+
   var memory = Unit(capacity, workload.register_names.size)
   var totals = Run { smallest_reserve: capacity }, snapshot_tick = 0
   var cursor = Cursor()

@@ -8,12 +8,13 @@ pub spec data Collection {
   ticks: Int,
   allocated: List<Int>,
   marked: List<Int>,
+  has_swapped: Bool,
 }
 
 pub spec data History { current: Collection, previous: Collection }
 
 pub spec fn Collection.begun_at(snapshot: Graph) -> Collection {
-  Collection { snapshot, ticks: 0, allocated: [], marked: [] }
+  Collection { snapshot, ticks: 0, allocated: [], marked: [], has_swapped: false }
 }
 
 pub spec fn History.empty(register_count: Int) -> History {
@@ -38,6 +39,7 @@ pub spec fn history_after(before: Unit, op: Op, activity: Activity) -> History {
       ticks: so_far.ticks + 1,
       allocated: so_far.allocated + fresh,
       marked: so_far.marked + stored + marked,
+      has_swapped: so_far.has_swapped or op.swaps(),
     },
     previous: if is_new { before.history.current } else { before.history.previous },
   }

@@ -13,7 +13,12 @@ pub spec fn Unit.has_short_queues(self) -> Bool {
   // adds at most four thirds, whichever port does it and whichever queue it came from.
   3 * @mark_queue.size + 2 * @barrier_queue.size <= 3 * register_count + 4 * marked
     and @barrier_queue.size <= marked + 1
-    and @barrier_queue.size + @white_root_count() <= register_count + 1
+    and if @history.current.has_swapped {
+      // A swap can run the barrier and pick up another white cell, so one register is enough.
+      register_count > 0
+    } else {
+      @barrier_queue.size + @white_root_count() <= register_count + 1
+    }
 }
 
 // The registers that hold a white cell. Only a store through one of them can run the barrier.

@@ -53,7 +53,7 @@ pub inline fn Cursor.next(edit self, workload: Workload) -> Step? {
   }
 
   claim if workload.is_valid() and result is some(step) {
-    step.op.fits(workload.register_names.size)
+    step.op.fits(workload.register_names.size) and (workload.allows_swap or not step.op.swaps())
   }
 
   claim if result is none { workload.ends_by(@elapsed(workload)) }

@@ -52,8 +52,16 @@ pub spec fn Workload.ends_by(self, last_tick: Int) -> Bool {
   every tick: Int { tick <= last_tick or @step_at(tick) is none }
 }
 
-// Each step names only the workload's own registers.
-pub spec fn Workload.is_valid(self) -> Bool { steps_fit(@code, @register_names.size) }
+// Each step names only the workload's own registers, and none swaps unless that's allowed.
+pub spec fn Workload.is_valid(self) -> Bool {
+  steps_fit(@code, @register_names.size) and (@allows_swap or has_no_swap(@code))
+}
+
+pub spec fn has_no_swap(code: [Instruction]) -> Bool {
+  every instruction in code {
+    if instruction is :step(step) { not step.op.swaps() }
+  }
+}
 
 pub spec fn steps_fit(code: [Instruction], register_count: Int) -> Bool {
   every instruction in code {

@@ -28,6 +28,7 @@ spec fn changes(before: Graph, op: Op, fresh: Int, lost: Int, after: Graph) -> B
     } else {
       fresh == nil
     })
+    and (if op is :swap(_, _, other) { other < before.registers.size })
     and 0 <= fresh <= before.cells.size
     and after.registers.size == before.registers.size
     and after.cells.size == max(before.cells.size, fresh + 1)

@@ -49,6 +49,27 @@ pub proof fn the_dead_stay_dead(before: Graph, op: Op, fresh: Int, after: Graph)
   by_following_links(after, cell => before.is_live(cell) or (op.allocates() and cell == fresh))
 }
 
+// What a swap takes out of a cell stays live. So does everything else, unless the controller gives
+// up its own way to that cell by swapping with the register that holds it.
+pub proof fn a_swap_drops_no_record(
+  before: Graph,
+  holder: Register,
+  side: Side,
+  other: Register,
+  fresh: Int,
+  after: Graph,
+) {
+  require before.leads_to(:swap(holder, side, other), fresh, after), other < before.registers.size
+  claim after.reaches(before.link(before.held(holder), side))
+  claim if holder != other {
+    every cell in 1..before.cells.size { not before.is_live(cell) or after.is_live(cell) }
+  }
+
+  live_cells_are_closed(before)
+  live_cells_are_closed(after)
+  if holder != other { by_following_links(before, cell => after.is_live(cell)) }
+}
+
 pub proof fn mirrors_itself(graph: Graph) {
   require graph.has_no_dangling_link()
   claim graph.mirrors(graph)

@@ -19,6 +19,7 @@ spec fn has_run(memory: Unit, workload: Workload, ticks: Int) -> Bool {
 spec fn is_recorded(collection: Collection, workload: Workload, last_tick: Int) -> Bool {
   start = last_tick - collection.ticks
   0 <= start <= last_tick
+    and (workload.allows_swap or not collection.has_swapped)
     and collection.snapshot.live_count() == live_at(workload, start)
     and collection.allocated.size
       == allocations_by(workload, last_tick) - allocations_by(workload, start)
@@ -47,6 +48,7 @@ proof fn has_run_one_more(
   require before.graph()
     .leads_to(op_at(workload, ticks + 1), activity.controller_cell, after.graph())
   require after.history == unit.history_after(before, op_at(workload, ticks + 1), activity)
+  require workload.allows_swap or not op_at(workload, ticks + 1).swaps()
   claim has_run(after, workload, ticks + 1)
 
   op = op_at(workload, ticks + 1)

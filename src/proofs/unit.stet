@@ -34,6 +34,35 @@ proof fn tick_keeps_well_formed(before: Unit, after: Unit, op: Op, activity: Act
 proof fn tick_keeps_links(before: Unit, after: Unit, op: Op, activity: Activity) {
   require before.is_sound(), is_tick(before, after, op, activity)
   claim after.links_only_to_kept_cells()
+
+  // The controller only copies links from its registers and from the cells that they hold.
+  touched = activity.controller_cell
+  prove every link: Link {
+    not before.is_kept(link) or after.is_kept(link) or before.is_white(link)
+  }
+
+  prove every register: Register { before.is_kept(before.held(register)) }
+  prove every register: Register { after.is_kept(before.held(register)) }
+  prove changes_safely(before, after, op, activity, touched)
+  if op is :load(_, _, _) or op.stores() {
+    prove after.is_kept(before.left(touched)) and after.is_kept(before.right(touched))
+  }
+
+  prove after.is_kept(touched)
+  writes_only_kept_links(before, after, op, touched)
+}
+
+proof fn writes_only_kept_links(before: Unit, after: Unit, op: Op, touched: Link) {
+  require does_as_asked(before, after, op, touched), after.is_kept(touched)
+  require every root in before.registers.links { after.is_kept(root) }
+  require if op is :load(_, _, _) or op.stores() {
+    after.is_kept(before.left(touched)) and after.is_kept(before.right(touched))
+  }
+
+  claim every root in after.registers.links { after.is_kept(root) }
+  claim if op.allocates() or op.stores() {
+    after.is_kept(after.left(touched)) and after.is_kept(after.right(touched))
+  }
 }
 
 proof fn tick_keeps_links_in_range(before: Unit, after: Unit, op: Op, activity: Activity) {

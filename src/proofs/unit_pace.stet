@@ -113,7 +113,7 @@ proof fn tick_copies_no_garbage(before: Unit, after: Unit, op: Op, activity: Act
   touched = activity.controller_cell
   prove every register: Register { not will_be_garbage(before, after, before.held(register)) }
   prove changes_safely(before, after, op, activity, touched)
-  if op is :load(_, _, _) | :store(_, _, _) {
+  if op is :load(_, _, _) or op.stores() {
     prove not before.is_free(touched) and not will_be_garbage(before, after, touched)
     prove not will_be_garbage(before, after, before.left(touched))
     prove not will_be_garbage(before, after, before.right(touched))

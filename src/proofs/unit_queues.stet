@@ -9,7 +9,9 @@ pub proof fn depths_are_bounded(unit: Unit) {
   spec register_count = unit.graph().registers.size - 1
   spec live = unit.history.current.snapshot.live_count()
   claim unit.mark_queue.size <= register_count + live + live / 3
-  claim unit.barrier_queue.size <= min(register_count, live) + 1
+  claim unit.barrier_queue.size <= live + 1
+  claim unit.barrier_queue.size <= register_count + 1
+    or (unit.history.current.has_swapped and register_count > 0)
 
   current = unit.history.current
   pigeonhole(current.marked, cell => cell, current.snapshot.live_cells())
@@ -20,13 +22,15 @@ proof fn tick_keeps_queues_short(before: Unit, after: Unit, op: Op, activity: Ac
   require before.has_short_queues()
   claim after.has_short_queues()
 
-  some_roots_are_not_white(before, after, op, activity)
-  if activity.action != :snapshot { white_roots_come_one_at_a_time(before, after, op, activity) }
+  if not op.swaps() {
+    some_roots_are_not_white(before, after, op, activity)
+    if activity.action != :snapshot { white_roots_come_one_at_a_time(before, after, op, activity) }
+  }
 }
 
 // Neither the nil register nor one that was just stored through holds a white cell.
 proof fn some_roots_are_not_white(before: Unit, after: Unit, op: Op, activity: Activity) {
-  require before.is_sound(), is_tick(before, after, op, activity)
+  require before.is_sound(), is_tick(before, after, op, activity), not op.swaps()
   claim after.white_root_count()
     <= after.registers.links.size - 1 - Int(runs_barrier(before, op, activity))
 }
@@ -35,6 +39,7 @@ proof fn some_roots_are_not_white(before: Unit, after: Unit, op: Op, activity: A
 // none.
 proof fn white_roots_come_one_at_a_time(before: Unit, after: Unit, op: Op, activity: Activity) {
   require before.is_sound(), is_tick(before, after, op, activity), activity.action != :snapshot
+  require not op.swaps()
   claim after.white_root_count()
     <= before.white_root_count() + if runs_barrier(before, op, activity) { -1 } else { 1 }
 
