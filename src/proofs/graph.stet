@@ -65,8 +65,6 @@ pub proof fn a_swap_drops_no_record(
     every cell in 1..before.cells.size { not before.is_live(cell) or after.is_live(cell) }
   }
 
-  live_cells_are_closed(before)
-  live_cells_are_closed(after)
   if holder != other { by_following_links(before, cell => after.is_live(cell)) }
 }
 

@@ -23,6 +23,7 @@ proof fn tick_keeps_well_formed(before: Unit, after: Unit, op: Op, activity: Act
   require every link: Link { changes_safely(before, after, op, activity, link) }
   claim after.is_well_formed()
 
+  // The free cells change just as the list of them does.
   prove every link: Link {
     is_taken = op.allocates() and link == activity.controller_cell
     is_freed = activity.action == :free and link == activity.engine_cell
@@ -35,20 +36,17 @@ proof fn tick_keeps_links(before: Unit, after: Unit, op: Op, activity: Activity)
   require before.is_sound(), is_tick(before, after, op, activity)
   claim after.links_only_to_kept_cells()
 
-  // The controller only copies links from its registers and from the cells that they hold.
-  touched = activity.controller_cell
   prove every link: Link {
     not before.is_kept(link) or after.is_kept(link) or before.is_white(link)
   }
 
+  // The controller only copies links from its registers and from the cells that they hold.
+  touched = activity.controller_cell
   prove every register: Register { before.is_kept(before.held(register)) }
-  prove every register: Register { after.is_kept(before.held(register)) }
-  prove changes_safely(before, after, op, activity, touched)
   if op is :load(_, _, _) or op.stores() {
     prove after.is_kept(before.left(touched)) and after.is_kept(before.right(touched))
   }
 
-  prove after.is_kept(touched)
   writes_only_kept_links(before, after, op, touched)
 }
 

@@ -43,10 +43,5 @@ proof fn white_roots_come_one_at_a_time(before: Unit, after: Unit, op: Op, activ
   claim after.white_root_count()
     <= before.white_root_count() + if runs_barrier(before, op, activity) { -1 } else { 1 }
 
-  roots = before.registers.links
   prove every link: Link { not after.is_white(link) or before.is_white(link) }
-
-  if op is :move(to, _) | :allocate(to, _, _) | :load(to, _, _) and to < roots.size {
-    prove after.registers.links == roots.with_item_at(to, after.registers.links[to])
-  }
 }
