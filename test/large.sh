@@ -86,3 +86,29 @@ printf 'registers 4294967295\na = new\nwait 10000000\n' |
     --mark-queue 1000000000000 --barrier-queue 1000000000000 > out
 expect_line 'Memory with 32-bit links'
 expect_line '  total                  64,558,345,748,350 bits'
+
+# One register swaps its way down a list of a million cells, from the tick of the second snapshot.
+# That fills the safe barrier queue, where two links would be enough without swaps.
+cat > swaps <<'END'
+allow swap
+live 1000000
+rate 1000000/1000000000
+list = new
+list.left = list
+list.right = list
+repeat 999999
+  list = new list list
+end
+wait 999999
+repeat 1000000
+  swap list.left list
+end
+wait 10000000
+END
+"$PROGRAM" swaps > out
+expect_line '  safe heap              2,000,000 cells'
+expect_line '  deepest barrier queue  1,000,001 links, of 1,000,001'
+code=0
+"$PROGRAM" swaps --barrier-queue 1000000 > out || code=$?
+[ "$code" = 5 ]
+grep -q '^OVERFLOW at tick 3,000,001, line 12: the barrier queue needs 1,000,001 links' out
