@@ -50,6 +50,7 @@ spec fn Parser.is_valid(self) -> Bool {
 
 pub fn parse(text: Str) -> Workload fails SyntaxError {
   claim if succeeds { result.is_valid() }
+  claim if succeeds and result.allows_swap { Parser.add_line(_, ["allow", "swap"]) called }
 
   var parser = Parser {}, words = List<Str>()
 
