@@ -22,9 +22,11 @@ A workload is the controller's program, in a file or on standard input. Each rec
 | `live 1000` | The registers never reach more than 1,000 cells | |
 | `rate 8/200` | There are at most 8 allocations in any 200 consecutive ticks | |
 | `registers 16` | The controller has 16 registers, and the workload names no more. This line is optional | |
+| `allow swap` | The controller can swap. A workload that swaps is refused without this line | |
 | `a = new b c` | Allocates a cell whose links are b and c. Either may be `nil`, and `a = new` makes both nil | 1 |
 | `a = b.left` | Loads a link, `.left` or `.right` | 1 |
 | `a.left = b` | Stores a link, which may be `nil` | 1 |
+| `swap a.left b` | Exchanges a link with register b. Either may hold nil. After `swap a.left a`, the cell links to itself and a has the old link | 1 |
 | `a = b` | Copies a register, or `nil` | 1 |
 | `wait 50` | Leaves the memory alone | 50 |
 | `repeat 10` … `end` | Repeats the lines between, and may be nested | |
@@ -36,7 +38,7 @@ In a tick, each port reads one cell and may write to it. The engine's port colle
 2. **Mark,** one queued link in each tick. A white cell turns black, and its links are queued.
 3. **Sweep,** one cell in each tick. A cell that's still white is freed.
 
-New cells are black. If the controller stores into a white cell, it turns that cell black, and both of the old links join the *barrier queue*. If the engine was about to mark the same cell, it gives way, and then follows those links:
+New cells are black, and a swap counts as a store. If the controller stores into a white cell, it turns that cell black, and both of the old links join the *barrier queue*. If the engine was about to mark the same cell, it gives way, and then follows those links:
 
     tick  line  controller                 cell  engine           marks barrier   free
        8     9  child = parent.left           2  snapshot             1       0      4
@@ -55,13 +57,15 @@ That's about 1.7 L at one allocation in ten ticks, and 10 L at one in two. R com
 The queues' safe sizes, in links, don't depend on the rate or the heap:
 
     mark queue       R + L + floor(L / 3)
-    barrier queue    min(R, L) + 1
+    barrier queue    min(R, L) + 1, or L + 1 with `allow swap` and at least one register
 
 Both queues are empty when a snapshot is taken. Only the cells that were live then can be marked, by either port, and each just once. So at most L cells have their links queued in a collection.
 
 **The mark queue** gets at most R links from the snapshot. Marking a cell from this queue takes one link out and puts two in, which gains one link for one cell. The barrier can do better: a store marks one cell, its two links lead to two more, and those put four links in the mark queue and take none out. That gains four links for three cells, and nothing gains more, so L cells add at most L + floor(L / 3).
 
-**The barrier queue** grows only by a store into a white cell, which puts two links in. The engine takes one out in every tick that begins with any there. So from empty, the first such store leaves two links, and each further one gains one. Each uses up a white cell that a register holds, and there are at most min(R, L) of those. The controller can load another, but that takes a tick, in which a link leaves. src/unit_queues.stet states both arguments as a rule that each tick keeps.
+**The barrier queue** grows only by a store into a white cell, which puts two links in. The engine takes one out in every tick that begins with any there. So from empty, the first such store leaves two links, and each further one gains one. Each uses up a white cell that a register holds, and there are at most min(R, L) of those. The controller can load another, but that takes a tick, in which a link leaves.
+
+**Swaps** take that tick away. `swap a.left a` stores into a white cell and picks up the next one at once, so a single register can gain a link for each of the L cells. With `allow swap`, the barrier queue is therefore much larger if there are few registers. The heap and the mark queue are as they were. src/unit_queues.stet states these arguments as a rule that each tick keeps.
 
 `--mark-queue LINKS` and `--barrier-queue LINKS` run with another size. The run then ends just before the first tick that would leave more links in a queue than its size, and the verdict says how many that tick needs.
 
@@ -73,18 +77,20 @@ The claims judge a workload on an ideal memory that has no collector and never r
 
 **Proved,** for any workload that has been read, any limits, any register count, any heap and any queues:
 - **No stall.** At the size that's recommended for some limits and R registers, or any larger one, no workload that names at most R registers ever stalls. A workload that names more isn't run. Unless a queue overflows, the run goes on until the workload ends, or until just before its first offense. Along the way, marking ends within R + 2L ticks, and a cell that survives a sweep was live at that snapshot or has been allocated since.
-- **No overflow.** With the queues that are recommended for some limits and R registers, or any larger ones, no workload that names at most R registers ever overflows, in any heap.
+- **No overflow.** With the queues that are recommended for some limits and R registers, or any larger ones, no workload that names at most R registers ever overflows, in any heap. `allow swap` is one of those limits.
 - **The first overflow.** No tick that's run leaves a queue with more links than its size, and up to there the unit is just what it would be if its queues had no limit, so no link is dropped. An overflow that's found is in the very next tick, and has that tick's line and the depths that it would have ended with, of which at least one doesn't fit. That tick neither stalls nor offends.
 - **The first offense.** An offense that's found is real, has the right tick, line and kind, and is the first. If none is found, every tick keeps to both limits and none goes through nil. That covers the sliding rate window and the count of live cells, which is also the number of cells that the unit's registers reach.
 - **No empty pass.** The verdict has no stall, overflow or offense only if at least one tick was run. A workload is refused as nothing to run only if it has no ticks, and such a workload never gets a trace or a verdict.
 - **No lost cell.** No cell that the controller can reach is ever free. Each operation does what it would with no collector, and the collector changes no link of a cell that stays in use.
-- **No lost link.** When a store overwrites a link of an unmarked cell, both old links are queued, even if both ports touch that cell in that tick. A link stays queued while its cell is unmarked, and the sweep waits for both queues to empty.
+- **No lost link.** When a store or a swap overwrites a link of an unmarked cell, both old links are queued, even if both ports touch that cell in that tick. A link stays queued while its cell is unmarked, and the sweep waits for both queues to empty.
+- **A swap** is one tick, in which the link and the register are exchanged, and no other register or link of a live cell changes. The link that it takes out stays live, and so does every other cell if its two registers differ. The other rules here cover swaps too.
+- **No swap unless it's allowed.** The reader never accepts a workload whose steps include a swap unless swaps are allowed, and only the words `allow swap` allow them. The unit is never given a swap otherwise.
 - **One access.** In a tick, each port reads once and writes once at most, and only at the cell that's reported for it. Both reads come before any write, and the ports never write to the same cell.
 - **Every tick completes.** The unit never panics or hangs in a tick that a run gives it.
 - **The reserve** at the end of a tick is the number of free cells.
 
 **Where the proofs stop:**
-- They begin once the workload has been read. Of the reader, it's only proved that each step names registers that exist, and that none sets nil.
+- They begin once the workload has been read. Of the reader, it's only proved that each step names registers that exist, that none sets nil, and that none swaps unless that's allowed. Splitting the text into lines and words is only tested, and so are the line number in a swap's refusal, and refusing a swap in a `repeat 0`.
 - The claims' definition of a loop is close to the code's, so loops are also tested against unrolling them.
 - They end at the verdict that's handed to the report, and don't cover its wording, which queues get a line in it, or the exit code's number.
 - They don't show that every good workload, set of limits and register count is accepted, or that the recommended sizes are the formulas' and no larger. Those are tested.
@@ -99,9 +105,9 @@ The claims judge a workload on an ideal memory that has no collector and never r
 - What a workload's text means, the options, the trace and the wording.
 - That registers which hold nil don't slow a run, with half a million that are named, or four billion that are only declared. Those that aren't named also leave a given heap's trace and figures as they are.
 - That a workload with no ticks still gets its Design and Memory sections, and that other refusals come first.
-- That the recommended sizes aren't lavish. For one tiny set of limits, some workload stalls with one cell fewer, and at a million live cells, one stalls with a tenth fewer. With three live cells and three registers, each safe queue is filled by some workload.
+- That the recommended sizes aren't lavish. For one tiny set of limits, some workload stalls with one cell fewer, and at a million live cells, one stalls with a tenth fewer. With three live cells and three registers, each safe queue is filled by some workload. With swaps, one register fills the safe barrier queue, at 1 to 12 live cells and at a million.
 
-Tests also check the proved rules without the claims' definitions: on every possible workload for four tiny sets of limits, on greedy random workloads, and against a model that traces the heap at every tick.
+Tests also check the proved rules without the claims' definitions: on every possible workload for several tiny sets of limits, with and without swaps, on greedy random workloads, and against a model that traces the heap at every tick.
 
 ## Size and speed
 It simulates about 35 million ticks a second, those of a `wait` included, and takes about 50 MB for a million live cells in a heap of 3.3 million. A cell, or a place in a queue, takes the host's memory only once it has been used. So although a large register count takes none itself, its safe heap is large and seldom collected, and a long run uses more of its cells. Links have 32 bits, so a heap has at most 4,294,967,295 cells.
