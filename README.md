@@ -73,30 +73,31 @@ Both queues are empty when a snapshot is taken. Only the cells that were live th
 `--memory` counts the unit's bits, at the sizes in use. A link has the fewest bits that tell nil and all of the heap's cells apart, so 255 cells take 8 bits and 256 take 9. A cell is two links and two bits of color. The free list has a link for each cell, each queue has its size in links, and each of the R registers has one. A record's own data isn't counted.
 
 ## What's proved and what's tested
-The claims judge a workload on an ideal memory that has no collector and never reuses a cell. src/timeline.stet says what it means to keep to the limits there, and src/graph.stet which cells are live.
+A workload is judged on an ideal memory that has no collector and never reuses a cell. An *offense* is a tick that exceeds the live limit or the rate there, or goes through nil. src/timeline.stet defines those, and src/graph.stet says which cells are live.
 
-**Proved,** for any workload that has been read, any limits, any register count, any heap and any queues:
-- **No stall.** At the size that's recommended for some limits and R registers, or any larger one, no workload that names at most R registers ever stalls. A workload that names more isn't run. Unless a queue overflows, the run goes on until the workload ends, or until just before its first offense. Along the way, marking ends within R + 2L ticks, and a cell that survives a sweep was live at that snapshot or has been allocated since.
-- **No overflow.** With the queues that are recommended for some limits and R registers, or any larger ones, no workload that names at most R registers ever overflows, in any heap. `allow swap` is one of those limits.
-- **The first overflow.** No tick that's run leaves a queue with more links than its size, and up to there the unit is just what it would be if its queues had no limit, so no link is dropped. An overflow that's found is in the very next tick, and has that tick's line and the depths that it would have ended with, of which at least one doesn't fit. That tick neither stalls nor offends.
-- **The first offense.** An offense that's found is real, has the right tick, line and kind, and is the first. If none is found, every tick keeps to both limits and none goes through nil. That covers the sliding rate window and the count of live cells, which is also the number of cells that the unit's registers reach.
-- **No empty pass.** The verdict has no stall, overflow or offense only if at least one tick was run. A workload is refused as nothing to run only if it has no ticks, and such a workload never gets a trace or a verdict.
+**Proved,** for any workload that has been read, with or without swaps:
+- **No stall.** A workload that keeps to its limits never stalls in the recommended heap, or in a larger one. Marking ends within R + 2L ticks, and a cell survives a sweep only if it was live at that collection's snapshot or has been allocated since.
+- **No overflow.** A workload that keeps to its limits never overflows the recommended queues, or larger ones, in any heap.
+- **The sizes carry over.** Both of those hold for every other workload that keeps to the same limits and names at most R registers. If it swaps, the queues must have been sized with `allow swap`. A workload that names more than R registers isn't run.
+- **No early end.** Unless it stalls or overflows, a run goes on to the workload's end, or to just before its first offense.
+- **The first overflow.** No tick that's run leaves a queue over its size, and no link is dropped to make it fit. An overflow that's found is the first, and has the right tick, line and depths. That tick neither stalls nor offends.
+- **The first offense.** An offense that's found is real, is the first, and has the right tick, line and kind. If none is found, there is none. The live cells that are counted are as many as the unit's registers reach.
+- **No empty pass.** A workload passes only if at least one tick was run. It's refused as "nothing to run" only if it has no ticks, and such a workload never gets a trace or a verdict.
 - **No lost cell.** No cell that the controller can reach is ever free. Each operation does what it would with no collector, and the collector changes no link of a cell that stays in use.
 - **No lost link.** When a store or a swap overwrites a link of an unmarked cell, both old links are queued, even if both ports touch that cell in that tick. A link stays queued while its cell is unmarked, and the sweep waits for both queues to empty.
-- **A swap** is one tick, in which the link and the register are exchanged, and no other register or link of a live cell changes. The link that it takes out stays live, and so does every other cell if its two registers differ. The other rules here cover swaps too.
-- **No swap unless it's allowed.** The reader never accepts a workload whose steps include a swap unless swaps are allowed, and only the words `allow swap` allow them. The unit is never given a swap otherwise.
+- **A swap** takes one tick, exchanges the link and the register, and changes no other register or link of a live cell. Every live cell stays live if its two registers differ. After `swap a.left a`, the old link's cell stays live, but the cell that `a` held may not.
+- **No swap unless it's allowed.** A swap is run only if a line was read as `allow swap`.
 - **One access.** In a tick, each port reads once and writes once at most, and only at the cell that's reported for it. Both reads come before any write, and the ports never write to the same cell.
 - **Every tick completes.** The unit never panics or hangs in a tick that a run gives it.
 - **The reserve** at the end of a tick is the number of free cells.
 
 **Where the proofs stop:**
-- They begin once the workload has been read. Of the reader, it's only proved that each step names registers that exist, that none sets nil, and that none swaps unless that's allowed. Splitting the text into lines and words is only tested, and so are the line number in a swap's refusal, and refusing a swap in a `repeat 0`.
-- The claims' definition of a loop is close to the code's, so loops are also tested against unrolling them.
-- They end at the verdict that's handed to the report, and don't cover its wording, which queues get a line in it, or the exit code's number.
-- They don't show that every good workload, set of limits and register count is accepted, or that the recommended sizes are the formulas' and no larger. Those are tested.
-- "The first overflow" takes a tick's depths from the unit's own code. That those are the depths of the unit described above is tested against a plain unit.
-- "One access" covers the cells. The registers, the two queues and the list of free cells use neither port.
-- They don't limit the host's time or memory. Outside the unit's tick, they don't rule out a panic or a hang, and indexes and sums are checked at run time.
+- **Reading.** That the steps and limits which are run are the ones that you wrote is only tested. That includes lines, comments, line numbers and repeats, and refusing a swap in a `repeat 0`. The claims define a loop much as the code does, so loops are also tested against unrolling them.
+- **Printing.** The proofs cover the sizes and the verdict as they're worked out. That they're printed correctly, and that the exit code matches the verdict, is only tested.
+- **Refusals and waste.** It's only tested that good workloads, limits and register counts are accepted, and that the recommended sizes are those of the formulas above and no larger.
+- **The queues' exact depths.** "The first overflow" takes them from the unit's own code. That they're the depths of the unit described above is tested against a second, plain unit.
+- **Other hardware.** "One access" covers the cells. The registers, the two queues and the list of free cells use neither port, and a snapshot takes one tick. The sizes aren't proved for hardware that needs more ticks for those.
+- **The simulator itself.** Nothing limits its time or memory. Outside the unit's tick, a panic or a hang isn't ruled out, and indexes and sums are checked at run time.
 
 **Only tested:**
 - The report's figures. On drawn workloads, each tick is compared with a plain unit, and the depths, conflicts and smallest reserve are recounted from those ticks. The printed report is also compared with the printed trace.
