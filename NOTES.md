@@ -1,7 +1,7 @@
 # Notes
 
 ## Open questions
-- **Is a larger barrier queue acceptable for a controller that swaps?** The swap ticket says that the rest of the report is worked out as before, but the old safe barrier queue, min(R, L) + 1, would then break rule 8. Repeating `swap a.left a` down a list of L cells puts L + 1 links in that queue, with a single register. Rule 8 is kept: with `allow swap`, the safe barrier queue is L + 1. That differs only if there's at least one register and there are fewer registers than live cells, and it carries over to the queue in use and to `--memory`. If that's too much memory, `--barrier-queue` tries a smaller one on a given workload. A smaller safe size would need a new limit on swaps.
+None.
 
 ## Rules that must always hold
 1. A record that my controller can still reach is never freed or changed by the collector.
@@ -30,6 +30,7 @@
 - A workload that names more registers than the count is refused with both numbers. Every name counts, even one in a `repeat 0`, and `registers` is a good name.
 - Registers that the workload doesn't name stay nil and cost no time or memory. In a given `--heap`, they change only the safe sizes, the marking ticks allowed for and the bits that `--memory` counts.
 - `allow swap` is a limit, so it can't be given twice or inside a repeat, and it may come after the swaps. With it, Design has a `swap` row and the sizes allow for swaps, even if the workload has none.
+- With `allow swap` and at least one register, the safe barrier queue is L + 1 for L live cells, however much memory that takes. One register that swaps its way down a list can fill it.
 - A workload that swaps without `allow swap` is refused with its first swap's line number, even if that's in a `repeat 0`. A line that can't be read, or a repeat with no end, is reported ahead of that, and a register that no line sets after it.
 - A swap is a store in the count of port conflicts, and is a NIL LINK if it goes through a register that holds nil. It counts as a line that sets its second register. Neither register can be the word `nil`, and `swap` and `allow` are good names.
 - A workload that lasts for no ticks gets its Design section, and its Memory section if that's asked for, but no trace, Run section or verdict. It's then refused with "nothing to run". Every other refusal comes first, and prints neither section. A workload that offends in its first tick is reported like any other.
