@@ -1132,3 +1132,31 @@ test "swapping down a list fits the safe barrier queue, and not the one for no s
       )
   })
 }
+
+const ok = "OK: the workload kept to its limits, and never stalled.\n"
+
+fn warning(part: Str, safe_size: Str) -> Text {
+  "WARNING: the {part} is below its safe size of {safe_size}, so this OK holds for this run only.\n"
+}
+
+test "the motion example's lucky passes don't read like safe ones" with scenarios {
+  with_tool(() => {
+    expect verdict("--heap 1167", input: motion.utf8_lossy())
+      == (0, ok + warning("heap", "1,268 cells"))
+    expect verdict("--heap 2000000 --mark-queue 1", input: motion.utf8_lossy())
+      == (0, ok + warning("mark queue", "1,343 links"))
+  })
+}
+
+// Its safe sizes are 5 cells, 6 links to mark and 3 for the barrier, but it passes with less.
+const sparse = "live 2\nrate 1/10\nregisters 4\nrepeat 5\n  a = new\n  wait 9\nend\n"
+
+test "warnings follow an OK in order, and a large heap doesn't excuse a small queue"
+    with scenarios {
+  (heap, mark) = (warning("heap", "5 cells"), warning("mark queue", "6 links"))
+  with_tool(() => {
+    expect verdict("--heap 3 --mark-queue 1 --barrier-queue 2", input: sparse)
+      == (0, ok + heap + mark + warning("barrier queue", "3 links"))
+    expect verdict("--heap 1000 --mark-queue 5 --barrier-queue 3", input: sparse) == (0, ok + mark)
+  })
+}
