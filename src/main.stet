@@ -210,6 +210,9 @@ fn simulate_and_report(
     }
   }
 
+  // The verdict is worded for the sizes that were run, and for the safe ones above.
+  claim before report.describe_verdict(described, _, _) { described == design }
+
   // The first offense is reported, and none is if the workload keeps to its limits.
   claim before report.describe_verdict(_, _, offense) {
     if offense is some(found) {

@@ -1160,3 +1160,17 @@ test "warnings follow an OK in order, and a large heap doesn't excuse a small qu
     expect verdict("--heap 1000 --mark-queue 5 --barrier-queue 3", input: sparse) == (0, ok + mark)
   })
 }
+
+test "an OK warns of each size that's below its safe size, and of no other" with scenarios {
+  (heap, mark, barrier) = (each(4, 5, 6), each(5, 6, 7), each(2, 3, 4))
+  var expected: Text = ok
+  if heap == 4 { expected.add(warning("heap", "5 cells")) }
+  if mark == 5 { expected.add(warning("mark queue", "6 links")) }
+  if barrier == 2 { expected.add(warning("barrier queue", "3 links")) }
+  sizes = "--heap {heap} --mark-queue {mark} --barrier-queue {barrier}"
+  with_tool(() => {
+    expect verdict(sizes, input: sparse) == (0, expected)
+    expect verdict(sizes, input: "{sparse}a = nil\na = a.left")
+      == (1, "NIL LINK at tick 52, line 9: the register doesn't hold a cell.\n")
+  })
+}

@@ -5,6 +5,7 @@ import ./sizing { Limits, link_bits, max_marking_ticks }
 import ./unit { CellCount, QueueSizes }
 
 const color_bits = 2
+const ok_line = "OK: the workload kept to its limits, and never stalled.\n"
 
 // `heap` and `queues` are the sizes in use, and the safe ones are those that are recommended.
 // `register_count` includes any registers that the workload doesn't name.
@@ -80,14 +81,16 @@ pub fn describe_run(design: Design, run: Run, most_live: Int) -> Text {
 }
 
 pub fn describe_verdict(design: Design, halt: Halt?, offense: Offense?) -> Text {
+  // A bare "OK" can be built on.
+  claim if halt is none and offense is none {
+    (result == ok_line)
+      == (design.heap >= design.safe_heap and design.safe_queues.fit_in(design.queues))
+  }
+
   var verdict = ""
   if halt is some(found) { verdict.add(describe_halt(found, design)) }
   if offense is some(found) { verdict.add("{describe_offense(found, design.limits)}\n") }
-  if verdict.is_empty() {
-    "OK: the workload kept to its limits, and never stalled.\n"
-  } else {
-    verdict
-  }
+  if verdict.is_empty() { ok_line } else { verdict }
 }
 
 fn describe_halt(halt: Halt, design: Design) -> Text {
