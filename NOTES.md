@@ -15,6 +15,7 @@ None.
 9. No tick that's run leaves a queue holding more than its size, and no link is dropped to make it fit. I'm told the first tick that would overflow, and never of one that wouldn't.
 10. A swap takes one tick and one access, exchanges just those two values, and loses no record that my controller can still reach.
 11. A workload that swaps is run only if it says `allow swap`.
+12. An "OK" warns me of each size in use that's below its safe size, and of no other.
 
 ## Other rules
 - A rate is at most A allocations in any W consecutive ticks. That lets a designer declare a burst at the start of each frame, which an average would hide.

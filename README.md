@@ -14,6 +14,8 @@ A cycle-by-cycle simulator of an invented memory that collects its own garbage t
 
 It exits with 0 after a clean run, 1 if the workload exceeded a limit or went through nil, 2 if the run couldn't begin, 3 after a stall, 4 if output was lost and 5 after a queue overflowed. A workload that lasts for no ticks gets its safe sizes but no verdict, and exits with 2.
 
+An "OK" below the safe sizes holds for that run only: examples/motion.load passes with `--heap 1167`, yet stalls with 1168. So "OK" is followed by a WARNING for each size in use that's below its safe size: the heap, then the mark queue, then the barrier queue. The exit code is still 0, and no other verdict gets a warning.
+
 ## Workloads
 A workload is the controller's program, in a file or on standard input. Each record is a cell with two links. Any name is a register, which starts as nil. Put spaces between words, and `#` before a comment.
 

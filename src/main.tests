@@ -143,7 +143,7 @@ test "nor does any other workload with no ticks get a trace, a run or a verdict"
   with_tool(() => {
     expect run_command(options, input: "live 10\nrate 1/4\n{lines}") == nothing_to_run(design)
     expect verdict(options, input: "live 10\nrate 1/4\n{lines}\nwait 1")
-      == (0, "OK: the workload kept to its limits, and never stalled.\n")
+      == (0, ok + if options == "--heap 1" { warning("heap", "35 cells") } else { "" })
   })
 }
 
@@ -283,6 +283,7 @@ test "a billion registers change only what's allowed for" with scenarios {
       smallest free reserve  6 cells, at tick 5
 
     OK: the workload kept to its limits, and never stalled.
+    WARNING: the heap is below its safe size of 777,777,786 cells, so this OK holds for this run only.
 
     """
 
@@ -433,7 +434,30 @@ test "the printed figures are those of the printed ticks" (seed: u64) with scena
 fn lines_of_the_run(report: Str) -> List<Text> {
   report.lines()
     .filter(line => not line.starts_with("  registers") and not line.starts_with("  safe "))
+    .filter(line => not line.starts_with("WARNING"))
     .map(line => "{line.cut_text(", of ").0.cut_text(" The safe heap").0}")
+}
+
+// Expects just the warnings that the report's own sizes and verdict call for.
+fn expect_warnings(report: Str) {
+  var expected = ""
+  for (part, noun, size_follows) in [
+    ("heap", "cell", "Run with "),
+    ("mark queue", "link", ", of "),
+    ("barrier queue", "link", ", of "),
+  ] {
+    row = report.cut_text("deepest {part}").1 else report
+    in_use = row.cut_text(size_follows).1?.words().first()?.replace(",", "").to_int()
+      else panic("a report has the sizes in use")
+    safe = figure(report, "safe {part}") else panic("a report has the safe sizes")
+    if in_use < safe { expected.add(warning(part, safe.with_noun(noun))) }
+  }
+
+  if report.contains(ok) {
+    expect report.cut_text(ok).1 == expected
+  } else {
+    expect not report.contains("WARNING")
+  }
 }
 
 test "registers that aren't named change nothing in a given heap" (seed: u64) with scenarios {
@@ -448,6 +472,7 @@ test "registers that aren't named change nothing in a given heap" (seed: u64) wi
     expect figure(declared.stdout, "registers") == register_count
     expect lines_of_the_run(declared.stdout) == lines_of_the_run(plain.stdout)
     expect declared.exit_code == plain.exit_code
+    expect_warnings(declared.stdout)
   })
 }
 
@@ -681,6 +706,8 @@ test "the sizes only cut a run short, before the first row that doesn't fit" (se
     fixed =
       run_command("{options} --mark-queue {mark} --barrier-queue {barrier}", input: input).stdout
     expect not safe.contains("OVERFLOW")
+    expect_warnings(safe)
+    expect_warnings(fixed)
 
     rows = safe.split_text("\n\n").list()[1].lines()[1..]
     first =
@@ -741,6 +768,7 @@ test "the memory comes before the trace, and a workload can fill the safe barrie
       smallest free reserve  6 cells, at tick 3
 
     OK: the workload kept to its limits, and never stalled.
+    WARNING: the mark queue is below its safe size of 7 links, so this OK holds for this run only.
 
     """
 

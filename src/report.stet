@@ -81,16 +81,42 @@ pub fn describe_run(design: Design, run: Run, most_live: Int) -> Text {
 }
 
 pub fn describe_verdict(design: Design, halt: Halt?, offense: Offense?) -> Text {
+  spec is_ok = halt is none and offense is none
+
   // A bare "OK" can be built on.
-  claim if halt is none and offense is none {
+  claim if is_ok {
     (result == ok_line)
       == (design.heap >= design.safe_heap and design.safe_queues.fit_in(design.queues))
   }
 
+  // Only an "OK" warns, and of just the sizes that are too small.
+  claim (warning("heap", _) called) == (is_ok and design.heap < design.safe_heap)
+  claim (warning("mark queue", _) called)
+    == (is_ok and design.queues.mark < design.safe_queues.mark)
+  claim (warning("barrier queue", _) called)
+    == (is_ok and design.queues.barrier < design.safe_queues.barrier)
+  claim every warning(_, _) returned line { result.contains(line) }
+
+  if halt is none and offense is none { return describe_pass(design) }
+
   var verdict = ""
   if halt is some(found) { verdict.add(describe_halt(found, design)) }
   if offense is some(found) { verdict.add("{describe_offense(found, design.limits)}\n") }
-  if verdict.is_empty() { ok_line } else { verdict }
+  verdict
+}
+
+// Below a safe size, a pass may not survive a larger heap, or a start that's one tick later.
+fn describe_pass(design: Design) -> Text {
+  (room, safe) = (design.queues, design.safe_queues)
+  var verdict: Text = ok_line
+  if design.heap < design.safe_heap { verdict.add(warning("heap", cells(design.safe_heap))) }
+  if room.mark < safe.mark { verdict.add(warning("mark queue", links(safe.mark))) }
+  if room.barrier < safe.barrier { verdict.add(warning("barrier queue", links(safe.barrier))) }
+  verdict
+}
+
+fn warning(part: Str, safe_size: Str) -> Text {
+  "WARNING: the {part} is below its safe size of {safe_size}, so this OK holds for this run only.\n"
 }
 
 fn describe_halt(halt: Halt, design: Design) -> Text {
