@@ -1202,3 +1202,12 @@ test "an OK warns of each size that's below its safe size, and of no other" with
       == (1, "NIL LINK at tick 52, line 9: the register doesn't hold a cell.\n")
   })
 }
+
+const as_named = ", as named (more would need larger sizes)"
+
+test "sizes that only cover the named registers say so" with scenarios {
+  with_tool(() => {
+    expect run_command("", input: "live 1\nrate 1/4\na = new").stdout
+      .contains("\n  registers              1{as_named}\n")
+  })
+}
