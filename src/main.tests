@@ -1211,3 +1211,15 @@ test "sizes that only cover the named registers say so" with scenarios {
       .contains("\n  registers              1{as_named}\n")
   })
 }
+
+test "a register count is shown bare just if it was given" with scenarios {
+  (named, has_line, has_option) = (each(0..=2), each(false, true), each(false, true))
+  input = "live 10\nrate 1/4\n"
+    + List.filled_by(named, index => "r{index} = nil\n").join("")
+    + if has_line { "registers 2" } else { "# registers 2" }
+  expected = if has_line or has_option { "2" } else { "{named}{as_named}" }
+  with_tool(() => {
+    ran = run_command(if has_option { "--registers 2" } else { "" }, input: input)
+    expect ran.stdout.contains("\n  registers              {expected}\n")
+  })
+}
