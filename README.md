@@ -53,7 +53,7 @@ Each cell's links are queued once in a collection, so no number of stores can pr
     P = L + A * ceil((L + M + 1) / (W - A))     a sweep this far along has made room
     N = L + A * ceil((L + 2M + P) / (W - A))
 
-That's about 1.7 L at one allocation in ten ticks, and 10 L at one in two. R comes from `--registers` or the `registers` line, and the size holds for any workload that names no more than that. With neither, R is the number of names in the workload, so the size doesn't hold for a controller with more. The top of src/sizing.stet gives the argument, and src/proofs/simulation.stet joins it to the unit.
+That's about 1.7 L at one allocation in ten ticks, and 10 L at one in two. R comes from `--registers` or the `registers` line, and the size holds for any workload that names no more than that. With neither, R is the number of names in the workload, so the size doesn't hold for a controller with more, and Design's row says "as named (more would need larger sizes)". The top of src/sizing.stet gives the argument, and src/proofs/simulation.stet joins it to the unit.
 
 ### The queues
 The queues' safe sizes, in links, don't depend on the rate or the heap:

@@ -95,7 +95,8 @@ fn choose_design(options: Options, workload: Workload) -> Design fails Refusal {
   }
 
   named = workload.register_names.size
-  register_count = options.registers else workload.register_count else named
+  given_count = options.registers else workload.register_count
+  register_count = given_count else named
   if named > register_count {
     fail Refusal {
       message: "the workload names {named.with_commas()} registers, "
@@ -116,7 +117,16 @@ fn choose_design(options: Options, workload: Workload) -> Design fails Refusal {
   }
 
   heap = options.heap else safe_heap
-  Design { limits, register_count, allows_swap, safe_heap, heap, safe_queues, queues }
+  Design {
+    limits,
+    register_count,
+    is_register_count_given: given_count is not none,
+    allows_swap,
+    safe_heap,
+    heap,
+    safe_queues,
+    queues,
+  }
 }
 
 fn run_with_trace(workload: Workload, design: Design, last_tick: Int, shown: TickRange) -> Run {

@@ -30,6 +30,13 @@ fn verdict(arguments: Str, input: Str = "") -> (Int, Text) {
   (ran.exit_code, ran.stdout.split_text("\n\n").last() else "")
 }
 
+const as_named = ", as named (more would need larger sizes)"
+const ok = "OK: the workload kept to its limits, and never stalled.\n"
+
+fn warning(part: Str, safe_size: Str) -> Text {
+  "WARNING: the {part} is below its safe size of {safe_size}, so this OK holds for this run only.\n"
+}
+
 fn refusal(message: Str) -> CommandResult {
   CommandResult { exit_code: 2, stderr: "nostall: {message}\n" }
 }
@@ -39,7 +46,7 @@ test "a workload within its limits gets the whole report" with scenarios {
     Design
       live limit             3 cells
       rate limit             1 allocation in any 4 ticks
-      registers              1
+      registers              1{as_named}
       safe heap              12 cells
       safe mark queue        5 links
       safe barrier queue     2 links
@@ -94,12 +101,12 @@ test "a heap that's too small stalls, and a later offense is still reported" wit
 }
 
 // The Design section at `--live 10 --rate 1/4`, with its blank line.
-fn small_design(register_count: Int, safe_heap: Int, mark: Int, barrier: Str) -> Text {
+fn small_design(registers: Str, safe_heap: Int, mark: Int, barrier: Str) -> Text {
   """
     Design
       live limit             10 cells
       rate limit             1 allocation in any 4 ticks
-      registers              {register_count}
+      registers              {registers}
       safe heap              {safe_heap} cells
       safe mark queue        {mark} links
       safe barrier queue     {barrier}
@@ -125,18 +132,21 @@ test "an empty workload sizes the heap, and gets no verdict" with scenarios {
     ran = run_command("--live 1000 --rate 1/2")
     expect ran.exit_code == 2 and ran.stdout.ends_with(sizes)
     expect run_command("--live 10 --rate 1/4 --registers 16")
-      == nothing_to_run(small_design(16, 47, 29, "11 links"))
+      == nothing_to_run(small_design("16", 47, 29, "11 links"))
   })
 }
 
 test "nor does any other workload with no ticks get a trace, a run or a verdict" with scenarios {
   options = each("", "--trace 1-5", "--heap 1")
   (lines, design) = each(
-    ("", small_design(0, 35, 13, "1 link")),
-    ("# nothing happens\nwait 0\nrepeat 0\n  a = new\nend\n", small_design(1, 35, 14, "2 links")),
+    ("", small_design("0{as_named}", 35, 13, "1 link")),
+    (
+      "# nothing happens\nwait 0\nrepeat 0\n  a = new\nend\n",
+      small_design("1{as_named}", 35, 14, "2 links"),
+    ),
     (
       "repeat 9223372036854775807\nrepeat 0\nwait 1\nend\nwait 0\nend",
-      small_design(0, 35, 13, "1 link"),
+      small_design("0{as_named}", 35, 13, "1 link"),
     ),
   )
 
@@ -148,7 +158,7 @@ test "nor does any other workload with no ticks get a trace, a run or a verdict"
 }
 
 test "an offense in the first tick is reported, though no tick is run" with scenarios {
-  expected = small_design(1, 35, 14, "2 links") + """
+  expected = small_design("1{as_named}", 35, 14, "2 links") + """
     Run with 35 cells
       ticks                  0
       allocated              0 cells
@@ -501,7 +511,7 @@ test "a workload can fill the safe mark queue" with scenarios {
     Design
       live limit             3 cells
       rate limit             3 allocations in any 20 ticks
-      registers              3
+      registers              3{as_named}
       safe heap              9 cells
       safe mark queue        7 links
       safe barrier queue     4 links
@@ -539,7 +549,7 @@ test "with a link fewer it overflows, and that tick is in no trace or figure" wi
     Design
       live limit             3 cells
       rate limit             3 allocations in any 20 ticks
-      registers              3
+      registers              3{as_named}
       safe heap              9 cells
       safe mark queue        7 links
       safe barrier queue     4 links
@@ -577,7 +587,7 @@ test "both queues can overflow in one tick, and a later offense is still reporte
     Design
       live limit             4 cells
       rate limit             4 allocations in any 40 ticks
-      registers              4
+      registers              4{as_named}
       safe heap              12 cells
       safe mark queue        9 links
       safe barrier queue     5 links
@@ -612,7 +622,7 @@ test "a snapshot can overflow, and what its tick allocates is never live" with s
     Design
       live limit             4 cells
       rate limit             4 allocations in any 40 ticks
-      registers              3
+      registers              3{as_named}
       safe heap              8 cells
       safe mark queue        8 links
       safe barrier queue     4 links
@@ -645,7 +655,7 @@ test "a tick that stalls can't overflow" with scenarios {
     Design
       live limit             4 cells
       rate limit             4 allocations in any 40 ticks
-      registers              3
+      registers              3{as_named}
       safe heap              8 cells
       safe mark queue        8 links
       safe barrier queue     4 links
@@ -733,7 +743,7 @@ test "the memory comes before the trace, and a workload can fill the safe barrie
     Design
       live limit             3 cells
       rate limit             3 allocations in any 20 ticks
-      registers              3
+      registers              3{as_named}
       safe heap              9 cells
       safe mark queue        7 links
       safe barrier queue     4 links
@@ -862,11 +872,11 @@ test "`allow swap` adds a row to Design, and can be said only once" with scenari
 }
 
 test "with fewer registers than cells, `allow swap` takes a larger barrier queue" with scenarios {
-  (register_count, heap, mark, barrier) = each((0, 35, 13, "1 link"), (1, 35, 14, "11 links"))
-  design = small_design(register_count, heap, mark, barrier)
+  (options, registers, mark, barrier) =
+    each(("", "0{as_named}", 13, "1 link"), ("--registers 1", "1", 14, "11 links"))
+  design = small_design(registers, 35, mark, barrier)
     .replace("  safe heap", "  swap                   allowed\n  safe heap")
   with_tool(() => {
-    options = if register_count == 0 { "" } else { "--registers {register_count}" }
     expect run_command(options, input: "live 10\nrate 1/4\nallow swap") == nothing_to_run(design)
   })
 }
@@ -952,7 +962,7 @@ test "a link that's swapped into a register during marking is still followed" wi
     Design
       live limit             2 cells
       rate limit             2 allocations in any 20 ticks
-      registers              2
+      registers              2{as_named}
       swap                   allowed
       safe heap              6 cells
       safe mark queue        4 links
@@ -1011,7 +1021,7 @@ test "a cell can be swapped with its own register, and `allow swap` can come las
     Design
       live limit             2 cells
       rate limit             3 allocations in any 4 ticks
-      registers              2
+      registers              2{as_named}
       swap                   allowed
       safe heap              146 cells
       safe mark queue        4 links
@@ -1059,7 +1069,7 @@ test "a swap through nil is a NIL LINK" with scenarios {
     Design
       live limit             1 cell
       rate limit             1 allocation in any 10 ticks
-      registers              2
+      registers              2{as_named}
       swap                   allowed
       safe heap              3 cells
       safe mark queue        3 links
@@ -1104,7 +1114,7 @@ test "a cell that's swapped into a register stays live" with scenarios {
     Design
       live limit             2 cells
       rate limit             3 allocations in any 20 ticks
-      registers              3
+      registers              3{as_named}
       swap                   allowed
       safe heap              8 cells
       safe mark queue        5 links
@@ -1161,12 +1171,6 @@ test "swapping down a list fits the safe barrier queue, and not the one for no s
   })
 }
 
-const ok = "OK: the workload kept to its limits, and never stalled.\n"
-
-fn warning(part: Str, safe_size: Str) -> Text {
-  "WARNING: the {part} is below its safe size of {safe_size}, so this OK holds for this run only.\n"
-}
-
 test "the motion example's lucky passes don't read like safe ones" with scenarios {
   with_tool(() => {
     expect verdict("--heap 1167", input: motion.utf8_lossy())
@@ -1202,8 +1206,6 @@ test "an OK warns of each size that's below its safe size, and of no other" with
       == (1, "NIL LINK at tick 52, line 9: the register doesn't hold a cell.\n")
   })
 }
-
-const as_named = ", as named (more would need larger sizes)"
 
 test "sizes that only cover the named registers say so" with scenarios {
   with_tool(() => {

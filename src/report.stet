@@ -8,10 +8,12 @@ const color_bits = 2
 const ok_line = "OK: the workload kept to its limits, and never stalled.\n"
 
 // `heap` and `queues` are the sizes in use, and the safe ones are those that are recommended.
-// `register_count` includes any registers that the workload doesn't name.
+// `register_count` includes any registers that the workload doesn't name. If the designer gave no
+// count, it's the number of names.
 pub data Design {
   limits: Limits,
   register_count: Size,
+  is_register_count_given: Bool,
   allows_swap: Bool,
   safe_heap: CellCount,
   heap: CellCount,
@@ -21,10 +23,16 @@ pub data Design {
 
 pub fn describe_design(design: Design) -> Text {
   rate = design.limits.rate
+  caveat = if design.is_register_count_given {
+    ""
+  } else {
+    ", as named (more would need larger sizes)"
+  }
+
   var rows: List<(Str, Text)> = [
     ("live limit", cells(design.limits.live)),
     ("rate limit", "{rate.allocations.with_noun("allocation")} in any {ticks(rate.ticks)}"),
-    ("registers", design.register_count.with_commas()),
+    ("registers", design.register_count.with_commas() + caveat),
   ]
 
   if design.allows_swap { rows.push(("swap", "allowed")) }

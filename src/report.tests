@@ -4,6 +4,7 @@ import ./sizing { Rate }
 const design = Design {
   limits: Limits { live: 1000, rate: Rate { allocations: 2, ticks: 30 } },
   register_count: 4,
+  is_register_count_given: true,
   allows_swap: false,
   safe_heap: 1450,
   heap: 1300,
