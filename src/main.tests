@@ -1225,3 +1225,12 @@ test "a register count is shown bare just if it was given" with scenarios {
     expect ran.stdout.contains("\n  registers              {expected}\n")
   })
 }
+
+test "a mistyped swap is refused, and two swaps with one register aren't" with scenarios {
+  mistyped = "allow swap\nlive 2\nrate 2/4\nchild = new\na = new\nswap a.left chidl\n"
+  with_tool(() => {
+    expect run_command("", input: mistyped)
+      == refusal("line 6: this reads a register that no line sets")
+    expect verdict("", input: "{mistyped}swap a.right chidl") == (0, ok)
+  })
+}
