@@ -48,9 +48,20 @@ spec fn Parser.is_valid(self) -> Bool {
     and every _, name in @names { 1 <= name.register <= @names.size }
 }
 
+spec fn was_named_elsewhere(word: Str, line: Int) -> Bool {
+  any Parser.register(parser, named) returned _ { named == word and parser.line != line }
+}
+
 pub fn parse(text: Str) -> Workload fails SyntaxError {
   claim if succeeds { result.is_valid() }
   claim if succeeds and result.allows_swap { Parser.add_line(_, ["allow", "swap"]) called }
+
+  // No swap's second register is named only on that swap's line.
+  claim if succeeds {
+    not any Parser.add_swap(parser, _, other) returned _ {
+      not was_named_elsewhere(other, parser.line)
+    }
+  }
 
   var parser = Parser {}, words = List<Str>()
 

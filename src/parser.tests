@@ -124,6 +124,45 @@ test "comments and line ends change neither a workload nor its line numbers" (se
   expect outcome(written) == outcome(lines.join("\n"))
 }
 
+data NamingLine { text: Text, names: List<Text>, sets: Text? = none, swaps: Text? = none }
+
+// Every way for a line to name `a`, `b` or both.
+fn naming_lines() -> List<NamingLine> {
+  var lines = List<NamingLine>()
+  for (x, y) in [("a", "a"), ("a", "b"), ("b", "a"), ("b", "b")] {
+    lines.append([
+      NamingLine { text: "{x} = new # {y}", names: [x], sets: x },
+      NamingLine { text: "{x} = new {y} {y}", names: [x, y], sets: x },
+      NamingLine { text: "{x} = {y}", names: [x, y], sets: x },
+      NamingLine { text: "{x} = {y}.left", names: [x, y], sets: x },
+      NamingLine { text: "{x}.left = {y}", names: [x, y] },
+      NamingLine { text: "swap {x}.left {y}", names: [x, y], swaps: y },
+    ])
+  }
+
+  lines
+}
+
+fn is_set_by(lines: [NamingLine], name: Str) -> Bool {
+  naming = lines.count(line => line.names.has(name))
+  lines.any(line => line.sets == name or (line.swaps == name and naming > 1))
+}
+
+test "any three lines are refused at the first that reads a register which none sets" {
+  passes = each(0, 2)
+  choices = naming_lines() + [NamingLine { text: "", names: [] }]
+  for first in choices {
+    for second in choices {
+      for third in choices {
+        lines = [first, second, third]
+        unset = lines.find_where(line => not line.names.all(name => is_set_by(lines, name)))
+        text = "allow swap\nrepeat {passes}\n{first.text}\n{second.text}\n{third.text}\nend"
+        expect error_in(text) == unset.map(index => (index + 3, Problem.never_set))
+      }
+    }
+  }
+}
+
 test error_in {
   "jump"                                    => (1, :unknown_line)
   "a = new a"                               => (1, :unknown_line)
