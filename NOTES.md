@@ -16,6 +16,7 @@ None.
 10. A swap takes one tick and one access, exchanges just those two values, and loses no record that my controller can still reach.
 11. A workload that swaps is run only if it says `allow swap`.
 12. An "OK" warns me of each size in use that's below its safe size, and of no other.
+13. A workload is never run if a swap's second register is named on no other line.
 
 ## Other rules
 - A rate is at most A allocations in any W consecutive ticks. That lets a designer declare a burst at the start of each frame, which an average would hide.
@@ -33,7 +34,7 @@ None.
 - `allow swap` is a limit, so it can't be given twice or inside a repeat, and it may come after the swaps. With it, Design has a `swap` row and the sizes allow for swaps, even if the workload has none.
 - With `allow swap` and at least one register, the safe barrier queue is L + 1 for L live cells, however much memory that takes. One register that swaps its way down a list can fill it.
 - A workload that swaps without `allow swap` is refused with its first swap's line number, even if that's in a `repeat 0`. A line that can't be read, or a repeat with no end, is reported ahead of that, and a register that no line sets after it.
-- A swap is a store in the count of port conflicts, and is a NIL LINK if it goes through a register that holds nil. It counts as a line that sets its second register. Neither register can be the word `nil`, and `swap` and `allow` are good names.
+- A swap is a store in the count of port conflicts, and is a NIL LINK if it goes through a register that holds nil. Neither register can be the word `nil`, and `swap` and `allow` are good names.
 - A workload that lasts for no ticks gets its Design section, and its Memory section if that's asked for, but no trace, Run section or verdict. It's then refused with "nothing to run". Every other refusal comes first, and prints neither section. A workload that offends in its first tick is reported like any other.
 - A run ends just before its first tick that offends, stalls or overflows. Its trace and its figures, `most live` included, cover only the ticks that ran.
 - A queue overflows in a tick that would end with more links in it than its size, even a snapshot. A full queue is fine, and a link that leaves in a tick makes room in that tick. A tick that stalls or offends isn't run, so it can't overflow.
@@ -46,5 +47,5 @@ None.
 - The cell that was freed last is allocated first.
 - A port conflict is a tick in which both ports access the same cell. It delays neither.
 - The engine serves the barrier queue before the mark queue.
-- Reading a register that no line sets is refused as a likely typing mistake.
+- Of several lines that read a register which no line sets, the first is reported. `swap a.left a` names `a` on only one line, however often it's repeated, and a comment names no register.
 - A line, and so a comment, ends with LF, CR LF or CR, in any mix.

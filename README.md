@@ -33,6 +33,8 @@ A workload is the controller's program, in a file or on standard input. Each rec
 | `wait 50` | Leaves the memory alone | 50 |
 | `repeat 10` … `end` | Repeats the lines between, and may be nested | |
 
+A line that reads a register which no line sets is refused, as a likely typo. A swap counts as setting its second register only if another line names that register too, even one in a `repeat 0`. So `swap a.left chidl` is refused, but a typo made twice isn't caught.
+
 ## The unit
 In a tick, each port reads one cell and may write to it. The engine's port collects without a break:
 

@@ -26,7 +26,19 @@ pub data SyntaxError { line: Int, problem: Problem }
 // `registers`, `allow` and `swap` aren't among these, so a register may have those names.
 const keywords: List<Text> = ["nil", "new", "wait", "repeat", "end", "live", "rate"]
 
-type Name { register: Register, first_line: Int, is_set: Bool }
+type Name {
+  register: Register,
+  first_line: Int,
+  last_line: Int,
+  is_assigned: Bool = false,
+  // It's some swap's second register.
+  is_swapped: Bool = false,
+}
+
+// A swap reads its second register too, so one that no other line names is likely a typing mistake.
+fn Name.is_set(self) -> Bool {
+  if @is_swapped { @last_line != @first_line } else { @is_assigned }
+}
 
 type OpenLoop { line: Int, start: Size, passes: Int, ticks_before: Int }
 
@@ -46,6 +58,24 @@ spec fn Parser.is_valid(self) -> Bool {
     and (@first_swap_line is not none or has_no_swap(@workload.code))
     and @workload.register_names.size == 0
     and every _, name in @names { 1 <= name.register <= @names.size }
+}
+
+spec fn was_named(word: Str, line: Int) -> Bool {
+  any Parser.register(parser, named) returned _ { named == word and parser.line == line }
+}
+
+spec fn Parser.has_true_lines(self) -> Bool {
+  every word, name in @names {
+    was_named(word, name.first_line) and was_named(word, name.last_line)
+  }
+}
+
+spec fn Parser.has_swapped(self, word: Str) -> Bool {
+  @names.get(word) is some(name) and name.is_swapped
+}
+
+spec fn Parser.has_every_swap(self) -> Bool {
+  every Parser.add_swap(_, _, other) returned _ { @has_swapped(other) }
 }
 
 spec fn was_named_elsewhere(word: Str, line: Int) -> Bool {
@@ -68,8 +98,11 @@ pub fn parse(text: Str) -> Workload fails SyntaxError {
   // A line ends with LF, CR LF or CR.
   for lines in text.trim_prefix("\u{feff}").split('\n') {
     invariant parser.is_valid()
+    invariant parser.has_true_lines() and parser.has_every_swap()
 
     for line in lines.trim_suffix("\r").split('\r') {
+      invariant parser.has_true_lines() and parser.has_every_swap()
+
       parser.line += 1
       words.clear()
       for word in line.cut('#').0.words() { words.push(word) }
@@ -86,7 +119,7 @@ pub fn parse(text: Str) -> Workload fails SyntaxError {
   }
 
   for text_of_name, name in parser.names {
-    if not name.is_set {
+    if not name.is_set() {
       fail SyntaxError { line: name.first_line, problem: :never_set }
     }
 
@@ -101,6 +134,19 @@ fn Parser.add_line(edit self, words: [Str]) fails Problem {
 
   // No other line allows swaps.
   claim if @workload.allows_swap { old @workload.allows_swap or words is ["allow", "swap"] }
+
+  // A name's lines change only to one that names it, and no swap is forgotten.
+  claim if succeeds {
+    every word, name in @names {
+      (name.first_line == (old @names).get(word)?.first_line or was_named(word, name.first_line))
+        and (name.last_line == (old @names).get(word)?.last_line or was_named(word, name.last_line))
+    }
+  }
+
+  claim if succeeds { @has_every_swap() }
+  claim if succeeds {
+    every word, name in old @names { not name.is_swapped or @has_swapped(word) }
+  }
 
   match words {
     [] => {}
@@ -146,7 +192,8 @@ fn Parser.assignment(edit self, target: Str, source: Str) -> Op fails Problem {
 
 fn Parser.add_swap(edit self, link: Str, other: Str) fails Problem {
   (holder, some(side)) = link.cut('.') else fail Problem.bad_side
-  @add_step(:swap(@register(holder), parse_side(side), @target(other)), 1)
+  @add_step(:swap(@register(holder), parse_side(side), @register(other)), 1)
+  @names[other].is_swapped = true
   @first_swap_line = @first_swap_line else @line
 }
 
@@ -179,7 +226,7 @@ fn Parser.check_declaration(self, is_declared: Bool) fails Problem {
 
 fn Parser.target(edit self, word: Str) -> Register fails Problem {
   register = @register(word)
-  @names[word].is_set = true
+  @names[word].is_assigned = true
   register
 }
 
@@ -188,10 +235,14 @@ fn Parser.source(edit self, word: Str) -> Register fails Problem {
 }
 
 fn Parser.register(edit self, word: Str) -> Register fails Problem {
-  if @names.get(word) is some(name) { return name.register }
+  if edit @names.get(word) is some(name) {
+    name.last_line = @line
+    return name.register
+  }
+
   if not is_name(word) { fail Problem.bad_name }
   register = Register(@names.size + 1)
-  @names[word] = Name { register, first_line: @line, is_set: false }
+  @names[word] = Name { register, first_line: @line, last_line: @line }
   register
 }
 

@@ -62,9 +62,9 @@ test "swaps are allowed by a line of their own, and its words are still names" {
   expect workload.allows_swap and workload.register_names == ["allow", "swap"]
 }
 
-test "a swap sets its second register, and names its registers in the order that they're written" {
+test "a swap sets its second register if another line names it, and names both in order" {
   expect parse("allow swap\nswap a.left b\na = b").register_names == ["a", "b"]
-  expect steps("allow swap\nswap swap.left swap")
+  expect steps("allow swap\nswap swap.left swap\nrepeat 0\nswap.left = nil\nend")
     == [Step { op: :swap(1, :left, 1), ticks: 1, line: 2 }]
 }
 
@@ -201,6 +201,8 @@ test error_in {
   "allow swap\nswap a b"                    => (2, :bad_side)
   "allow swap\nswap a.left"                 => (2, :unknown_line)
   "allow swap\nswap a.left b"               => (2, :never_set)
+  "allow swap\nswap swap.left swap"         => (2, :never_set)
+  "allow swap\nswap a.left a\njump"         => (3, :unknown_line)
   "swap a.left a # allow swap"              => (1, :swap_not_allowed)
   "b = c\nswap a.left a\nswap a.left a"     => (2, :swap_not_allowed)
   "repeat 0\nswap a.left a\nend"            => (2, :swap_not_allowed)
