@@ -1234,3 +1234,11 @@ test "a mistyped swap is refused, and two swaps with one register aren't" with s
     expect verdict("", input: "{mistyped}swap a.right chidl") == (0, ok)
   })
 }
+
+test "a comment can't hide a second allocation" with scenarios {
+  with_tool(() => {
+    expect run_command("", input: "live 2\nrate 1/2\na = new # x\u{2028}b = new\n") == refusal(
+      "line 3: this comment holds a line break other than LF or CR, which could hide a line"
+    )
+  })
+}
