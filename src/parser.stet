@@ -82,6 +82,15 @@ spec fn was_named_elsewhere(word: Str, line: Int) -> Bool {
   any Parser.register(parser, named) returned _ { named == word and parser.line != line }
 }
 
+spec fn hides_no_line(lines: Str) -> Bool {
+  every line in lines.trim_suffix("\r").split('\r') { not has_break_in_comment(line) }
+}
+
+spec fn has_break_in_comment(line: [u8]) -> Bool {
+  comment = line.cut('#').1 else return false
+  comment.contains("\u{2028}") or comment.contains("\u{2029}") or comment.contains("\u{85}") or comment.contains("\u{b}") or comment.contains("\u{c}")
+}
+
 pub fn parse(text: Str) -> Workload fails SyntaxError {
   claim if succeeds { result.is_valid() }
   claim if succeeds and result.allows_swap { Parser.add_line(_, ["allow", "swap"]) called }
@@ -91,6 +100,11 @@ pub fn parse(text: Str) -> Workload fails SyntaxError {
     not any Parser.add_swap(parser, _, other) returned _ {
       not was_named_elsewhere(other, parser.line)
     }
+  }
+
+  // No comment holds a line break.
+  claim if succeeds {
+    every lines in text.trim_prefix("\u{feff}").split('\n') { hides_no_line(lines) }
   }
 
   var parser = Parser {}, words = List<Str>()
