@@ -17,6 +17,7 @@ None.
 11. A workload that swaps is run only if it says `allow swap`.
 12. An "OK" warns me of each size in use that's below its safe size, and of no other.
 13. A workload is never run if a swap's second register is named on no other line.
+14. U+2028, U+2029, U+0085, a vertical tab or a form feed is never silently taken as part of a comment.
 
 ## Other rules
 - A rate is at most A allocations in any W consecutive ticks. That lets a designer declare a burst at the start of each frame, which an average would hide.
@@ -49,3 +50,4 @@ None.
 - The engine serves the barrier queue before the mark queue.
 - Of several lines that read a register which no line sets, the first is reported. `swap a.left a` names `a` on only one line, however often it's repeated, and a comment names no register.
 - A line, and so a comment, ends with LF, CR LF or CR, in any mix.
+- A line break in a comment is reported ahead of anything else that's wrong with that line. The breaks are read as UTF-8, so a lone byte 0x85 isn't one. Outside a comment, a form feed counts as a space.

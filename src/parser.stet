@@ -12,6 +12,7 @@ pub table Problem  | message: Str {
   bad_live         | "the live limit must be from 1 to 4294967295 cells"
   bad_rate         | "a rate is A/W, with A from 1 to 4294967295 allocations, and W > A ticks"
   bad_registers    | "the number of registers must be from 1 to 4294967295"
+  hidden_line      | "this comment holds a line break other than LF or CR, which could hide a line"
   limit_twice      | "that limit has already been declared"
   limit_in_loop    | "a limit can't be declared inside a repeat"
   never_set        | "this reads a register that no line sets"
@@ -25,6 +26,9 @@ pub data SyntaxError { line: Int, problem: Problem }
 
 // `registers`, `allow` and `swap` aren't among these, so a register may have those names.
 const keywords: List<Text> = ["nil", "new", "wait", "repeat", "end", "live", "rate"]
+
+// An editor may begin a new line at any of these, though a workload's lines don't end there.
+const other_line_breaks: List<Text> = ["\u{b}", "\u{c}", "\u{85}", "\u{2028}", "\u{2029}"]
 
 type Name {
   register: Register,
@@ -88,7 +92,11 @@ spec fn hides_no_line(lines: Str) -> Bool {
 
 spec fn has_break_in_comment(line: [u8]) -> Bool {
   comment = line.cut('#').1 else return false
-  comment.contains("\u{2028}") or comment.contains("\u{2029}") or comment.contains("\u{85}") or comment.contains("\u{b}") or comment.contains("\u{c}")
+  comment.contains("\u{2028}")
+    or comment.contains("\u{2029}")
+    or comment.contains("\u{85}")
+    or comment.contains("\u{b}")
+    or comment.contains("\u{c}")
 }
 
 pub fn parse(text: Str) -> Workload fails SyntaxError {
@@ -118,8 +126,13 @@ pub fn parse(text: Str) -> Workload fails SyntaxError {
       invariant parser.has_true_lines() and parser.has_every_swap()
 
       parser.line += 1
+      (code, comment) = line.cut('#')
+      if comment is some(skipped) and other_line_breaks.any(mark => skipped.contains(mark)) {
+        fail SyntaxError { line: parser.line, problem: :hidden_line }
+      }
+
       words.clear()
-      for word in line.cut('#').0.words() { words.push(word) }
+      for word in code.words() { words.push(word) }
       parser.add_line(words) catch problem { fail SyntaxError { line: parser.line, problem } }
     }
   }
