@@ -1314,3 +1314,26 @@ test "a comment may hold characters that share bytes with a line break" with sce
 
   expect_report("", input, 0, expected)
 }
+
+const bad_allocation = "an allocation is 'a = new' or 'a = new b c'"
+const bad_swap = "a swap is 'swap a.left b' or 'swap a.right b'"
+const keyword_list = "nil, new, wait, repeat, end, live and rate"
+
+const bad_name =
+  "a register's name is letters, digits and _, and isn't a number or one of {keyword_list}"
+
+// The line that's added is line 6.
+fn run_with_line(line: Str) -> CommandResult {
+  run_command("", input: "allow swap\nlive 2\nrate 2/4\na = new\nb = nil\n{line}\n")
+}
+
+test "a refusal points at the mistake that was made" with scenarios {
+  (line, message) = each(
+    ("a.left = new", bad_allocation),
+    ("b = new a", bad_allocation),
+    ("swap b a.left", bad_swap),
+    ("rate = new", bad_name),
+  )
+
+  with_tool(() => { expect run_with_line(line) == refusal("line 6: {message}") })
+}
