@@ -1337,3 +1337,39 @@ test "a refusal points at the mistake that was made" with scenarios {
 
   with_tool(() => { expect run_with_line(line) == refusal("line 6: {message}") })
 }
+
+test "every allocation of the wrong shape is told the right ones" with scenarios {
+  (target, is_link) = each(("b", false), ("swap", false), ("a.left", true), ("a.right", true))
+  (link, count) = (each(" a", " nil"), each(0..=4))
+  with_tool(() => {
+    ran = run_with_line("{target} = new{link.repeat(count)}")
+    if not is_link and count is 0 | 2 {
+      expect ran.exit_code == 0
+    } else {
+      expect ran == refusal("line 6: {bad_allocation}")
+    }
+  })
+}
+
+test "so is every swap that doesn't begin with a link" with scenarios {
+  line = "swap {each("b", "left", "nil", "5")} {each("a", "a.left", "a.right", "a.next", "new")}"
+  with_tool(() => { expect run_with_line(line) == refusal("line 6: {bad_swap}") })
+}
+
+const readme: [u8] = embed "../README.md"
+
+test "a word of the language is a register unless it's listed, in the refusal and in README.md"
+    with scenarios {
+  with_tool(() => {
+    for word in "live rate registers allow swap new nil left right wait repeat end".words() {
+      ran = run_with_line("{word} = new")
+      if keyword_list.contains(word) {
+        expect ran == refusal("line 6: {bad_name}")
+      } else {
+        expect ran.exit_code == 0
+      }
+    }
+  })
+
+  expect readme.contains(keyword_list)
+}
