@@ -17,7 +17,7 @@ It exits with 0 after a clean run, 1 if the workload exceeded a limit or went th
 An "OK" below the safe sizes holds for that run only: examples/motion.load passes with `--heap 1167`, yet stalls with 1168. So "OK" is followed by a WARNING for each size in use that's below its safe size: the heap, then the mark queue, then the barrier queue. The exit code is still 0, and no other verdict gets a warning.
 
 ## Workloads
-A workload is the controller's program, in a file or on standard input. Each record is a cell with two links. Any name is a register, which starts as nil. Put spaces between words, and `#` before a comment. A comment that holds U+2028, U+2029, U+0085, a vertical tab or a form feed is refused, since an editor may show a line break there. It may hold anything else, even bytes that aren't UTF-8.
+A workload is the controller's program, in a file or on standard input. Each record is a cell with two links. Any name other than nil, new, wait, repeat, end, live and rate is a register, which starts as nil. Put spaces between words, and `#` before a comment. A comment that holds U+2028, U+2029, U+0085, a vertical tab or a form feed is refused, since an editor may show a line break there. It may hold anything else, even bytes that aren't UTF-8.
 
 | Line | Meaning | Ticks |
 |-|-|-|

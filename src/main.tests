@@ -1148,9 +1148,7 @@ test "a swap is refused without `allow swap`, or with nil for a register" with s
     expect run_command("", input: unallowed)
       == refusal("line 5: this swaps, but no line says 'allow swap'")
     expect run_command("", input: "allow swap\nlive 2\nrate 1/10\na = new\nswap a.left nil\n")
-      == refusal(
-        "line 5: a register's name is letters, digits and _, and isn't a number or a keyword"
-      )
+      == refusal("line 5: {bad_name}")
   })
 }
 

@@ -6,7 +6,9 @@ import ./workload { Count, Instruction, Step, Workload, has_no_swap, steps_fit }
 
 pub table Problem  | message: Str {
   unknown_line     | "expected live, rate, registers, allow swap, swap, wait, repeat, end, or an assignment with spaces around ="
-  bad_name         | "a register's name is letters, digits and _, and isn't a number or a keyword"
+  bad_name         | "a register's name is letters, digits and _, and isn't a number or one of nil, new, wait, repeat, end, live and rate"
+  bad_allocation   | "an allocation is 'a = new' or 'a = new b c'"
+  bad_swap         | "a swap is 'swap a.left b' or 'swap a.right b'"
   bad_side         | "a cell's links are .left and .right"
   bad_count        | "expected a whole number from 0 to 9223372036854775807"
   bad_live         | "the live limit must be from 1 to 4294967295 cells"
@@ -177,9 +179,7 @@ fn Parser.add_line(edit self, words: [Str]) fails Problem {
 
   match words {
     [] => {}
-    [target, "=", "new"] => @add_step(:allocate(@target(target), nil_register, nil_register), 1)
-    [target, "=", "new", left, right] =>
-      @add_step(:allocate(@target(target), @source(left), @source(right)), 1)
+    [target, "=", "new", ..] => @add_step(@allocation(target, words[3..]), 1)
     [target, "=", source] => @add_step(@assignment(target, source), 1)
     ["swap", link, other] => @add_swap(link, other)
     ["wait", ticks] => if Count.of(parse_count(ticks)) is some(count) { @add_step(:idle, count) }
@@ -205,6 +205,15 @@ fn Parser.add_line(edit self, words: [Str]) fails Problem {
   }
 }
 
+fn Parser.allocation(edit self, target: Str, links: [Str]) -> Op fails Problem {
+  if target.has('.') { fail Problem.bad_allocation }
+  match links {
+    [] => :allocate(@target(target), nil_register, nil_register)
+    [left, right] => :allocate(@target(target), @source(left), @source(right))
+    else => fail Problem.bad_allocation
+  }
+}
+
 fn Parser.assignment(edit self, target: Str, source: Str) -> Op fails Problem {
   if target.cut('.') is (holder, some(side)) {
     return :store(@register(holder), parse_side(side), @source(source))
@@ -218,7 +227,7 @@ fn Parser.assignment(edit self, target: Str, source: Str) -> Op fails Problem {
 }
 
 fn Parser.add_swap(edit self, link: Str, other: Str) fails Problem {
-  (holder, some(side)) = link.cut('.') else fail Problem.bad_side
+  (holder, some(side)) = link.cut('.') else fail Problem.bad_swap
   @add_step(:swap(@register(holder), parse_side(side), @register(other)), 1)
   @names[other].is_swapped = true
   @first_swap_line = @first_swap_line else @line

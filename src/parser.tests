@@ -165,11 +165,11 @@ test "any three lines are refused at the first that reads a register which none 
 
 test error_in {
   "jump"                                    => (1, :unknown_line)
-  "a = new a"                               => (1, :unknown_line)
+  "a = new a"                               => (1, :bad_allocation)
   "nil = new"                               => (1, :bad_name)
   "a = 5"                                   => (1, :bad_name)
   "a = nil.left"                            => (1, :bad_name)
-  "a.left = new"                            => (1, :bad_name)
+  "a.left = new"                            => (1, :bad_allocation)
   "a = new\na.left = a.right"               => (2, :bad_name)
   "a = .left"                               => (1, :bad_name)
   "wait 9223372036854775807\nrepeat 1\nwait 1\nend" => (4, :too_long)
@@ -198,7 +198,7 @@ test error_in {
   "allow swap\nswap nil.left a"             => (2, :bad_name)
   "allow swap\nswap a.left b.left"          => (2, :bad_name)
   "allow swap\nswap a.next a"               => (2, :bad_side)
-  "allow swap\nswap a b"                    => (2, :bad_side)
+  "allow swap\nswap a b"                    => (2, :bad_swap)
   "allow swap\nswap a.left"                 => (2, :unknown_line)
   "allow swap\nswap a.left b"               => (2, :never_set)
   "allow swap\nswap swap.left swap"         => (2, :never_set)
