@@ -47,3 +47,8 @@ expect_text out '--mark-queue LINKS'
 expect_text out '--barrier-queue LINKS'
 expect_text out '--memory'
 expect_text out '--trace FIRST-LAST'
+
+into_full_disk() { "$@" > /dev/full; }
+
+expect_exit 4 into_full_disk "$PROGRAM" --help
+expect_text err 'the output is incomplete'
