@@ -272,6 +272,10 @@ fn complain(exit: Exit, message: Str) -> u8 {
 }
 
 fn main() -> u8 {
+  // Lost output has its own exit code. The Console can't report a loss, so nothing prints by it.
+  claim if io.write_stdout failed _ { result == 4 }
+  claim Console.print never called and Console.line never called
+
   options = cli.read<Options>("nostall") catch e { return cli.report(e) }
   {
     workload = read_workload(options.workload)

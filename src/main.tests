@@ -339,8 +339,10 @@ test "a run that can't begin says why" with scenarios {
 }
 
 test "output that can't be written has its own exit code" with scenarios {
+  arguments =
+    each("lists", "lists --memory --trace 1-9", "lists --heap 2", "--help", "-h", "lists --help")
   with_tool(() => {
-    process = start_command("lists")
+    process = start_command(arguments)
     process.close_output()
     expect process.wait_for_exit(1m) == 4
   })
