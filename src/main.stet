@@ -276,8 +276,13 @@ fn main() -> u8 {
   claim if io.write_stdout failed _ { result == 4 }
   claim Console.print never called and Console.line never called
 
-  options = cli.read<Options>("nostall") catch e { return cli.report(e) }
   {
+    options = cli.read<Options>("nostall", prints_help: false) catch e {
+      if e.reason is not :help { return cli.report(e) }
+      io.write_stdout(e.help.map(line => "{line}\n").join(""))
+      return Exit.clean.code
+    }
+
     workload = read_workload(options.workload)
     design = choose_design(options, workload)
     simulate_and_report(workload, design, options.memory, options.trace).code
