@@ -236,6 +236,8 @@ fn simulate_and_report(
     (result == :offense) == not keeps_to(workload, design.limits, Int.max_value())
   }
 
+  claim if io.write_stdout failed _ { fails io.Error(_) }
+
   io.write_stdout(report.describe_design(design))
   if shows_memory { io.write_stdout(report.describe_memory(design)) }
   if workload.has_no_ticks() {
