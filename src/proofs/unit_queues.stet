@@ -43,5 +43,6 @@ proof fn white_roots_come_one_at_a_time(before: Unit, after: Unit, op: Op, activ
   claim after.white_root_count()
     <= before.white_root_count() + if runs_barrier(before, op, activity) { -1 } else { 1 }
 
+  // No cell turns white, so only the register that's written can gain a white one.
   prove every link: Link { not after.is_white(link) or before.is_white(link) }
 }
