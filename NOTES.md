@@ -31,7 +31,7 @@ None.
 - `--live` and `--rate` take the place of the workload's own limits. Each limit has to come from one or the other.
 - The register count is from 1 to 4294967295, and `--registers` takes the place of the `registers` line. Like a limit, that line can't be given twice or inside a repeat, and a bad one is refused with its line number, even if the option is given.
 - A workload that names more registers than the count is refused with both numbers. Every name counts, even one in a `repeat 0`, and `registers` is a good name.
-- Registers that the workload doesn't name stay nil and cost no time or memory. In a given `--heap`, they change only the safe sizes, the marking ticks allowed for and the bits that `--memory` counts.
+- Registers that the workload doesn't name stay nil and cost no time or memory. In a given `--heap`, they change only the safe sizes and any warnings about those, the marking ticks allowed for and the bits that `--memory` counts.
 - `allow swap` is a limit, so it can't be given twice or inside a repeat, and it may come after the swaps. With it, Design has a `swap` row and the sizes allow for swaps, even if the workload has none.
 - With `allow swap` and at least one register, the safe barrier queue is L + 1 for L live cells, however much memory that takes. One register that swaps its way down a list can fill it.
 - A workload that swaps without `allow swap` is refused with its first swap's line number, even if that's in a `repeat 0`. A line that can't be read, or a repeat with no end, is reported ahead of that, and a register that no line sets after it.

@@ -87,17 +87,21 @@ A workload is judged on an ideal memory that has no collector and never reuses a
 - **The first overflow.** No tick that's run leaves a queue over its size, and no link is dropped to make it fit. An overflow that's found is the first, and has the right tick, line and depths. That tick neither stalls nor offends.
 - **The first offense.** An offense that's found is real, is the first, and has the right tick, line and kind. If none is found, there is none. The live cells that are counted are as many as the unit's registers reach.
 - **No empty pass.** A workload passes only if at least one tick was run. It's refused as "nothing to run" only if it has no ticks, and such a workload never gets a trace or a verdict.
+- **No lucky pass without a warning.** An "OK" has a warning for each size in use that's below its safe size, and for no other. No other verdict has one.
 - **No lost cell.** No cell that the controller can reach is ever free. Each operation does what it would with no collector, and the collector changes no link of a cell that stays in use.
 - **No lost link.** When a store or a swap overwrites a link of an unmarked cell, both old links are queued, even if both ports touch that cell in that tick. A link stays queued while its cell is unmarked, and the sweep waits for both queues to empty.
 - **A swap** takes one tick, exchanges the link and the register, and changes no other register or link of a live cell. Every live cell stays live if its two registers differ. After `swap a.left a`, the old link's cell stays live, but the cell that `a` held may not.
 - **No swap unless it's allowed.** A swap is run only if a line was read as `allow swap`.
+- **No lone swap.** In a workload that's accepted, the second register of each line that was read as a swap was also read as a register on another line.
+- **No hidden line.** In a workload that's accepted, no comment holds U+2028, U+2029, U+0085, a vertical tab or a form feed.
+- **Lost output.** If writing the report, the trace or the help fails, the exit code is 4.
 - **One access.** In a tick, each port reads once and writes once at most, and only at the cell that's reported for it. Both reads come before any write, and the ports never write to the same cell.
 - **Every tick completes.** The unit never panics or hangs in a tick that a run gives it.
 - **The reserve** at the end of a tick is the number of free cells.
 
 **Where the proofs stop:**
-- **Reading.** That the steps and limits which are run are the ones that you wrote is only tested. That includes lines, comments, line numbers and repeats, and refusing a swap in a `repeat 0`. The claims define a loop much as the code does, so loops are also tested against unrolling them.
-- **Printing.** The proofs cover the sizes and the verdict as they're worked out. That they're printed correctly, and that the exit code matches the verdict, is only tested.
+- **Reading.** That the steps and limits which are run are the ones that you wrote is only tested. That includes decoding UTF-8, lines, skipping comments, line numbers and repeats, and refusing a swap in a `repeat 0`. The claims define a loop much as the code does, so loops are also tested against unrolling them.
+- **Printing.** The proofs cover the sizes and the verdict as they're worked out. That they're printed correctly, including the warnings' order and the sizes that they quote, and that the exit code matches the verdict, is only tested.
 - **Refusals and waste.** It's only tested that good workloads, limits and register counts are accepted, and that the recommended sizes are those of the formulas above and no larger.
 - **The queues' exact depths.** "The first overflow" takes them from the unit's own code. That they're the depths of the unit described above is tested against a second, plain unit.
 - **Other hardware.** "One access" covers the cells. The registers, the two queues and the list of free cells use neither port, and a snapshot takes one tick. The sizes aren't proved for hardware that needs more ticks for those.
@@ -107,7 +111,7 @@ A workload is judged on an ideal memory that has no collector and never reuses a
 - The report's figures. On drawn workloads, each tick is compared with a plain unit, and the depths, conflicts and smallest reserve are recounted from those ticks. The printed report is also compared with the printed trace.
 - That the tick of an overflow is in no trace or figure.
 - The bits that `--memory` counts.
-- What a workload's text means, the options, the trace and the wording.
+- What a workload's text means, the options, the trace and the wording. That includes which line a refusal names, and when the register count is shown "as named".
 - That registers which hold nil don't slow a run, with half a million that are named, or four billion that are only declared. Those that aren't named also leave a given heap's trace and figures as they are.
 - That a workload with no ticks still gets its Design and Memory sections, and that other refusals come first.
 - That the recommended sizes aren't lavish. For one tiny set of limits, some workload stalls with one cell fewer, and at a million live cells, one stalls with a tenth fewer. With three live cells and three registers, each safe queue is filled by some workload. With swaps, one register fills the safe barrier queue, at 1 to 12 live cells and at a million.
