@@ -25,6 +25,13 @@ compare() {
     grep -v -e registers -e '^  safe ' $names.out | sed 's/, of .*//' > $names.run
   done
 
+  # Many registers have a larger safe heap, and the small one is below it.
+  if [ "$1" = 100 ]; then
+    safe=$(sed -n 's/^  safe heap  *//p' many.out)
+    echo "WARNING: the heap is below its safe size of $safe," \
+      'so this OK holds for this run only.' >> few.run
+  fi
+
   diff few.run many.run
 }
 
