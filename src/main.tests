@@ -1,4 +1,5 @@
-// These tests run the real main on a simulated machine.
+// Runs the real main on a simulated machine, and reads what it prints. The tests that do that are
+// in command/, with a file for each subject.
 import random
 import server/scenarios { CommandResult, run_command, start_command, write_file }
 import ./controller { Register }
@@ -6,7 +7,7 @@ import ./model { PlainMemory, random_steps }
 import ./workload { Step }
 
 // Builds a list of three cells, one every four ticks, and then drops it and starts again.
-const lists = """
+pub const lists = """
   live 3
   rate 1/4
   repeat 10
@@ -19,85 +20,53 @@ const lists = """
   end
   """
 
-fn with_tool(scene: fn()) {
+pub const as_named = ", as named (more would need larger sizes)"
+pub const ok = "OK: the workload kept to its limits, and never stalled.\n"
+
+const saved_reports = embed "command/reports/"
+
+// The machine has one file, named lists.
+pub fn with_tool(scene: fn()) {
   scenarios.run(main, autostart: false, files: [("lists", lists)], scene)
 }
 
-// Returns the exit code, and the lines after the report's last section.
-fn verdict(arguments: Str, input: Str = "") -> (Int, Text) {
+pub data Report { exit_code: Int, text: Text }
+
+// Runs a command that should get a report, and no complaint.
+pub fn report_of(arguments: Str, input: Str = "") -> Report {
   ran = run_command(arguments, input: input)
   expect ran.stderr == ""
-  (ran.exit_code, ran.stdout.split_text("\n\n").last() else "")
+  Report { exit_code: ran.exit_code, text: ran.stdout }
 }
 
-const as_named = ", as named (more would need larger sizes)"
-const ok = "OK: the workload kept to its limits, and never stalled.\n"
+// What follows the label in the first row that has it.
+pub fn Report.row(self, label: Str) -> Text {
+  line = @text.lines().first_where(line => line.trim_start().starts_with("{label}  "))
+    else panic("the report has no such row")
+  line.trim_start()[label.size..].trim_start()
+}
 
-fn warning(part: Str, safe_size: Str) -> Text {
+// Returns the exit code, and the lines after the last section.
+pub fn Report.verdict(self) -> (Int, Text) { (@exit_code, @text.split_text("\n\n").last() else "") }
+
+pub fn verdict(arguments: Str, input: Str = "") -> (Int, Text) {
+  report_of(arguments, input).verdict()
+}
+
+// The text of command/reports/NAME.txt. A test spells out just the rows that it's about, and
+// compares the whole report with one of these.
+pub fn saved(name: Str) -> Text {
+  (_, bytes) = saved_reports.first_where(((file, _)) => file == "{name}.txt")
+    else panic("no report is saved under that name")
+  bytes.utf8_lossy()
+}
+
+pub fn warning(part: Str, safe_size: Str) -> Text {
   "WARNING: the {part} is below its safe size of {safe_size}, so this OK holds for this run only.\n"
 }
 
-fn refusal(message: Str) -> CommandResult {
+pub fn refusal(message: Str) -> CommandResult {
   CommandResult { exit_code: 2, stderr: "nostall: {message}\n" }
-}
-
-test "a workload within its limits gets the whole report" with scenarios {
-  expected = """
-    Design
-      live limit             3 cells
-      rate limit             1 allocation in any 4 ticks
-      registers              1{as_named}
-      safe heap              12 cells
-      safe mark queue        5 links
-      safe barrier queue     2 links
-
-    Run with 12 cells
-      ticks                  130
-      allocated              30 cells
-      freed                  27 cells
-      most live              3 cells
-      collections begun      10
-      longest marking        0 ticks, of 7 allowed for
-      deepest mark queue     0 links, of 5
-      deepest barrier queue  0 links, of 2
-      port conflicts         5
-        store while marking  0
-        load while marking   0
-        while sweeping       5
-      smallest free reserve  8 cells, at tick 14
-
-    OK: the workload kept to its limits, and never stalled.
-
-    """
-
-  with_tool(() => {
-    expect run_command("lists") == CommandResult { stdout: expected }
-    expect run_command("", input: lists) == CommandResult { stdout: expected }
-  })
-}
-
-test "an offense is reported at its tick, and the run ends before it" with scenarios {
-  with_tool(() => {
-    expect verdict("lists --live 2")
-      == (1, "LIVE LIMIT EXCEEDED at tick 9, line 5: 3 cells are live.\n")
-    expect run_command("lists --live 2").stdout.contains("ticks                  8\n")
-    expect verdict("lists --rate 2/9")
-      == (1, "RATE LIMIT EXCEEDED at tick 9, line 5: 3 allocations in 9 ticks.\n")
-    expect verdict("--live 1 --rate 1/2", input: "a = new\na = a.left\na.left = a")
-      == (1, "NIL LINK at tick 3, line 3: the register doesn't hold a cell.\n")
-  })
-}
-
-test "a heap that's too small stalls, and a later offense is still reported" with scenarios {
-  with_tool(() => {
-    expect verdict("lists --heap 2")
-      == (3, "STALL at tick 9, line 5: no cell is free. The safe heap is 12 cells.\n")
-    expect run_command("lists --heap 2").stdout.contains("most live              2 cells\n")
-
-    (code, lines) = verdict("lists --heap 1 --live 2")
-    expect code == 1 and lines.starts_with("STALL at tick 5, line 5")
-    expect lines.ends_with("\nLIVE LIMIT EXCEEDED at tick 9, line 5: 3 cells are live.\n")
-  })
 }
 
 // The Design section at `--live 10 --rate 1/4`, with its blank line.
@@ -154,33 +123,6 @@ test "nor does any other workload with no ticks get a trace, a run or a verdict"
     expect run_command(options, input: "live 10\nrate 1/4\n{lines}") == nothing_to_run(design)
     expect verdict(options, input: "live 10\nrate 1/4\n{lines}\nwait 1")
       == (0, ok + if options == "--heap 1" { warning("heap", "35 cells") } else { "" })
-  })
-}
-
-test "an offense in the first tick is reported, though no tick is run" with scenarios {
-  expected = small_design("1{as_named}", 35, 14, "2 links") + """
-    Run with 35 cells
-      ticks                  0
-      allocated              0 cells
-      freed                  0 cells
-      most live              0 cells
-      collections begun      0
-      longest marking        0 ticks, of 21 allowed for
-      deepest mark queue     0 links, of 14
-      deepest barrier queue  0 links, of 2
-      port conflicts         0
-        store while marking  0
-        load while marking   0
-        while sweeping       0
-      smallest free reserve  35 cells
-
-    NIL LINK at tick 1, line 3: the register doesn't hold a cell.
-
-    """
-
-  with_tool(() => {
-    expect run_command("", input: "live 10\nrate 1/4\na = a.left\n")
-      == CommandResult { exit_code: 1, stdout: expected }
   })
 }
 
@@ -335,16 +277,6 @@ test "a run that can't begin says why" with scenarios {
       ran = run_command("lists {option}")
       expect ran.exit_code == 2 and ran.stdout == ""
     }
-  })
-}
-
-test "output that can't be written has its own exit code" with scenarios {
-  arguments =
-    each("lists", "lists --memory --trace 1-9", "lists --heap 2", "--help", "-h", "lists --help")
-  with_tool(() => {
-    process = start_command(arguments)
-    process.close_output()
-    expect process.wait_for_exit(1m) == 4
   })
 }
 
