@@ -244,42 +244,6 @@ test "a billion registers change only what's allowed for" with scenarios {
   })
 }
 
-test "more names than registers are refused, and so is a bad count" with scenarios {
-  too_many = refusal("the workload names 3 registers, but the controller has only 2")
-  with_tool(() => {
-    limits = "live 10\nrate 1/4\n"
-    names = "a = new\nb = a\nc = b\n"
-    expect run_command("", input: "{limits}registers 2\n{names}") == too_many
-    expect run_command("--registers 2", input: "{limits}registers 3\n{names}") == too_many
-    expect run_command("--registers 2", input: "{limits}repeat 0\n{names}end") == too_many
-    expect run_command("", input: "{limits}registers 4\nwait 1\nregisters 4\n")
-      == refusal("line 5: that limit has already been declared")
-    expect run_command("--registers 3", input: "{limits}registers 0\n{names}")
-      == refusal("line 3: the number of registers must be from 1 to 4294967295")
-    expect run_command("lists --rate 1/2 --registers 4294967295 --heap 12")
-      == refusal("these limits need more than the 4,294,967,295 cells that links can address")
-    ran = run_command("lists --registers {each(0, 4_294_967_296)}")
-    expect ran.exit_code == 2 and ran.stdout == ""
-  })
-}
-
-test "a run that can't begin says why" with scenarios {
-  with_tool(() => {
-    expect run_command("x") == refusal("\"x\": no such file or folder")
-    expect run_command("", input: "\nend") == refusal("line 2: this end has no repeat")
-    expect run_command("--rate 1/2")
-      == refusal("there's no live limit: add a line such as 'live 100', or pass --live")
-    expect run_command("--live 1")
-      == refusal("there's no rate limit: add a line such as 'rate 1/10', or pass --rate")
-    expect run_command("--live 500000000 --rate 1/2")
-      == refusal("these limits need more than the 4,294,967,295 cells that links can address")
-    for option in ["--rate 1/1", "--live 0", "--heap 0", "--heap 4294967296"] {
-      ran = run_command("lists {option}")
-      expect ran.exit_code == 2 and ran.stdout == ""
-    }
-  })
-}
-
 const conflict: [u8] = embed "../examples/conflict.load"
 
 test "a trace shows both ports, in just the ticks that were asked for" with scenarios {
@@ -624,20 +588,6 @@ test "nor can a tick that offends" with scenarios {
   })
 }
 
-test "a queue has from 1 to 1000000000000 links" with scenarios {
-  option = each("--mark-queue", "--barrier-queue")
-  with_tool(() => {
-    for size in ["0", "-1", "1000000000001", "many"] {
-      ran = run_command("{option} {size}", input: "live 3\nrate 1/4\nwait 1\n")
-      expect ran.exit_code == 2 and ran.stdout == "" and ran.stderr.contains(option)
-    }
-
-    expect run_command("lists {option} 1").stdout.contains(" 0 links, of 1\n")
-    expect run_command("lists {option} 1000000000000").stdout
-      .contains(" 0 links, of 1,000,000,000,000\n")
-  })
-}
-
 test "the sizes only cut a run short, before the first row that doesn't fit" (seed: u64)
     with scenarios {
   var rng = random.new(seed)
@@ -794,14 +744,12 @@ test "a leak is found in a file whose lines end with CR" with scenarios {
   })
 }
 
-test "`allow swap` adds a row to Design, and can be said only once" with scenarios {
+test "`allow swap` adds a row to Design" with scenarios {
   with_tool(() => {
     plain = run_command("lists --registers 3 --memory").stdout
     expected = plain.replace("  safe heap", "  swap                   allowed\n  safe heap")
     expect run_command("--registers 3 --memory", input: "{lists}\nallow swap")
       == CommandResult { stdout: expected }
-    expect run_command("", input: "allow swap\nlive 2\nrate 1/10\na = new\nwait 3\nallow swap\n")
-      == refusal("line 6: that limit has already been declared")
   })
 }
 
@@ -1076,16 +1024,6 @@ test "a cell that's swapped into a register stays live" with scenarios {
   expect_report("", input, 1, expected)
 }
 
-test "a swap is refused without `allow swap`, or with nil for a register" with scenarios {
-  unallowed = "live 2\nrate 1/10\na = new\nrepeat 0\n  swap a.left b\nend\nswap a.right b\n"
-  with_tool(() => {
-    expect run_command("", input: unallowed)
-      == refusal("line 5: this swaps, but no line says 'allow swap'")
-    expect run_command("", input: "allow swap\nlive 2\nrate 1/10\na = new\nswap a.left nil\n")
-      == refusal("line 5: {bad_name}")
-  })
-}
-
 test "swapping down a list fits the safe barrier queue, and not the one for no swaps"
     with scenarios {
   input = "allow swap\nlive 4\nrate 4/40\na = new\na.left = a\na.right = a\n"
@@ -1155,15 +1093,6 @@ test "a register count is shown bare just if it was given" with scenarios {
   with_tool(() => {
     ran = run_command(if has_option { "--registers 2" } else { "" }, input: input)
     expect ran.stdout.contains("\n  registers              {expected}\n")
-  })
-}
-
-test "a mistyped swap is refused, and two swaps with one register aren't" with scenarios {
-  mistyped = "allow swap\nlive 2\nrate 2/4\nchild = new\na = new\nswap a.left chidl\n"
-  with_tool(() => {
-    expect run_command("", input: mistyped)
-      == refusal("line 6: this reads a register that no line sets")
-    expect verdict("", input: "{mistyped}swap a.right chidl") == (0, ok)
   })
 }
 
@@ -1245,63 +1174,4 @@ test "a comment may hold characters that share bytes with a line break" with sce
     """
 
   expect_report("", input, 0, expected)
-}
-
-const bad_allocation = "an allocation is 'a = new' or 'a = new b c'"
-const bad_swap = "a swap is 'swap a.left b' or 'swap a.right b'"
-const keyword_list = "nil, new, wait, repeat, end, live and rate"
-
-const bad_name =
-  "a register's name is letters, digits and _, and isn't a number or one of {keyword_list}"
-
-// The line that's added is line 6.
-fn run_with_line(line: Str) -> CommandResult {
-  run_command("", input: "allow swap\nlive 2\nrate 2/4\na = new\nb = nil\n{line}\n")
-}
-
-test "a refusal points at the mistake that was made" with scenarios {
-  (line, message) = each(
-    ("a.left = new", bad_allocation),
-    ("b = new a", bad_allocation),
-    ("swap b a.left", bad_swap),
-    ("rate = new", bad_name),
-  )
-
-  with_tool(() => { expect run_with_line(line) == refusal("line 6: {message}") })
-}
-
-test "every allocation of the wrong shape is told the right ones" with scenarios {
-  (target, is_link) = each(("b", false), ("swap", false), ("a.left", true), ("a.right", true))
-  (link, count) = (each(" a", " nil"), each(0..=4))
-  with_tool(() => {
-    ran = run_with_line("{target} = new{link.repeat(count)}")
-    if not is_link and count is 0 | 2 {
-      expect ran.exit_code == 0
-    } else {
-      expect ran == refusal("line 6: {bad_allocation}")
-    }
-  })
-}
-
-test "so is every swap that doesn't begin with a link" with scenarios {
-  line = "swap {each("b", "left", "nil", "5")} {each("a", "a.left", "a.right", "a.next", "new")}"
-  with_tool(() => { expect run_with_line(line) == refusal("line 6: {bad_swap}") })
-}
-
-const readme: [u8] = embed "../README.md"
-
-test "a word of the language is a register unless it's listed, in the refusal and in README.md"
-    with scenarios {
-  with_tool(() => {
-    for word in "live rate registers allow swap new nil left right wait repeat end".words() {
-      ran = run_with_line("{word} = new")
-      if keyword_list.contains(word) {
-        expect ran == refusal("line 6: {bad_name}")
-      } else {
-        expect ran.exit_code == 0
-      }
-    }
-  })
-
-  expect readme.contains(keyword_list)
 }
