@@ -1,7 +1,7 @@
 // Runs the real main on a simulated machine, and reads what it prints. The tests that do that are
 // in command/, with a file for each subject.
 import random
-import server/scenarios { CommandResult, run_command, start_command, write_file }
+import server/scenarios { CommandResult, run_command }
 import ./controller { Register }
 import ./model { PlainMemory, random_steps }
 import ./workload { Step }
@@ -1094,84 +1094,4 @@ test "a register count is shown bare just if it was given" with scenarios {
     ran = run_command(if has_option { "--registers 2" } else { "" }, input: input)
     expect ran.stdout.contains("\n  registers              {expected}\n")
   })
-}
-
-const hidden_line = "this comment holds a line break other than LF or CR, which could hide a line"
-
-test "a comment can't hide a second allocation" with scenarios {
-  with_tool(() => {
-    expect run_command("", input: "live 2\nrate 1/2\na = new # x\u{2028}b = new\n")
-      == refusal("line 3: {hidden_line}")
-  })
-}
-
-const line_breaks: List<List<u8>> = [
-  [0x0b],
-  [0x0c],
-  [0xc2, 0x85],
-  [0xe2, 0x80, 0xa8],
-  [0xe2, 0x80, 0xa9],
-]
-
-// The bytes of those breaks, their neighbors, and others that begin a character or can't.
-const comment_bytes: List<u8> = [
-  0, '\t', 0x0e, '#', 0x80, 0x85, 0xa7, 0xa8, 0xa9, 0xc2, 0xc3, 0xe2, 0xf0, 0xff,
-]
-
-test "a comment is refused just if it holds a line break, whatever its other bytes" (seed: u64)
-    with scenarios {
-  var rng = random.new(seed), comment = List<u8>()
-  for _ in 0..rng.below(8) {
-    if rng.chance(0.15) {
-      comment.extend(line_breaks[rng.below(line_breaks.size)])
-    } else {
-      comment.push(comment_bytes[rng.below(comment_bytes.size)])
-    }
-  }
-
-  (code, rest) = each(("", "\nwait 1"), ("a = new ", ""))
-  with_tool(() => {
-    write_file("noted", concat(["live 2\r\nrate 1/2\r{code}#", comment, rest]))
-    expect run_command("noted")
-      == if line_breaks.any(bytes => comment.contains(bytes)) {
-        refusal("line 3: {hidden_line}")
-      } else {
-        run_command("", input: "live 2\nrate 1/2\n{code}{rest}")
-      }
-  })
-}
-
-test "a comment may hold characters that share bytes with a line break" with scenarios {
-  input = "allow swap\nlive 2\nrate 2/20\na = new # Å …\na = new a nil\n"
-    + "swap a.left b\nswap a.right b\nwait 20\n"
-  expected = """
-    Design
-      live limit             2 cells
-      rate limit             2 allocations in any 20 ticks
-      registers              2{as_named}
-      swap                   allowed
-      safe heap              6 cells
-      safe mark queue        4 links
-      safe barrier queue     3 links
-
-    Run with 6 cells
-      ticks                  24
-      allocated              2 cells
-      freed                  0 cells
-      most live              2 cells
-      collections begun      3
-      longest marking        2 ticks, of 6 allowed for
-      deepest mark queue     1 link, of 4
-      deepest barrier queue  0 links, of 3
-      port conflicts         1
-        store while marking  0
-        load while marking   0
-        while sweeping       1
-      smallest free reserve  4 cells, at tick 2
-
-    OK: the workload kept to its limits, and never stalled.
-
-    """
-
-  expect_report("", input, 0, expected)
 }
