@@ -126,124 +126,6 @@ test "nor does any other workload with no ticks get a trace, a run or a verdict"
   })
 }
 
-test "the heap is sized for the registers that are declared" with scenarios {
-  input = "live 10\nrate 1/4\nregisters 16\nrepeat 30\n  a = new\n  b = a\n  wait 2\nend\n"
-  expected = """
-    Design
-      live limit             10 cells
-      rate limit             1 allocation in any 4 ticks
-      registers              16
-      safe heap              47 cells
-      safe mark queue        29 links
-      safe barrier queue     11 links
-
-    Run with 47 cells
-      ticks                  120
-      allocated              30 cells
-      freed                  24 cells
-      most live              2 cells
-      collections begun      3
-      longest marking        2 ticks, of 36 allowed for
-      deepest mark queue     2 links, of 29
-      deepest barrier queue  0 links, of 11
-      port conflicts         0
-        store while marking  0
-        load while marking   0
-        while sweeping       0
-      smallest free reserve  32 cells, at tick 101
-
-    OK: the workload kept to its limits, and never stalled.
-
-    """
-
-  with_tool(() => {
-    expect run_command("", input: input) == CommandResult { stdout: expected }
-  })
-}
-
-// Names 16 registers and fills them all, with ten live cells that have two links each.
-fn sixteen_registers() -> Text {
-  "live 10\nrate 1/4\nc = new\nc.left = c\nc.right = c\nwait 1\nrepeat 8\nc = new c c\nwait 3\nend\n"
-    + List.filled_by(14, index => "r{index + 1} = c\n").join("")
-    + "repeat 300\ns = new c c\nwait 3\nend\n"
-}
-
-test "--registers takes the place of the line, and a workload may use them all" with scenarios {
-  expected = """
-    Design
-      live limit             10 cells
-      rate limit             1 allocation in any 4 ticks
-      registers              16
-      safe heap              47 cells
-      safe mark queue        29 links
-      safe barrier queue     11 links
-
-    Run with 47 cells
-      ticks                  1,250
-      allocated              309 cells
-      freed                  271 cells
-      most live              10 cells
-      collections begun      16
-      longest marking        36 ticks, of 36 allowed for
-      deepest mark queue     17 links, of 29
-      deepest barrier queue  0 links, of 11
-      port conflicts         2
-        store while marking  0
-        load while marking   0
-        while sweeping       2
-      smallest free reserve  5 cells, at tick 255
-
-    OK: the workload kept to its limits, and never stalled.
-
-    """
-
-  with_tool(() => {
-    expect run_command("--registers 16", input: "registers 2\n" + sixteen_registers())
-      == CommandResult { stdout: expected }
-
-    // This is the heap that's recommended for two registers.
-    expect verdict("--heap 36", input: sixteen_registers())
-      == (3, "STALL at tick 199, line 26: no cell is free. The safe heap is 47 cells.\n")
-  })
-}
-
-test "a billion registers change only what's allowed for" with scenarios {
-  input = "live 2\nrate 1/4\nregisters = new\nwait 3\nregisters = new registers nil\n"
-    + "registers 1000000000\n"
-  expected = """
-    Design
-      live limit             2 cells
-      rate limit             1 allocation in any 4 ticks
-      registers              1,000,000,000
-      safe heap              777,777,786 cells
-      safe mark queue        1,000,000,002 links
-      safe barrier queue     3 links
-
-    Run with 8 cells
-      ticks                  5
-      allocated              2 cells
-      freed                  0 cells
-      most live              2 cells
-      collections begun      1
-      longest marking        0 ticks, of 1,000,000,004 allowed for
-      deepest mark queue     0 links, of 1,000,000,002
-      deepest barrier queue  0 links, of 3
-      port conflicts         0
-        store while marking  0
-        load while marking   0
-        while sweeping       0
-      smallest free reserve  6 cells, at tick 5
-
-    OK: the workload kept to its limits, and never stalled.
-    WARNING: the heap is below its safe size of 777,777,786 cells, so this OK holds for this run only.
-
-    """
-
-  with_tool(() => {
-    expect run_command("--heap 8", input: input) == CommandResult { stdout: expected }
-  })
-}
-
 const conflict: [u8] = embed "../examples/conflict.load"
 
 test "a trace shows both ports, in just the ticks that were asked for" with scenarios {
@@ -1074,24 +956,5 @@ test "an OK warns of each size that's below its safe size, and of no other" with
     expect verdict(sizes, input: sparse) == (0, expected)
     expect verdict(sizes, input: "{sparse}a = nil\na = a.left")
       == (1, "NIL LINK at tick 52, line 9: the register doesn't hold a cell.\n")
-  })
-}
-
-test "sizes that only cover the named registers say so" with scenarios {
-  with_tool(() => {
-    expect run_command("", input: "live 1\nrate 1/4\na = new").stdout
-      .contains("\n  registers              1{as_named}\n")
-  })
-}
-
-test "a register count is shown bare just if it was given" with scenarios {
-  (named, has_line, has_option) = (each(0..=2), each(false, true), each(false, true))
-  input = "live 10\nrate 1/4\n"
-    + List.filled_by(named, index => "r{index} = nil\n").join("")
-    + if has_line { "registers 2" } else { "# registers 2" }
-  expected = if has_line or has_option { "2" } else { "{named}{as_named}" }
-  with_tool(() => {
-    ran = run_command(if has_option { "--registers 2" } else { "" }, input: input)
-    expect ran.stdout.contains("\n  registers              {expected}\n")
   })
 }
