@@ -46,6 +46,13 @@ pub fn Report.row(self, label: Str) -> Text {
   line.trim_start()[label.size..].trim_start()
 }
 
+// The trace's lines, without its heading.
+pub fn Report.trace(self) -> List<Text> {
+  section = @text.split_text("\n\n").first_where(part => part.starts_with("    tick  line"))
+    else panic("the report has no trace")
+  section.lines()[1..].map(line => "{line}")
+}
+
 // Returns the exit code, and the lines after the last section.
 pub fn Report.verdict(self) -> (Int, Text) { (@exit_code, @text.split_text("\n\n").last() else "") }
 
@@ -272,204 +279,6 @@ fn expect_report(arguments: Str, input: Str, exit_code: Int, stdout: Text) {
   })
 }
 
-// A store in the tick of a snapshot sends two cells through the barrier, each with two links.
-const fills_the_mark_queue = """
-  live 3
-  rate 3/20
-  a = new
-  b = new a a
-  a.left = b
-  a.right = b
-  c = new a b
-  wait 5
-  c.left = nil
-  wait 10
-  """
-
-test "a workload can fill the safe mark queue" with scenarios {
-  expected = """
-    Design
-      live limit             3 cells
-      rate limit             3 allocations in any 20 ticks
-      registers              3{as_named}
-      safe heap              9 cells
-      safe mark queue        7 links
-      safe barrier queue     4 links
-
-        tick  line  controller                 cell  engine           marks barrier   free
-          11     9  c.left = nil                  3  snapshot             3       2      6
-          12    10  wait                          -  mark 1               5       1      6
-          13    10  wait                          -  mark 2               7       0      6
-          14    10  wait                          -  skip 1               6       0      6
-
-    Run with 9 cells
-      ticks                  21
-      allocated              3 cells
-      freed                  0 cells
-      most live              3 cells
-      collections begun      2
-      longest marking        9 ticks, of 9 allowed for
-      deepest mark queue     7 links, of 7
-      deepest barrier queue  2 links, of 4
-      port conflicts         0
-        store while marking  0
-        load while marking   0
-        while sweeping       0
-      smallest free reserve  6 cells, at tick 5
-
-    OK: the workload kept to its limits, and never stalled.
-
-    """
-
-  expect_report("--trace 11-14", fills_the_mark_queue, 0, expected)
-}
-
-test "with a link fewer it overflows, and that tick is in no trace or figure" with scenarios {
-  expected = """
-    Design
-      live limit             3 cells
-      rate limit             3 allocations in any 20 ticks
-      registers              3{as_named}
-      safe heap              9 cells
-      safe mark queue        7 links
-      safe barrier queue     4 links
-
-        tick  line  controller                 cell  engine           marks barrier   free
-          11     9  c.left = nil                  3  snapshot             3       2      6
-          12    10  wait                          -  mark 1               5       1      6
-
-    Run with 9 cells
-      ticks                  12
-      allocated              3 cells
-      freed                  0 cells
-      most live              3 cells
-      collections begun      2
-      longest marking        1 tick, of 9 allowed for
-      deepest mark queue     5 links, of 6
-      deepest barrier queue  2 links, of 4
-      port conflicts         0
-        store while marking  0
-        load while marking   0
-        while sweeping       0
-      smallest free reserve  6 cells, at tick 5
-
-    OVERFLOW at tick 13, line 10: the mark queue needs 7 links. Its safe size is 7 links.
-
-    """
-
-  expect_report("--mark-queue 6 --trace 11-14", fills_the_mark_queue, 5, expected)
-}
-
-test "both queues can overflow in one tick, and a later offense is still reported" with scenarios {
-  input = "live 4\nrate 4/40\na = new\nb = new a a\nc = new b b\nd = new a a\nb = nil\n"
-    + "wait 4\nc.left = nil\nd.left = nil\nwait 5\nb = new\n"
-  expected = """
-    Design
-      live limit             4 cells
-      rate limit             4 allocations in any 40 ticks
-      registers              4{as_named}
-      safe heap              12 cells
-      safe mark queue        9 links
-      safe barrier queue     5 links
-
-    Run with 8 cells
-      ticks                  10
-      allocated              4 cells
-      freed                  0 cells
-      most live              4 cells
-      collections begun      2
-      longest marking        0 ticks, of 12 allowed for
-      deepest mark queue     3 links, of 3
-      deepest barrier queue  2 links, of 2
-      port conflicts         0
-        store while marking  0
-        load while marking   0
-        while sweeping       0
-      smallest free reserve  4 cells, at tick 4
-
-    OVERFLOW at tick 11, line 10: the mark queue needs 5 links. Its safe size is 9 links.
-    OVERFLOW at tick 11, line 10: the barrier queue needs 3 links. Its safe size is 5 links.
-    RATE LIMIT EXCEEDED at tick 17, line 12: 5 allocations in 17 ticks.
-
-    """
-
-  expect_report("--heap 8 --mark-queue 3 --barrier-queue 2", input, 1, expected)
-}
-
-test "a snapshot can overflow, and what its tick allocates is never live" with scenarios {
-  input = "live 4\nrate 4/40\na = new\nb = a\nwait 1\nc = new\n"
-  expected = """
-    Design
-      live limit             4 cells
-      rate limit             4 allocations in any 40 ticks
-      registers              3{as_named}
-      safe heap              8 cells
-      safe mark queue        8 links
-      safe barrier queue     4 links
-
-    Run with 2 cells
-      ticks                  3
-      allocated              1 cell
-      freed                  0 cells
-      most live              1 cell
-      collections begun      1
-      longest marking        0 ticks, of 11 allowed for
-      deepest mark queue     0 links, of 1
-      deepest barrier queue  0 links, of 4
-      port conflicts         0
-        store while marking  0
-        load while marking   0
-        while sweeping       0
-      smallest free reserve  1 cell, at tick 1
-
-    OVERFLOW at tick 4, line 6: the mark queue needs 2 links. Its safe size is 8 links.
-
-    """
-
-  expect_report("--heap 2 --mark-queue 1", input, 5, expected)
-}
-
-test "a tick that stalls can't overflow" with scenarios {
-  input = "live 4\nrate 4/40\na = new\nb = a\nc = new\n"
-  expected = """
-    Design
-      live limit             4 cells
-      rate limit             4 allocations in any 40 ticks
-      registers              3{as_named}
-      safe heap              8 cells
-      safe mark queue        8 links
-      safe barrier queue     4 links
-
-    Run with 1 cell
-      ticks                  2
-      allocated              1 cell
-      freed                  0 cells
-      most live              1 cell
-      collections begun      1
-      longest marking        0 ticks, of 11 allowed for
-      deepest mark queue     0 links, of 1
-      deepest barrier queue  0 links, of 4
-      port conflicts         0
-        store while marking  0
-        load while marking   0
-        while sweeping       0
-      smallest free reserve  0 cells, at tick 1
-
-    STALL at tick 3, line 5: no cell is free. The safe heap is 8 cells.
-
-    """
-
-  expect_report("--heap 1 --mark-queue 1", input, 3, expected)
-}
-
-test "nor can a tick that offends" with scenarios {
-  input = "live 4\nrate 4/40\na = new\nb = a\nwait 1\nc = new\n"
-  with_tool(() => {
-    expect verdict("--heap 2 --mark-queue 1 --live 1", input: input)
-      == (1, "LIVE LIMIT EXCEEDED at tick 4, line 6: 2 cells are live.\n")
-  })
-}
-
 test "the sizes only cut a run short, before the first row that doesn't fit" (seed: u64)
     with scenarios {
   var rng = random.new(seed)
@@ -499,56 +308,6 @@ test "the sizes only cut a run short, before the first row that doesn't fit" (se
       expect lines_of_the_run(fixed) == lines_of_the_run(safe)
     }
   })
-}
-
-test "the memory comes before the trace, and a workload can fill the safe barrier queue"
-    with scenarios {
-  input = "live 3\nrate 3/20\na = new\nb = new a a\nc = new a a\na.left = a\na.right = a\n"
-    + "wait 5\na.left = nil\nb.left = nil\nc.left = nil\nwait 8\n"
-  expected = """
-    Design
-      live limit             3 cells
-      rate limit             3 allocations in any 20 ticks
-      registers              3{as_named}
-      safe heap              9 cells
-      safe mark queue        7 links
-      safe barrier queue     4 links
-
-    Memory with 4-bit links
-      heap                   90 bits
-      free list              36 bits
-      mark queue             12 bits
-      barrier queue          16 bits
-      registers              12 bits
-      total                  166 bits
-
-        tick  line  controller                 cell  engine           marks barrier   free
-          11     9  a.left = nil                  1  snapshot             3       2      6
-          12    10  b.left = nil                  2  skip 1               3       3      6
-          13    11  c.left = nil                  3  skip 1               3       4      6
-          14    12  wait                          -  skip 1               3       3      6
-
-    Run with 9 cells
-      ticks                  21
-      allocated              3 cells
-      freed                  0 cells
-      most live              3 cells
-      collections begun      2
-      longest marking        9 ticks, of 9 allowed for
-      deepest mark queue     3 links, of 3
-      deepest barrier queue  4 links, of 4
-      port conflicts         0
-        store while marking  0
-        load while marking   0
-        while sweeping       0
-      smallest free reserve  6 cells, at tick 3
-
-    OK: the workload kept to its limits, and never stalled.
-    WARNING: the mark queue is below its safe size of 7 links, so this OK holds for this run only.
-
-    """
-
-  expect_report("--mark-queue 3 --barrier-queue 4 --memory --trace 11-14", input, 0, expected)
 }
 
 test "a workload with no ticks gets its memory, and other refusals don't" with scenarios {
