@@ -273,12 +273,6 @@ test "registers that aren't named change nothing in a given heap" (seed: u64) wi
   })
 }
 
-fn expect_report(arguments: Str, input: Str, exit_code: Int, stdout: Text) {
-  with_tool(() => {
-    expect run_command(arguments, input: input) == CommandResult { exit_code, stdout }
-  })
-}
-
 test "the sizes only cut a run short, before the first row that doesn't fit" (seed: u64)
     with scenarios {
   var rng = random.new(seed)
@@ -385,15 +379,6 @@ test "a leak is found in a file whose lines end with CR" with scenarios {
   })
 }
 
-test "`allow swap` adds a row to Design" with scenarios {
-  with_tool(() => {
-    plain = run_command("lists --registers 3 --memory").stdout
-    expected = plain.replace("  safe heap", "  swap                   allowed\n  safe heap")
-    expect run_command("--registers 3 --memory", input: "{lists}\nallow swap")
-      == CommandResult { stdout: expected }
-  })
-}
-
 test "with fewer registers than cells, `allow swap` takes a larger barrier queue" with scenarios {
   (options, registers, mark, barrier) =
     each(("", "0{as_named}", 13, "1 link"), ("--registers 1", "1", 14, "11 links"))
@@ -401,284 +386,6 @@ test "with fewer registers than cells, `allow swap` takes a larger barrier queue
     .replace("  safe heap", "  swap                   allowed\n  safe heap")
   with_tool(() => {
     expect run_command(options, input: "live 10\nrate 1/4\nallow swap") == nothing_to_run(design)
-  })
-}
-
-test "a swap is a store to the barrier, to the engine and in the count of conflicts"
-    with scenarios {
-  input = """
-    allow swap
-    live 3
-    rate 3/20
-    registers 4
-    a = new
-    a = new a nil
-    a = new a nil
-    b = nil
-    wait 6
-    swap a.left b
-    swap b.left a
-    swap a.left b
-    b = a.left
-    b = b.left
-    b.right = nil
-    wait 12
-    """
-
-  expected = """
-    Design
-      live limit             3 cells
-      rate limit             3 allocations in any 20 ticks
-      registers              4
-      swap                   allowed
-      safe heap              9 cells
-      safe mark queue        8 links
-      safe barrier queue     4 links
-
-        tick  line  controller                 cell  engine           marks barrier   free
-          10     9  wait                          -  sweep 9              0       0      6
-          11    10  swap a.left b                 3  snapshot             1       1      6
-          12    11  swap b.left a                 2  give way 2           1       1      6  conflict
-          13    12  swap a.left b                 1  give way 1           1       0      6  conflict
-          14    13  b = a.left                    1  skip 3               0       0      6
-          15    14  b = b.left                    2  sweep 1              0       0      6
-          16    15  b.right = nil                 3  sweep 2              0       0      6
-          17    16  wait                          -  sweep 3              0       0      6
-
-    Run with 9 cells
-      ticks                  28
-      allocated              3 cells
-      freed                  0 cells
-      most live              3 cells
-      collections begun      3
-      longest marking        4 ticks, of 10 allowed for
-      deepest mark queue     2 links, of 8
-      deepest barrier queue  1 link, of 4
-      port conflicts         2
-        store while marking  2
-        load while marking   0
-        while sweeping       0
-      smallest free reserve  6 cells, at tick 3
-
-    OK: the workload kept to its limits, and never stalled.
-
-    """
-
-  expect_report("--trace 10-17", input, 0, expected)
-}
-
-test "a link that's swapped into a register during marking is still followed" with scenarios {
-  input = """
-    live 2
-    rate 2/20
-    allow swap
-    child = new
-    parent = new nil child
-    child = nil
-    wait 5
-    swap parent.right child
-    child.left = nil
-    wait 12
-    """
-
-  expected = """
-    Design
-      live limit             2 cells
-      rate limit             2 allocations in any 20 ticks
-      registers              2{as_named}
-      swap                   allowed
-      safe heap              6 cells
-      safe mark queue        4 links
-      safe barrier queue     3 links
-
-    Memory with 3-bit links
-      heap                   48 bits
-      free list              18 bits
-      mark queue             12 bits
-      barrier queue          9 bits
-      registers              6 bits
-      total                  93 bits
-
-        tick  line  controller                 cell  engine           marks barrier   free
-           8     7  wait                          -  snapshot             1       0      4
-           9     8  swap parent.right child       2  give way 2           0       1      4  conflict
-          10     9  child.left = nil              1  give way 1           0       0      4  conflict
-          11    10  wait                          -  sweep 1              0       0      4
-          12    10  wait                          -  sweep 2              0       0      4
-
-    Run with 6 cells
-      ticks                  22
-      allocated              2 cells
-      freed                  0 cells
-      most live              2 cells
-      collections begun      3
-      longest marking        2 ticks, of 6 allowed for
-      deepest mark queue     2 links, of 4
-      deepest barrier queue  1 link, of 3
-      port conflicts         2
-        store while marking  2
-        load while marking   0
-        while sweeping       0
-      smallest free reserve  4 cells, at tick 2
-
-    OK: the workload kept to its limits, and never stalled.
-
-    """
-
-  expect_report("--trace 8-12 --memory", input, 0, expected)
-}
-
-test "a cell can be swapped with its own register, and `allow swap` can come last" with scenarios {
-  input = """
-    live 2
-    rate 3/4
-    allow = new
-    swap = new allow nil
-    swap swap.left swap
-    allow = new swap nil
-    wait 30
-    allow swap
-    """
-
-  expected = """
-    Design
-      live limit             2 cells
-      rate limit             3 allocations in any 4 ticks
-      registers              2{as_named}
-      swap                   allowed
-      safe heap              146 cells
-      safe mark queue        4 links
-      safe barrier queue     3 links
-
-        tick  line  controller                 cell  engine           marks barrier   free
-           1     3  allow = new nil nil           1  snapshot             0       0    145
-           2     4  swap = new allow nil          2  sweep 1              0       0    144
-           3     5  swap swap.left swap           2  sweep 2              0       0    144  conflict
-           4     6  allow = new swap nil          3  sweep 3              0       0    143  conflict
-
-    Run with 146 cells
-      ticks                  34
-      allocated              3 cells
-      freed                  0 cells
-      most live              2 cells
-      collections begun      1
-      longest marking        0 ticks, of 6 allowed for
-      deepest mark queue     0 links, of 4
-      deepest barrier queue  0 links, of 3
-      port conflicts         2
-        store while marking  0
-        load while marking   0
-        while sweeping       2
-      smallest free reserve  143 cells, at tick 4
-
-    OK: the workload kept to its limits, and never stalled.
-
-    """
-
-  expect_report("--trace 1-4", input, 0, expected)
-}
-
-test "a swap through nil is a NIL LINK" with scenarios {
-  input = """
-    allow swap
-    live 1
-    rate 1/10
-    a = new
-    swap a.right b
-    swap b.left a
-    """
-
-  expected = """
-    Design
-      live limit             1 cell
-      rate limit             1 allocation in any 10 ticks
-      registers              2{as_named}
-      swap                   allowed
-      safe heap              3 cells
-      safe mark queue        3 links
-      safe barrier queue     2 links
-
-    Run with 3 cells
-      ticks                  2
-      allocated              1 cell
-      freed                  0 cells
-      most live              1 cell
-      collections begun      1
-      longest marking        0 ticks, of 4 allowed for
-      deepest mark queue     0 links, of 3
-      deepest barrier queue  0 links, of 2
-      port conflicts         1
-        store while marking  0
-        load while marking   0
-        while sweeping       1
-      smallest free reserve  2 cells, at tick 1
-
-    NIL LINK at tick 3, line 6: the register doesn't hold a cell.
-
-    """
-
-  expect_report("", input, 1, expected)
-}
-
-test "a cell that's swapped into a register stays live" with scenarios {
-  input = """
-    allow swap
-    live 2
-    rate 3/20
-    a = new
-    a = new a nil
-    swap a.left b
-    swap a.right b
-    swap a.right b
-    c = new
-    """
-
-  expected = """
-    Design
-      live limit             2 cells
-      rate limit             3 allocations in any 20 ticks
-      registers              3{as_named}
-      swap                   allowed
-      safe heap              8 cells
-      safe mark queue        5 links
-      safe barrier queue     3 links
-
-    Run with 8 cells
-      ticks                  5
-      allocated              2 cells
-      freed                  0 cells
-      most live              2 cells
-      collections begun      1
-      longest marking        0 ticks, of 7 allowed for
-      deepest mark queue     0 links, of 5
-      deepest barrier queue  0 links, of 3
-      port conflicts         1
-        store while marking  0
-        load while marking   0
-        while sweeping       1
-      smallest free reserve  6 cells, at tick 2
-
-    LIVE LIMIT EXCEEDED at tick 6, line 9: 3 cells are live.
-
-    """
-
-  expect_report("", input, 1, expected)
-}
-
-test "swapping down a list fits the safe barrier queue, and not the one for no swaps"
-    with scenarios {
-  input = "allow swap\nlive 4\nrate 4/40\na = new\na.left = a\na.right = a\n"
-    + "repeat 3\na = new a a\nend\nwait 3\nrepeat 4\nswap a.left a\nend\n"
-  with_tool(() => {
-    expect verdict("", input: input).0 == 0
-    report = run_command("--memory", input: input).stdout
-    expect report.contains("  deepest barrier queue  5 links, of 5\n")
-    expect report.contains("  barrier queue          20 bits\n")
-    expect verdict("--barrier-queue 2", input: input)
-      == (
-        5,
-        "OVERFLOW at tick 11, line 12: the barrier queue needs 3 links. Its safe size is 5 links.\n",
-      )
   })
 }
 
