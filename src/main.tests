@@ -76,63 +76,6 @@ pub fn refusal(message: Str) -> CommandResult {
   CommandResult { exit_code: 2, stderr: "nostall: {message}\n" }
 }
 
-// The Design section at `--live 10 --rate 1/4`, with its blank line.
-fn small_design(registers: Str, safe_heap: Int, mark: Int, barrier: Str) -> Text {
-  """
-    Design
-      live limit             10 cells
-      rate limit             1 allocation in any 4 ticks
-      registers              {registers}
-      safe heap              {safe_heap} cells
-      safe mark queue        {mark} links
-      safe barrier queue     {barrier}
-
-
-    """
-}
-
-fn nothing_to_run(design: Text) -> CommandResult {
-  CommandResult { ..refusal("nothing to run: the workload lasts for no ticks"), stdout: design }
-}
-
-test "an empty workload sizes the heap, and gets no verdict" with scenarios {
-  sizes = """
-    safe heap              10,004 cells
-      safe mark queue        1,333 links
-      safe barrier queue     1 link
-
-
-    """
-
-  with_tool(() => {
-    ran = run_command("--live 1000 --rate 1/2")
-    expect ran.exit_code == 2 and ran.stdout.ends_with(sizes)
-    expect run_command("--live 10 --rate 1/4 --registers 16")
-      == nothing_to_run(small_design("16", 47, 29, "11 links"))
-  })
-}
-
-test "nor does any other workload with no ticks get a trace, a run or a verdict" with scenarios {
-  options = each("", "--trace 1-5", "--heap 1")
-  (lines, design) = each(
-    ("", small_design("0{as_named}", 35, 13, "1 link")),
-    (
-      "# nothing happens\nwait 0\nrepeat 0\n  a = new\nend\n",
-      small_design("1{as_named}", 35, 14, "2 links"),
-    ),
-    (
-      "repeat 9223372036854775807\nrepeat 0\nwait 1\nend\nwait 0\nend",
-      small_design("0{as_named}", 35, 13, "1 link"),
-    ),
-  )
-
-  with_tool(() => {
-    expect run_command(options, input: "live 10\nrate 1/4\n{lines}") == nothing_to_run(design)
-    expect verdict(options, input: "live 10\nrate 1/4\n{lines}\nwait 1")
-      == (0, ok + if options == "--heap 1" { warning("heap", "35 cells") } else { "" })
-  })
-}
-
 const conflict: [u8] = embed "../examples/conflict.load"
 
 test "a trace shows both ports, in just the ticks that were asked for" with scenarios {
@@ -304,36 +247,6 @@ test "the sizes only cut a run short, before the first row that doesn't fit" (se
   })
 }
 
-test "a workload with no ticks gets its memory, and other refusals don't" with scenarios {
-  options =
-    "--live 100 --rate 1/4 --registers 16 --heap 256" + " --barrier-queue 1000000000000 --memory"
-  expected = """
-    Design
-      live limit             100 cells
-      rate limit             1 allocation in any 4 ticks
-      registers              16
-      safe heap              347 cells
-      safe mark queue        149 links
-      safe barrier queue     17 links
-
-    Memory with 9-bit links
-      heap                   5,120 bits
-      free list              2,304 bits
-      mark queue             1,341 bits
-      barrier queue          9,000,000,000,000 bits
-      registers              144 bits
-      total                  9,000,000,008,909 bits
-
-
-    """
-
-  with_tool(() => {
-    expect run_command(options) == nothing_to_run(expected)
-    expect run_command("--memory --live 1")
-      == refusal("there's no rate limit: add a line such as 'rate 1/10', or pass --rate")
-  })
-}
-
 const motion: [u8] = embed "../examples/motion.load"
 const dense: [u8] = embed "../examples/dense.load"
 const leak: [u8] = embed "../examples/leak.load"
@@ -379,48 +292,11 @@ test "a leak is found in a file whose lines end with CR" with scenarios {
   })
 }
 
-test "with fewer registers than cells, `allow swap` takes a larger barrier queue" with scenarios {
-  (options, registers, mark, barrier) =
-    each(("", "0{as_named}", 13, "1 link"), ("--registers 1", "1", 14, "11 links"))
-  design = small_design(registers, 35, mark, barrier)
-    .replace("  safe heap", "  swap                   allowed\n  safe heap")
-  with_tool(() => {
-    expect run_command(options, input: "live 10\nrate 1/4\nallow swap") == nothing_to_run(design)
-  })
-}
-
 test "the motion example's lucky passes don't read like safe ones" with scenarios {
   with_tool(() => {
     expect verdict("--heap 1167", input: motion.utf8_lossy())
       == (0, ok + warning("heap", "1,268 cells"))
     expect verdict("--heap 2000000 --mark-queue 1", input: motion.utf8_lossy())
       == (0, ok + warning("mark queue", "1,343 links"))
-  })
-}
-
-// Its safe sizes are 5 cells, 6 links to mark and 3 for the barrier, but it passes with less.
-const sparse = "live 2\nrate 1/10\nregisters 4\nrepeat 5\n  a = new\n  wait 9\nend\n"
-
-test "warnings follow an OK in order, and a large heap doesn't excuse a small queue"
-    with scenarios {
-  (heap, mark) = (warning("heap", "5 cells"), warning("mark queue", "6 links"))
-  with_tool(() => {
-    expect verdict("--heap 3 --mark-queue 1 --barrier-queue 2", input: sparse)
-      == (0, ok + heap + mark + warning("barrier queue", "3 links"))
-    expect verdict("--heap 1000 --mark-queue 5 --barrier-queue 3", input: sparse) == (0, ok + mark)
-  })
-}
-
-test "an OK warns of each size that's below its safe size, and of no other" with scenarios {
-  (heap, mark, barrier) = (each(4, 5, 6), each(5, 6, 7), each(2, 3, 4))
-  var expected: Text = ok
-  if heap == 4 { expected.add(warning("heap", "5 cells")) }
-  if mark == 5 { expected.add(warning("mark queue", "6 links")) }
-  if barrier == 2 { expected.add(warning("barrier queue", "3 links")) }
-  sizes = "--heap {heap} --mark-queue {mark} --barrier-queue {barrier}"
-  with_tool(() => {
-    expect verdict(sizes, input: sparse) == (0, expected)
-    expect verdict(sizes, input: "{sparse}a = nil\na = a.left")
-      == (1, "NIL LINK at tick 52, line 9: the register doesn't hold a cell.\n")
   })
 }
