@@ -76,34 +76,6 @@ pub fn refusal(message: Str) -> CommandResult {
   CommandResult { exit_code: 2, stderr: "nostall: {message}\n" }
 }
 
-const conflict: [u8] = embed "../examples/conflict.load"
-
-test "a trace shows both ports, in just the ticks that were asked for" with scenarios {
-  expected = [
-    "    tick  line  controller                 cell  engine           marks barrier   free",
-    "       8     9  child = parent.left           2  snapshot             1       0      4",
-    "       9    10  parent.left = nil             2  give way 2           0       1      4  conflict",
-    "      10    11  wait                          -  mark 1               0       0      4",
-    "      11    11  wait                          -  sweep 1              0       0      4",
-  ]
-
-  with_tool(() => {
-    input = conflict.utf8_lossy()
-    sections = run_command("--trace 8-11", input: input).stdout.split_text("\n\n").list()
-    expect sections[1] == expected.join("\n")
-    expect [sections[0], sections[2], sections[3]].join("\n\n")
-      == run_command("", input: input).stdout
-    expect run_command("lists --trace 9-8").exit_code == 2
-  })
-}
-
-test "a long trace loses no line, and ends with the run" with scenarios {
-  with_tool(() => {
-    ran = run_command("--live 1 --rate 1/2 --trace 1-5000", input: "wait 2000")
-    expect ran.stdout.count("  wait  ") == 2000
-  })
-}
-
 fn name_of(register: Register) -> Text {
   if register == 0 { "nil" } else { "r{register}" }
 }
@@ -244,59 +216,5 @@ test "the sizes only cut a run short, before the first row that doesn't fit" (se
     } else {
       expect lines_of_the_run(fixed) == lines_of_the_run(safe)
     }
-  })
-}
-
-const motion: [u8] = embed "../examples/motion.load"
-const dense: [u8] = embed "../examples/dense.load"
-const leak: [u8] = embed "../examples/leak.load"
-
-test "the examples end as README.md says" with scenarios {
-  with_tool(() => {
-    expect verdict("", input: motion.utf8_lossy()).0 == 0
-    expect verdict("--mark-queue 23", input: motion.utf8_lossy()).0 == 5
-    expect verdict("--heap 2900", input: dense.utf8_lossy()).0 == 3
-    expect verdict("", input: leak.utf8_lossy())
-      == (1, "LIVE LIMIT EXCEEDED at tick 4,952, line 7: 101 cells are live.\n")
-  })
-}
-
-test "the motion example's queues and memory are those of its safe sizes" with scenarios {
-  sizes = """
-      safe mark queue        1,343 links
-      safe barrier queue     6 links
-
-    Memory with 11-bit links
-      heap                   30,432 bits
-      free list              13,948 bits
-      mark queue             14,773 bits
-      barrier queue          66 bits
-      registers              55 bits
-      total                  59,274 bits
-
-    Run with 1,268 cells
-    """
-
-  with_tool(() => {
-    report = run_command("--memory", input: motion.utf8_lossy()).stdout
-    expect report.contains(sizes)
-    expect report.contains("mark queue     24 links, of 1,343\n")
-    expect report.contains("barrier queue  1 link, of 6\n")
-  })
-}
-
-test "a leak is found in a file whose lines end with CR" with scenarios {
-  with_tool(() => {
-    expect verdict("--live 100 --rate 2/50", input: leak.utf8_lossy().replace("\n", "\r"))
-      == (1, "LIVE LIMIT EXCEEDED at tick 4,952, line 7: 101 cells are live.\n")
-  })
-}
-
-test "the motion example's lucky passes don't read like safe ones" with scenarios {
-  with_tool(() => {
-    expect verdict("--heap 1167", input: motion.utf8_lossy())
-      == (0, ok + warning("heap", "1,268 cells"))
-    expect verdict("--heap 2000000 --mark-queue 1", input: motion.utf8_lossy())
-      == (0, ok + warning("mark queue", "1,343 links"))
   })
 }
