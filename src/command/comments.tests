@@ -1,4 +1,4 @@
-// What a comment may hold.
+// What a comment may hold, and where a line ends.
 import random
 import server/scenarios { run_command, write_file }
 import /src/main { ok, refusal, report_of, saved, with_tool }
@@ -55,5 +55,24 @@ test "a comment may hold characters that share bytes with a line break" with sce
     report = report_of("", input)
     expect report.verdict() == (0, ok)
     expect report.text == saved("odd_comment")
+  })
+}
+
+test "a line break in a comment is reported ahead of that line's other faults" with scenarios {
+  with_tool(() => {
+    expect run_command("", input: "live 2\nrate 1/4\nrepeat 2\njump # x\u{85}y\n")
+      == refusal("line 4: {hidden_line}")
+  })
+}
+
+test "a file may have a byte-order mark, mixed line ends and odd spaces" with scenarios {
+  untidy = "\u{feff}live 3\r\nrate 1/4 # a note\rrepeat 2\n\trepeat 3\r\n    head = new head nil\r"
+    + "    wait\u{c}3\n  end\r\n  head = nil\rend"
+  with_tool(() => {
+    write_file("plan.load", untidy)
+    report = report_of("plan.load --trace 9-12")
+    expect report.trace()[0].contains(" 5  head = new head nil")
+    expect report.verdict() == (0, ok)
+    expect report.text == saved("untidy_file")
   })
 }

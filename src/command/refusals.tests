@@ -34,6 +34,28 @@ test "a run that can't begin says why" with scenarios {
   })
 }
 
+test "limits that are too large are refused, even with a small heap" with scenarios {
+  with_tool(() => {
+    expect run_command("--heap 10 --memory", input: "live 500000000\nrate 1/2\na = new\n")
+      == refusal("these limits need more than the 4,294,967,295 cells that links can address")
+  })
+}
+
+test "a repeat with no end is reported ahead of a swap or a register that's wrong" with scenarios {
+  with_tool(() => {
+    expect run_command("", input: "live 2\nrate 1/4\nb = c\nswap b.left b\nrepeat 2\n  wait 1\n")
+      == refusal("line 5: this repeat has no end")
+  })
+}
+
+test "a bad rate is told the rule, in a workload or as an option" with scenarios {
+  rule = "A/W, with A from 1 to 4294967295 allocations, and W > A ticks"
+  with_tool(() => {
+    expect run_command("", input: "rate 4/4") == refusal("line 1: a rate is {rule}")
+    expect run_command("lists --rate 4/4").stderr.contains("must be {rule}")
+  })
+}
+
 test "more names than registers are refused, and so is a bad register count" with scenarios {
   too_many = refusal("the workload names 3 registers, but the controller has only 2")
   with_tool(() => {

@@ -1,6 +1,6 @@
 // What --trace shows.
 import server/scenarios { run_command }
-import /src/main { with_tool }
+import /src/main { report_of, saved, with_tool }
 
 const conflict: Str = embed "../../examples/conflict.load"
 
@@ -26,5 +26,16 @@ test "a long trace loses no line, and ends with the run" with scenarios {
   with_tool(() => {
     ran = run_command("--live 1 --rate 1/2 --trace 1-5000", input: "wait 2000")
     expect ran.stdout.count("  wait  ") == 2000
+  })
+}
+
+test "a load from the cell that's being marked is a conflict, in the trace and in the figures"
+    with scenarios {
+  input = "live 3\nrate 3/8\na = new\na = new\na = new\nwait 3\nb = a.left\nwait 2\nb = new\nb = new a b\n"
+  with_tool(() => {
+    report = report_of("--heap 4 --trace 6-99", input)
+    expect report.trace()[1].ends_with("conflict") and report.row("load while marking") == "1"
+    expect report.exit_code == 0
+    expect report.text == saved("load_while_marking")
   })
 }

@@ -12,6 +12,26 @@ test "a workload within its limits gets the whole report, from a file or standar
   })
 }
 
+test "one tick is enough for a verdict" with scenarios {
+  with_tool(() => {
+    report = report_of("", input: "live 1\nrate 1/2\na = new a nil\n")
+    expect report.row("ticks") == "1" and report.verdict() == (0, ok)
+    expect report.text == saved("one_tick")
+  })
+}
+
+test "--live and --rate take the place of the workload's own limits" with scenarios {
+  input = "live 50\nrate 9/10\na = new\nb = new\nwait 2\nc = new\nwait 1\n"
+  with_tool(() => {
+    report = report_of("--live 2 --rate 2/6", input)
+
+    // That tick exceeds the live limit too.
+    expect report.verdict()
+      == (1, "RATE LIMIT EXCEEDED at tick 5, line 6: 3 allocations in 5 ticks.\n")
+    expect report.text == saved("limits_as_options")
+  })
+}
+
 test "an offense is reported at its tick, and the run ends before it" with scenarios {
   with_tool(() => {
     expect verdict("lists --live 2")
@@ -43,6 +63,16 @@ test "a heap that's too small stalls, and a later offense is still reported" wit
     (code, lines) = verdict("lists --heap 1 --live 2")
     expect code == 1 and lines.starts_with("STALL at tick 5, line 5")
     expect lines.ends_with("\nLIVE LIMIT EXCEEDED at tick 9, line 5: 3 cells are live.\n")
+  })
+}
+
+test "the figures end at a stall, though the limits are judged beyond it" with scenarios {
+  input = "live 2\nrate 1/4\nrepeat 3\n  head = new head nil\n  wait 3\nend\n"
+  with_tool(() => {
+    report = report_of("--heap 1", input)
+    expect report.row("ticks") == "4" and report.row("most live") == "1 cell"
+    expect report.exit_code == 1
+    expect report.text == saved("stall_then_offense")
   })
 }
 
