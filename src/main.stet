@@ -13,6 +13,7 @@ import ./sizing { Limits, Rate }
 import ./timeline { keeps_to }
 import ./trace { TickRange }
 import ./unit { CellCount, QueueSizes, max_cells }
+import ./verdict { Verdict }
 import ./workload { Workload }
 
 const trace_buffer_bytes = 1 << 16
@@ -172,15 +173,15 @@ fn simulate_and_report(
   )
 
   // No stall is ever reported at the recommended size, or at a larger one.
-  claim before report.describe_verdict(_, halt, _) {
-    design.heap < design.safe_heap or not is_stall(halt)
+  claim before report.describe_verdict(_, verdict) {
+    design.heap < design.safe_heap or not is_stall(verdict.halt())
   }
 
   claim if succeeds and design.heap >= design.safe_heap { result != :stall }
 
   // Nor is an overflow, with the recommended queues or larger ones, in any heap.
-  claim before report.describe_verdict(_, halt, _) {
-    not design.safe_queues.fit_in(design.queues) or not is_overflow(halt)
+  claim before report.describe_verdict(_, verdict) {
+    not design.safe_queues.fit_in(design.queues) or not is_overflow(verdict.halt())
   }
 
   claim if succeeds and design.safe_queues.fit_in(design.queues) { result != :overflow }
@@ -197,14 +198,14 @@ fn simulate_and_report(
   }
 
   // The verdict has the first tick that would overflow, and never one that offends.
-  claim before report.describe_verdict(_, halt, _) {
+  claim before report.describe_verdict(_, verdict) {
     last report.describe_run(_, run, _) returned _
-      and halt == run.halt
+      and verdict.halt() == run.halt
       and run.keeps_to_queues(workload, design.heap, design.queues)
   }
 
-  claim before report.describe_verdict(_, halt, _) {
-    if halt is some(found) { keeps_to(workload, design.limits, found.tick) }
+  claim before report.describe_verdict(_, verdict) {
+    if verdict.halt() is some(found) { keeps_to(workload, design.limits, found.tick) }
   }
 
   // A workload is refused here if it has no ticks, and only then. It gets no trace or verdict.
@@ -214,18 +215,18 @@ fn simulate_and_report(
   }
 
   // "OK" is the verdict with no halt and no offense, and it always follows a tick that was run.
-  claim before report.describe_verdict(_, halt, offense) {
-    if halt is none and offense is none {
+  claim before report.describe_verdict(_, verdict) {
+    if verdict is :ok {
       last report.describe_run(_, run, _) returned _ and run.ticks >= 1
     }
   }
 
   // The verdict is worded for the sizes that were run, and for the safe ones above.
-  claim before report.describe_verdict(described, _, _) { described == design }
+  claim before report.describe_verdict(described, _) { described == design }
 
   // The first offense is reported, and none is if the workload keeps to its limits.
-  claim before report.describe_verdict(_, _, offense) {
-    if offense is some(found) {
+  claim before report.describe_verdict(_, verdict) {
+    if verdict.offense() is some(found) {
       is_first_offense(workload, design.limits, found)
     } else {
       keeps_to(workload, design.limits, Int.max_value())
@@ -260,12 +261,19 @@ fn simulate_and_report(
   }
 
   io.write_stdout(report.describe_run(design, run, most_live))
-  io.write_stdout(report.describe_verdict(design, run.halt, whole.offense))
-  if whole.offense is not none { return :offense }
-  halt = run.halt else return :clean
-  match halt.cause {
-    :stall => :stall
-    :overflow(_) => :overflow
+  verdict = Verdict(run.halt, whole.offense)
+  io.write_stdout(report.describe_verdict(design, verdict))
+  exit_for(verdict)
+}
+
+fn exit_for(verdict: Verdict) -> Exit {
+  match verdict {
+    :ok => :clean
+    :offended(_, _) => :offense
+    :halted(halt) => match halt.cause {
+      :stall => :stall
+      :overflow(_) => :overflow
+    }
   }
 }
 

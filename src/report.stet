@@ -3,6 +3,7 @@ import ./audit { Offense }
 import ./simulation { Halt, Run }
 import ./sizing { Limits, link_bits, max_marking_ticks }
 import ./unit { CellCount, QueueSizes }
+import ./verdict { Verdict }
 
 const color_bits = 2
 const ok_line = "OK: the workload kept to its limits, and never stalled.\n"
@@ -88,8 +89,8 @@ pub fn describe_run(design: Design, run: Run, most_live: Int) -> Text {
   ])
 }
 
-pub fn describe_verdict(design: Design, halt: Halt?, offense: Offense?) -> Text {
-  spec is_ok = halt is none and offense is none
+pub fn describe_verdict(design: Design, verdict: Verdict) -> Text {
+  spec is_ok = verdict is :ok
 
   // A bare "OK" can be built on.
   claim if is_ok {
@@ -105,22 +106,24 @@ pub fn describe_verdict(design: Design, halt: Halt?, offense: Offense?) -> Text 
     == (is_ok and design.queues.barrier < design.safe_queues.barrier)
   claim every warning(_, _) returned line { result.contains(line) }
 
-  if halt is none and offense is none { return describe_pass(design) }
-
-  var verdict = ""
-  if halt is some(found) { verdict.add(describe_halt(found, design)) }
-  if offense is some(found) { verdict.add("{describe_offense(found, design.limits)}\n") }
-  verdict
+  match verdict {
+    :ok => describe_pass(design)
+    :halted(halt) => describe_halt(halt, design)
+    :offended(offense, earlier_halt) => {
+      halt_lines = earlier_halt.map(halt => describe_halt(halt, design)) else ""
+      "{halt_lines}{describe_offense(offense, design.limits)}\n"
+    }
+  }
 }
 
 // Below a safe size, a pass may not survive a larger heap, or a start that's one tick later.
 fn describe_pass(design: Design) -> Text {
   (room, safe) = (design.queues, design.safe_queues)
-  var verdict: Text = ok_line
-  if design.heap < design.safe_heap { verdict.add(warning("heap", cells(design.safe_heap))) }
-  if room.mark < safe.mark { verdict.add(warning("mark queue", links(safe.mark))) }
-  if room.barrier < safe.barrier { verdict.add(warning("barrier queue", links(safe.barrier))) }
-  verdict
+  var lines: Text = ok_line
+  if design.heap < design.safe_heap { lines.add(warning("heap", cells(design.safe_heap))) }
+  if room.mark < safe.mark { lines.add(warning("mark queue", links(safe.mark))) }
+  if room.barrier < safe.barrier { lines.add(warning("barrier queue", links(safe.barrier))) }
+  lines
 }
 
 fn warning(part: Str, safe_size: Str) -> Text {

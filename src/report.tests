@@ -48,7 +48,7 @@ test "each figure is shown under its own label" {
 
 fn overflow_verdict(mark: Int, barrier: Int) -> Text {
   halt = Halt { tick: 2500, line: 7, cause: :overflow(QueueSizes { mark, barrier }) }
-  describe_verdict(design, halt, none)
+  describe_verdict(design, :halted(halt))
 }
 
 test "each queue that overflows gets a line, and one that's only full doesn't" {
