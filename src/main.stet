@@ -6,10 +6,11 @@ import io
 import system
 import ./audit { audit, is_first_offense }
 import ./controller { RegisterCount }
+import ./design { Design }
 import ./parser
-import ./report { Design }
+import ./report
 import ./simulation { Run, is_overflow, is_stall }
-import ./sizing { Limits, Rate }
+import ./sizing { Limits, Rate, Sizes }
 import ./timeline { keeps_to }
 import ./trace { TickRange }
 import ./unit { CellCount, QueueSizes, max_cells }
@@ -68,23 +69,18 @@ fn read_workload(file: cli.File?) -> Workload fails Refusal {
 }
 
 fn choose_design(options: Options, workload: Workload) -> Design fails Refusal {
+  proved require workload.is_valid()
+  claim if succeeds { result.suits(workload) }
+
+  // An option takes the place of the workload's own line, or of a safe size.
   claim if succeeds {
-    sizing.is_safe_from(result.limits, result.register_count, result.safe_heap)
-      and result.heap == (options.heap else result.safe_heap)
-      and result.limits.live == (options.live else workload.live)
+    result.limits.live == (options.live else workload.live)
       and result.limits.rate == (options.rate else workload.rate)
       and result.register_count
         == (options.registers else workload.register_count else workload.register_names.size)
-      and workload.register_names.size <= result.register_count
-  }
-
-  claim if succeeds {
-    sizing.are_safe_queues(
-      result.limits.live, result.register_count, result.allows_swap, result.safe_queues,
-    )
-      and result.allows_swap == workload.allows_swap
-      and result.queues.mark == (options.mark_queue else result.safe_queues.mark)
-      and result.queues.barrier == (options.barrier_queue else result.safe_queues.barrier)
+      and result.in_use.heap == (options.heap else result.safe.heap)
+      and result.in_use.queues.mark == (options.mark_queue else result.safe.queues.mark)
+      and result.in_use.queues.barrier == (options.barrier_queue else result.safe.queues.barrier)
   }
 
   live = options.live else workload.live else fail Refusal {
@@ -106,55 +102,47 @@ fn choose_design(options: Options, workload: Workload) -> Design fails Refusal {
   }
 
   limits = Limits { live, rate }
-  allows_swap = workload.allows_swap
-  safe_heap = sizing.safe_heap(limits, register_count) else fail Refusal {
+  heap = sizing.safe_heap(limits, register_count) else fail Refusal {
     message: "these limits need more than the {max_cells.with_commas()} cells that links can address",
   }
 
-  safe_queues = sizing.safe_queues(live, register_count, allows_swap)
-  queues = QueueSizes {
-    mark: options.mark_queue else safe_queues.mark,
-    barrier: options.barrier_queue else safe_queues.barrier,
-  }
-
-  heap = options.heap else safe_heap
+  safe = Sizes { heap, queues: sizing.safe_queues(live, register_count, workload.allows_swap) }
   Design {
     limits,
     register_count,
     is_register_count_given: given_count is not none,
-    allows_swap,
-    safe_heap,
-    heap,
-    safe_queues,
-    queues,
+    safe,
+    in_use: options.sizes_or(safe),
+  }
+}
+
+fn Options.sizes_or(self, safe: Sizes) -> Sizes {
+  Sizes {
+    heap: @heap else safe.heap,
+    queues: QueueSizes {
+      mark: @mark_queue else safe.queues.mark,
+      barrier: @barrier_queue else safe.queues.barrier,
+    },
   }
 }
 
 fn run_with_trace(workload: Workload, design: Design, last_tick: Int, shown: TickRange) -> Run {
   proved require simulation.can_run(workload, last_tick)
-  claim if succeeds {
-    result.is_run_of(workload, design.heap, design.queues, last_tick)
-  }
+  claim if succeeds { result.is_run_of(workload, design.in_use, last_tick) }
 
-  claim if succeeds { result.keeps_to_queues(workload, design.heap, design.queues) }
+  claim if succeeds { result.keeps_to_queues(workload, design.in_use) }
   claim if succeeds and result.halt is some(halt) { halt.tick <= last_tick }
 
   var buffer = trace.heading()
-  run = simulation.run(
-    workload,
-    design.heap,
-    design.queues,
-    last_tick,
-    (tick, step, activity, memory) => {
-      if shown.first <= tick <= shown.last {
-        buffer.add(trace.line(workload.register_names, tick, step, activity, memory))
-        if buffer.size >= trace_buffer_bytes or tick == shown.last {
-          io.write_stdout(buffer)
-          buffer.clear()
-        }
+  run = simulation.run(workload, design.in_use, last_tick, (tick, step, activity, memory) => {
+    if shown.first <= tick <= shown.last {
+      buffer.add(trace.line(workload.register_names, tick, step, activity, memory))
+      if buffer.size >= trace_buffer_bytes or tick == shown.last {
+        io.write_stdout(buffer)
+        buffer.clear()
       }
-    },
-  )
+    }
+  })
 
   io.write_stdout(buffer + "\n")
   run
@@ -166,34 +154,30 @@ fn simulate_and_report(
   shows_memory: Bool,
   traced: TickRange?,
 ) -> Exit {
-  proved require workload.is_valid(), workload.register_names.size <= design.register_count
-  proved require sizing.is_safe_from(design.limits, design.register_count, design.safe_heap)
-  proved require sizing.are_safe_queues(
-    design.limits.live, design.register_count, workload.allows_swap, design.safe_queues,
-  )
+  proved require design.suits(workload)
 
   // No stall is ever reported at the recommended size, or at a larger one.
   claim before report.describe_verdict(_, verdict) {
-    design.heap < design.safe_heap or not is_stall(verdict.halt())
+    design.in_use.heap < design.safe.heap or not is_stall(verdict.halt())
   }
 
-  claim if succeeds and design.heap >= design.safe_heap { result != :stall }
+  claim if succeeds and design.in_use.heap >= design.safe.heap { result != :stall }
 
   // Nor is an overflow, with the recommended queues or larger ones, in any heap.
   claim before report.describe_verdict(_, verdict) {
-    not design.safe_queues.fit_in(design.queues) or not is_overflow(verdict.halt())
+    not design.safe.queues.fit_in(design.in_use.queues) or not is_overflow(verdict.halt())
   }
 
-  claim if succeeds and design.safe_queues.fit_in(design.queues) { result != :overflow }
+  claim if succeeds and design.safe.queues.fit_in(design.in_use.queues) { result != :overflow }
 
   // Unless it halts, the run goes on to the workload's end or to its first offense.
   claim before report.describe_run(_, run, _) {
     if run.halt is none {
       workload.ends_by(run.ticks) or not keeps_to(workload, design.limits, run.ticks + 1)
     } else if is_stall(run.halt) {
-      design.heap < design.safe_heap
+      design.in_use.heap < design.safe.heap
     } else {
-      not design.safe_queues.fit_in(design.queues)
+      not design.safe.queues.fit_in(design.in_use.queues)
     }
   }
 
@@ -201,7 +185,7 @@ fn simulate_and_report(
   claim before report.describe_verdict(_, verdict) {
     last report.describe_run(_, run, _) returned _
       and verdict.halt() == run.halt
-      and run.keeps_to_queues(workload, design.heap, design.queues)
+      and run.keeps_to_queues(workload, design.in_use)
   }
 
   claim before report.describe_verdict(_, verdict) {
@@ -239,7 +223,7 @@ fn simulate_and_report(
 
   claim if io.write_stdout failed _ { fails io.Error(_) }
 
-  io.write_stdout(report.describe_design(design))
+  io.write_stdout(report.describe_design(design, workload.allows_swap))
   if shows_memory { io.write_stdout(report.describe_memory(design)) }
   if workload.has_no_ticks() {
     fail Refusal { message: "nothing to run: the workload lasts for no ticks" }
@@ -251,7 +235,7 @@ fn simulate_and_report(
   run = if traced is some(shown) {
     run_with_trace(workload, design, last_tick, shown)
   } else {
-    simulation.run(workload, design.heap, design.queues, last_tick, (_, _, _, _) => {})
+    simulation.run(workload, design.in_use, last_tick, (_, _, _, _) => {})
   }
 
   most_live = if run.halt is none {

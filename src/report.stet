@@ -1,28 +1,14 @@
 // Words the outcome of a run for the designer.
 import ./audit { Offense }
+import ./design { Design }
 import ./simulation { Halt, Run }
 import ./sizing { Limits, link_bits, max_marking_ticks }
-import ./unit { CellCount, QueueSizes }
 import ./verdict { Verdict }
 
 const color_bits = 2
 const ok_line = "OK: the workload kept to its limits, and never stalled.\n"
 
-// `heap` and `queues` are the sizes in use, and the safe ones are those that are recommended.
-// `register_count` includes any registers that the workload doesn't name. If the designer gave no
-// count, it's the number of names.
-pub data Design {
-  limits: Limits,
-  register_count: Size,
-  is_register_count_given: Bool,
-  allows_swap: Bool,
-  safe_heap: CellCount,
-  heap: CellCount,
-  safe_queues: QueueSizes,
-  queues: QueueSizes,
-}
-
-pub fn describe_design(design: Design) -> Text {
+pub fn describe_design(design: Design, allows_swap: Bool) -> Text {
   rate = design.limits.rate
   caveat = if design.is_register_count_given {
     ""
@@ -36,24 +22,24 @@ pub fn describe_design(design: Design) -> Text {
     ("registers", design.register_count.with_commas() + caveat),
   ]
 
-  if design.allows_swap { rows.push(("swap", "allowed")) }
+  if allows_swap { rows.push(("swap", "allowed")) }
   section(
     "Design",
     rows + [
-      ("safe heap", cells(design.safe_heap)),
-      ("safe mark queue", links(design.safe_queues.mark)),
-      ("safe barrier queue", links(design.safe_queues.barrier)),
+      ("safe heap", cells(design.safe.heap)),
+      ("safe mark queue", links(design.safe.queues.mark)),
+      ("safe barrier queue", links(design.safe.queues.barrier)),
     ],
   )
 }
 
 pub fn describe_memory(design: Design) -> Text {
-  link = link_bits(design.heap)
+  link = link_bits(design.in_use.heap)
   var parts: List<(Str, Int)> = [
-    ("heap", design.heap * (2 * link + color_bits)),
-    ("free list", design.heap * link),
-    ("mark queue", design.queues.mark * link),
-    ("barrier queue", design.queues.barrier * link),
+    ("heap", design.in_use.heap * (2 * link + color_bits)),
+    ("free list", design.in_use.heap * link),
+    ("mark queue", design.in_use.queues.mark * link),
+    ("barrier queue", design.in_use.queues.barrier * link),
     ("registers", design.register_count * link),
   ]
 
@@ -69,7 +55,7 @@ pub fn describe_run(design: Design, run: Run, most_live: Int) -> Text {
   conflicts = run.conflicts
   reserve_tick = run.smallest_reserve_tick
   when = if reserve_tick == 0 { "" } else { ", at tick {reserve_tick.with_commas()}" }
-  section("Run with {cells(design.heap)}", [
+  section("Run with {cells(design.in_use.heap)}", [
     ("ticks", run.ticks.with_commas()),
     ("allocated", cells(run.allocations)),
     ("freed", cells(run.freed)),
@@ -79,8 +65,8 @@ pub fn describe_run(design: Design, run: Run, most_live: Int) -> Text {
       "longest marking",
       "{ticks(run.longest_marking)}, of {marking_bound.with_commas()} allowed for",
     ),
-    ("deepest mark queue", depth(run.deepest_mark_queue, design.queues.mark)),
-    ("deepest barrier queue", depth(run.deepest_barrier_queue, design.queues.barrier)),
+    ("deepest mark queue", depth(run.deepest_mark_queue, design.in_use.queues.mark)),
+    ("deepest barrier queue", depth(run.deepest_barrier_queue, design.in_use.queues.barrier)),
     ("port conflicts", conflicts.total().with_commas()),
     ("  store while marking", conflicts.stores_while_marking.with_commas()),
     ("  load while marking", conflicts.loads_while_marking.with_commas()),
@@ -95,15 +81,16 @@ pub fn describe_verdict(design: Design, verdict: Verdict) -> Text {
   // A bare "OK" can be built on.
   claim if is_ok {
     (result == ok_line)
-      == (design.heap >= design.safe_heap and design.safe_queues.fit_in(design.queues))
+      == (design.in_use.heap >= design.safe.heap
+        and design.safe.queues.fit_in(design.in_use.queues))
   }
 
   // Only an "OK" warns, and of just the sizes that are too small.
-  claim (warning("heap", _) called) == (is_ok and design.heap < design.safe_heap)
+  claim (warning("heap", _) called) == (is_ok and design.in_use.heap < design.safe.heap)
   claim (warning("mark queue", _) called)
-    == (is_ok and design.queues.mark < design.safe_queues.mark)
+    == (is_ok and design.in_use.queues.mark < design.safe.queues.mark)
   claim (warning("barrier queue", _) called)
-    == (is_ok and design.queues.barrier < design.safe_queues.barrier)
+    == (is_ok and design.in_use.queues.barrier < design.safe.queues.barrier)
   claim every warning(_, _) returned line { result.contains(line) }
 
   match verdict {
@@ -118,9 +105,9 @@ pub fn describe_verdict(design: Design, verdict: Verdict) -> Text {
 
 // Below a safe size, a pass may not survive a larger heap, or a start that's one tick later.
 fn describe_pass(design: Design) -> Text {
-  (room, safe) = (design.queues, design.safe_queues)
+  (room, safe) = (design.in_use.queues, design.safe.queues)
   var lines: Text = ok_line
-  if design.heap < design.safe_heap { lines.add(warning("heap", cells(design.safe_heap))) }
+  if design.in_use.heap < design.safe.heap { lines.add(warning("heap", cells(design.safe.heap))) }
   if room.mark < safe.mark { lines.add(warning("mark queue", links(safe.mark))) }
   if room.barrier < safe.barrier { lines.add(warning("barrier queue", links(safe.barrier))) }
   lines
@@ -133,9 +120,9 @@ fn warning(part: Str, safe_size: Str) -> Text {
 fn describe_halt(halt: Halt, design: Design) -> Text {
   at = place(halt.tick, halt.line)
   match halt.cause {
-    :stall => "STALL at {at}: no cell is free. The safe heap is {cells(design.safe_heap)}.\n"
+    :stall => "STALL at {at}: no cell is free. The safe heap is {cells(design.safe.heap)}.\n"
     :overflow(needed) => {
-      (room, safe) = (design.queues, design.safe_queues)
+      (room, safe) = (design.in_use.queues, design.safe.queues)
       describe_overflow(at, "mark", needed.mark, room.mark, safe.mark)
         + describe_overflow(at, "barrier", needed.barrier, room.barrier, safe.barrier)
     }

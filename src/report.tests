@@ -1,15 +1,13 @@
 import ./simulation { Conflicts }
-import ./sizing { Rate }
+import ./sizing { Rate, Sizes }
+import ./unit { QueueSizes }
 
-const design = Design {
+const sample_design = Design {
   limits: Limits { live: 1000, rate: Rate { allocations: 2, ticks: 30 } },
   register_count: 4,
   is_register_count_given: true,
-  allows_swap: false,
-  safe_heap: 1450,
-  heap: 1300,
-  safe_queues: QueueSizes { mark: 1337, barrier: 5 },
-  queues: QueueSizes { mark: 1100, barrier: 2 },
+  safe: Sizes { heap: 1450, queues: QueueSizes { mark: 1337, barrier: 5 } },
+  in_use: Sizes { heap: 1300, queues: QueueSizes { mark: 1100, barrier: 2 } },
 }
 
 test "each figure is shown under its own label" {
@@ -26,7 +24,7 @@ test "each figure is shown under its own label" {
     smallest_reserve_tick: 8123,
   }
 
-  expect describe_run(design, run, 999) == """
+  expect describe_run(sample_design, run, 999) == """
     Run with 1,300 cells
       ticks                  90,000
       allocated              5,000 cells
@@ -48,7 +46,7 @@ test "each figure is shown under its own label" {
 
 fn overflow_verdict(mark: Int, barrier: Int) -> Text {
   halt = Halt { tick: 2500, line: 7, cause: :overflow(QueueSizes { mark, barrier }) }
-  describe_verdict(design, :halted(halt))
+  describe_verdict(sample_design, :halted(halt))
 }
 
 test "each queue that overflows gets a line, and one that's only full doesn't" {

@@ -3,7 +3,7 @@ part simulation_rules, proofs/simulation
 
 import ./controller { Op, nil }
 import ./graph { Graph }
-import ./sizing { Limits }
+import ./sizing { Limits, Sizes }
 import ./timeline { allocations_by, keeps_to, live_at, memory_at, op_at }
 import ./unit { Activity, CellCount, Collection, History, QueueSizes, Unit }
 import ./workload { Cursor, Step, Workload }
@@ -48,22 +48,16 @@ pub data Run {
 
 // A workload that keeps to its limits never stalls in a heap that's safe for them, or overflows
 // queues that are. Nothing else ends a run early.
-pub spec fn Run.is_run_of(
-  self,
-  workload: Workload,
-  capacity: Int,
-  queues: QueueSizes,
-  last_tick: Int,
-) -> Bool {
+pub spec fn Run.is_run_of(self, workload: Workload, sizes: Sizes, last_tick: Int) -> Bool {
   halt = @halt else return @ticks == max(last_tick, 0) or workload.ends_by(@ticks)
   match halt.cause {
     :stall => every limits: Limits {
-      not sizing.is_safe(limits, workload.register_names.size, capacity)
+      not sizing.is_safe(limits, workload.register_names.size, sizes.heap)
         or not keeps_to(workload, limits, last_tick)
     }
     :overflow(_) => every limits: Limits {
       not sizing.are_safe_queues(
-        limits.live, workload.register_names.size, workload.allows_swap, queues,
+        limits.live, workload.register_names.size, workload.allows_swap, sizes.queues,
       ) or not keeps_to(workload, limits, last_tick)
     }
   }
@@ -74,16 +68,15 @@ pub spec fn Run.is_run_of(
 pub proof fn recommended_heap_never_stalls(
   limits: Limits,
   register_count: Size,
-  capacity: CellCount,
-  queues: QueueSizes,
+  sizes: Sizes,
   workload: Workload,
   last_tick: Int,
   outcome: Run,
 ) {
   require keeps_to(workload, limits, last_tick), workload.register_names.size <= register_count
-  require outcome.is_run_of(workload, capacity, queues, last_tick)
+  require outcome.is_run_of(workload, sizes, last_tick)
   claim if sizing.safe_heap(limits, register_count) is some(recommended)
-      and capacity >= recommended {
+      and sizes.heap >= recommended {
     not is_stall(outcome.halt)
   }
 }
@@ -94,16 +87,15 @@ pub proof fn recommended_queues_never_overflow(
   limits: Limits,
   register_count: Size,
   allows_swap: Bool,
-  capacity: CellCount,
-  queues: QueueSizes,
+  sizes: Sizes,
   workload: Workload,
   last_tick: Int,
   outcome: Run,
 ) {
   require keeps_to(workload, limits, last_tick), workload.register_names.size <= register_count
-  require outcome.is_run_of(workload, capacity, queues, last_tick)
+  require outcome.is_run_of(workload, sizes, last_tick)
   require allows_swap or not workload.allows_swap
-  claim if sizing.safe_queues(limits.live, register_count, allows_swap).fit_in(queues) {
+  claim if sizing.safe_queues(limits.live, register_count, allows_swap).fit_in(sizes.queues) {
     not is_overflow(outcome.halt)
   }
 }
@@ -117,26 +109,25 @@ pub spec fn can_run(workload: Workload, last_tick: Int) -> Bool {
 // is called at the end of each tick that's run.
 pub inline fn run<E>(
   workload: Workload,
-  capacity: CellCount,
-  queues: QueueSizes,
+  sizes: Sizes,
   last_tick: Int,
   observe: fn(Int, Step, Activity, Unit) fails E,
 ) -> Run fails E {
   proved require can_run(workload, last_tick)
-  claim if succeeds { result.is_run_of(workload, capacity, queues, last_tick) }
-  claim if succeeds { result.keeps_to_queues(workload, capacity, queues) }
+  claim if succeeds { result.is_run_of(workload, sizes, last_tick) }
+  claim if succeeds { result.keeps_to_queues(workload, sizes) }
   claim if succeeds and result.halt is some(halt) { halt.tick <= last_tick }
 
   // The unit is never given a swap unless the workload allows them.
   claim before Unit.tick(_, op) { workload.allows_swap or not op.swaps() }
 
-  var memory = Unit(capacity, workload.register_names.size)
-  var totals = Run { smallest_reserve: capacity }, snapshot_tick = 0
+  var memory = Unit(sizes.heap, workload.register_names.size)
+  var totals = Run { smallest_reserve: sizes.heap }, snapshot_tick = 0
   var cursor = Cursor()
   proof has_run_nothing(memory, workload)
   while cursor.next(workload) is some(step) {
     invariant cursor.is_in(workload) and totals.ticks == cursor.elapsed(workload)
-    invariant is_unit_at(memory, workload, totals.ticks) and memory.capacity == capacity
+    invariant is_unit_at(memory, workload, totals.ticks) and memory.capacity == sizes.heap
     invariant 0 <= totals.ticks <= max(last_tick, 0) and totals.halt is none
 
     for done in 0..step.ticks {
@@ -146,10 +137,10 @@ pub inline fn run<E>(
       invariant has_run(memory, workload, totals.ticks)
 
       // It's just the unit that it would be if its queues had no limit, so no link was dropped.
-      invariant is_unit_at(memory, workload, totals.ticks) and memory.capacity == capacity
+      invariant is_unit_at(memory, workload, totals.ticks) and memory.capacity == sizes.heap
 
       // Every tick so far has fitted, so an overflow here is the first.
-      invariant totals.keeps_to_queues(workload, capacity, queues)
+      invariant totals.keeps_to_queues(workload, sizes)
 
       if totals.ticks >= last_tick { return totals }
       prove op_at(workload, totals.ticks + 1) == step.op
@@ -169,8 +160,14 @@ pub inline fn run<E>(
       // Most ticks are those of a sweep, which leaves both queues empty.
       if activity.action is not :sweep | :free {
         depths = memory.depths()
-        if not depths.fit_in(queues) {
-          proof only_an_offense_overflows(memory, workload, queues, totals.ticks + 1, last_tick)
+        if not depths.fit_in(sizes.queues) {
+          proof only_an_offense_overflows(
+            memory,
+            workload,
+            sizes.queues,
+            totals.ticks + 1,
+            last_tick,
+          )
           totals.halt = Halt { tick: totals.ticks + 1, line: step.line, cause: :overflow(depths) }
           return totals
         }

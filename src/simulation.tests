@@ -7,11 +7,11 @@ const roomy = QueueSizes { mark: 1000, barrier: 1000 }
 
 fn run_text(
   text: Str,
-  capacity: CellCount,
+  heap: CellCount,
   last_tick: Int = 1_000_000,
   queues: QueueSizes = roomy,
 ) -> Run {
-  run(parser.parse(text), capacity, queues, last_tick, (_, _, _, _) => {})
+  run(parser.parse(text), Sizes { heap, queues }, last_tick, (_, _, _, _) => {})
 }
 
 // The comments give the tick, and what the engine does in a heap of four cells.
@@ -77,13 +77,13 @@ test "a full queue is fine, and a run stops before the first tick that would ove
 }
 
 // Works each figure out from the whole list of ticks.
-fn recount(ticks: [Tick], capacity: CellCount, halt: Halt?) -> Run {
+fn recount(ticks: [Tick], heap: CellCount, halt: Halt?) -> Run {
   shared = ticks
     .filter(tick => tick.activity.engine_cell != nil)
     .filter(tick => tick.activity.controller_cell == tick.activity.engine_cell)
   markings = ticks.split_where(tick => not tick.is_marking())
-  smallest_reserve = ticks.map(tick => tick.reserve).min() else capacity
-  lowest_at = ticks.find_where(tick => tick.reserve == smallest_reserve and tick.reserve < capacity)
+  smallest_reserve = ticks.map(tick => tick.reserve).min() else heap
+  lowest_at = ticks.find_where(tick => tick.reserve == smallest_reserve and tick.reserve < heap)
   Run {
     ticks: ticks.size,
     allocations: ticks.count(tick => tick.op is :allocate(_, _, _)),
@@ -108,16 +108,15 @@ fn recount(ticks: [Tick], capacity: CellCount, halt: Halt?) -> Run {
 fn plain_run(
   steps: [Step],
   register_count: Size,
-  capacity: CellCount,
-  queues: QueueSizes,
+  sizes: Sizes,
   last_tick: Int,
 ) -> (List<Tick>, Halt?) {
-  var unit = PlainUnit(capacity, register_count), ticks = List<Tick>()
+  var unit = PlainUnit(sizes.heap, register_count), ticks = List<Tick>()
   for step in steps {
     for _ in 0..min(step.ticks, last_tick - ticks.size) {
       stall = Halt { tick: ticks.size + 1, line: step.line, cause: :stall }
       tick = unit.tick(step.op) else return (ticks, stall)
-      if tick.mark_depth > queues.mark or tick.barrier_depth > queues.barrier {
+      if tick.mark_depth > sizes.queues.mark or tick.barrier_depth > sizes.queues.barrier {
         needed = QueueSizes { mark: tick.mark_depth, barrier: tick.barrier_depth }
         return (ticks, Halt { ..stall, cause: :overflow(needed) })
       }
@@ -134,10 +133,10 @@ fn checked_run(seed: u64, queues: QueueSizes = roomy, may_swap: Bool = false) ->
   var rng = random.new(seed), seen = List<Tick>()
   register_count = rng.between(1, 5)
   steps = random_steps(edit rng, register_count, rng.below(300), may_swap)
-  capacity: CellCount = rng.between(1, 40)
+  sizes = Sizes { heap: rng.between(1, 40), queues }
   last_tick = if rng.chance(0.2) { rng.below(200) } else { Int.max_value() }
   workload = workload_of(steps, register_count)
-  figures = run(workload, capacity, queues, last_tick, (number, step, activity, memory) => {
+  figures = run(workload, sizes, last_tick, (number, step, activity, memory) => {
     seen.push(Tick {
       op: step.op,
       activity,
@@ -149,9 +148,9 @@ fn checked_run(seed: u64, queues: QueueSizes = roomy, may_swap: Bool = false) ->
     expect number == seen.size
   })
 
-  (ticks, halt) = plain_run(steps, register_count, capacity, queues, last_tick)
+  (ticks, halt) = plain_run(steps, register_count, sizes, last_tick)
   expect seen == ticks
-  expect figures == recount(ticks, capacity, halt)
+  expect figures == recount(ticks, sizes.heap, halt)
   figures
 }
 

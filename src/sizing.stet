@@ -33,6 +33,8 @@ pub Rate is Shown, FromText {
 
 pub data Limits { live: CellCount, rate: Rate }
 
+pub data Sizes { heap: CellCount, queues: QueueSizes }
+
 // The most links that marking follows: one from each register, and two from each live cell.
 pub fn max_marking_ticks(live: CellCount, register_count: Size) -> Int { register_count + 2 * live }
 
