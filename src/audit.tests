@@ -37,8 +37,8 @@ test "the last tick that can be counted can offend" {
 }
 
 // Judges each tick by itself, from the words in NOTES.md.
-fn plain_audit(steps: [Step], register_count: Size, limits: Limits) -> Audit {
-  var memory = PlainMemory(register_count), allocated_at = List<Int>(), tick = 0, most_live = 0
+fn plain_audit(steps: [Step], name_count: Size, limits: Limits) -> Audit {
+  var memory = PlainMemory(name_count), allocated_at = List<Int>(), tick = 0, most_live = 0
   for step in steps {
     for _ in 0..step.ticks {
       tick += 1

@@ -25,13 +25,13 @@ pub type Census {
   batch: ProofOnly<Batch>,
 }
 
-pub fn Census.new(register_count: Size) -> Census {
-  claim result.is_exact(), result.graph() == Graph.empty(register_count)
+pub fn Census.new(name_count: Size) -> Census {
+  claim result.is_exact(), result.graph() == Graph.empty(name_count)
   claim result.expected_counts().size == 0
 
   Census {
-    registers: List.filled(register_count + 1, nil),
-    batch: proof_only(Batch.begun_at(Graph.empty(register_count))),
+    registers: List.filled(name_count + 1, nil),
+    batch: proof_only(Batch.begun_at(Graph.empty(name_count))),
   }
 }
 

@@ -36,12 +36,12 @@ test "a cell that's swapped with its own register dies with its other link, but 
 test "the counts are those of a trace after every step, however they're batched" (seed: u64) {
   var rng = random.new(seed)
   may_swap = each(false, true)
-  register_count = rng.between(1, 5)
-  var census = Census(register_count), plain = PlainMemory(register_count)
+  name_count = rng.between(1, 5)
+  var census = Census(name_count), plain = PlainMemory(name_count)
   for _ in 0..6 {
     var expected = List<Int>()
     for _ in 0..rng.below(60) {
-      op = random_op(edit rng, register_count, may_swap)
+      op = random_op(edit rng, name_count, may_swap)
       is_valid = plain.apply(op)
       expect census.goes_through_nil(op) == not is_valid
       if is_valid {

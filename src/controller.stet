@@ -25,13 +25,13 @@ pub type Op =
   | swap(cell: Register, side: Side, other: Register)
 
 // The operation names only these registers and the nil register, and doesn't set the nil register.
-pub spec fn Op.fits(self, register_count: Int) -> Bool {
+pub spec fn Op.fits(self, name_count: Int) -> Bool {
   match self {
     :idle => true
-    :move(to, from) | :load(to, from, _) => 1 <= to <= register_count and from <= register_count
-    :allocate(to, left, right) => 1 <= to <= register_count and max(left, right) <= register_count
-    :store(holder, _, from) => max(holder, from) <= register_count
-    :swap(holder, _, other) => 1 <= other <= register_count and holder <= register_count
+    :move(to, from) | :load(to, from, _) => 1 <= to <= name_count and from <= name_count
+    :allocate(to, left, right) => 1 <= to <= name_count and max(left, right) <= name_count
+    :store(holder, _, from) => max(holder, from) <= name_count
+    :swap(holder, _, other) => 1 <= other <= name_count and holder <= name_count
   }
 }
 

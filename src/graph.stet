@@ -10,9 +10,9 @@ pub spec data Node { left: Int, right: Int }
 // Cells are numbered from 1, and `cells[0]` only takes up nil's place.
 pub spec data Graph { registers: List<Int>, cells: List<Node> }
 
-pub spec fn Graph.empty(register_count: Int) -> Graph {
+pub spec fn Graph.empty(name_count: Int) -> Graph {
   Graph {
-    registers: range_list(0, register_count + 1).map(_ => 0),
+    registers: range_list(0, name_count + 1).map(_ => 0),
     cells: [Node { left: 0, right: 0 }],
   }
 }

@@ -77,7 +77,7 @@ fn choose_design(options: Options, workload: Workload) -> Design fails Refusal {
     result.limits.live == (options.live else workload.live)
       and result.limits.rate == (options.rate else workload.rate)
       and result.register_count
-        == (options.registers else workload.register_count else workload.register_names.size)
+        == (options.registers else workload.declared_registers else workload.register_names.size)
       and result.in_use.heap == (options.heap else result.safe.heap)
       and result.in_use.queues.mark == (options.mark_queue else result.safe.queues.mark)
       and result.in_use.queues.barrier == (options.barrier_queue else result.safe.queues.barrier)
@@ -91,12 +91,12 @@ fn choose_design(options: Options, workload: Workload) -> Design fails Refusal {
     message: "there's no rate limit: add a line such as 'rate 1/10', or pass --rate",
   }
 
-  named = workload.register_names.size
-  given_count = options.registers else workload.register_count
-  register_count = given_count else named
-  if named > register_count {
+  name_count = workload.register_names.size
+  given_count = options.registers else workload.declared_registers
+  register_count = given_count else name_count
+  if name_count > register_count {
     fail Refusal {
-      message: "the workload names {named.with_commas()} registers, "
+      message: "the workload names {name_count.with_commas()} registers, "
         + "but the controller has only {register_count.with_commas()}",
     }
   }

@@ -5,8 +5,8 @@ import ./workload { Step, Workload }
 
 pub data PlainMemory { registers: List<Int?>, cells: List<[Int?; 2]> = [] }
 
-pub fn PlainMemory.new(register_count: Size) -> PlainMemory {
-  PlainMemory { registers: List.filled(register_count + 1, none) }
+pub fn PlainMemory.new(name_count: Size) -> PlainMemory {
+  PlainMemory { registers: List.filled(name_count + 1, none) }
 }
 
 // Returns false, and changes nothing, if the operation goes through nil.
@@ -48,10 +48,10 @@ pub fn PlainMemory.live(self) -> Int {
 }
 
 // Favors the operations that build linked structures over those that drop them.
-pub fn random_op(edit rng: random.Rng, register_count: Size, may_swap: Bool = false) -> Op {
-  named = Register(rng.between(1, register_count))
-  first = Register(rng.between(0, register_count))
-  second = Register(rng.between(1, register_count))
+pub fn random_op(edit rng: random.Rng, name_count: Size, may_swap: Bool = false) -> Op {
+  named = Register(rng.between(1, name_count))
+  first = Register(rng.between(0, name_count))
+  second = Register(rng.between(1, name_count))
   side = Side.all[rng.below(2)]
   if may_swap and rng.chance(0.25) { return :swap(named, side, second) }
   match rng.below(10) {
@@ -66,13 +66,13 @@ pub fn random_op(edit rng: random.Rng, register_count: Size, may_swap: Bool = fa
 // Draws up to `length` lines, none of which goes through nil. Each is numbered by its position.
 pub fn random_steps(
   edit rng: random.Rng,
-  register_count: Size,
+  name_count: Size,
   length: Int,
   may_swap: Bool = false,
 ) -> List<Step> {
-  var memory = PlainMemory(register_count), steps = List<Step>()
+  var memory = PlainMemory(name_count), steps = List<Step>()
   for _ in 0..length {
-    op = random_op(edit rng, register_count, may_swap)
+    op = random_op(edit rng, name_count, may_swap)
     ticks = if op == Op.idle { rng.between(1, 12) } else { 1 }
     if memory.apply(op) { steps.push(Step { op, ticks, line: steps.size + 1 }) }
   }
@@ -80,9 +80,9 @@ pub fn random_steps(
   steps
 }
 
-pub fn workload_of(steps: [Step], register_count: Size) -> Workload {
+pub fn workload_of(steps: [Step], name_count: Size) -> Workload {
   Workload {
-    register_names: List.filled_by(register_count, index => "r{index + 1}"),
+    register_names: List.filled_by(name_count, index => "r{index + 1}"),
     allows_swap: steps.any(step => step.op is :swap(_, _, _)),
     code: steps.map(step => :step(step)),
   }

@@ -154,8 +154,8 @@ fn Parser.add_line(edit self, words: [Str]) fails Problem {
       @workload.rate = Rate.read(rate) else fail Problem.bad_rate
     }
     ["registers", count] => {
-      @check_declaration(@workload.register_count is not none)
-      @workload.register_count = parse_registers(count) else fail Problem.bad_registers
+      @check_declaration(@workload.declared_registers is not none)
+      @workload.declared_registers = parse_registers(count) else fail Problem.bad_registers
     }
     ["allow", "swap"] => {
       @check_declaration(@workload.allows_swap)

@@ -36,7 +36,7 @@ const every_kind_of_line = """
 test "each kind of line is read" {
   workload = parse(every_kind_of_line)
   expect workload.live == 10 and workload.rate == Rate { allocations: 2, ticks: 7 }
-  expect workload.register_count == 3 and workload.register_names == ["a", "b"]
+  expect workload.declared_registers == 3 and workload.register_names == ["a", "b"]
   expect steps(every_kind_of_line) == [
     Step { op: :allocate(1, 0, 0), ticks: 1, line: 4 },
     Step { op: :allocate(2, 1, 0), ticks: 1, line: 5 },
@@ -51,9 +51,9 @@ test "each kind of line is read" {
 }
 
 test "the register count is optional, and `registers` is still a name" {
-  expect parse("registers = new").register_count is none
+  expect parse("registers = new").declared_registers is none
   workload = parse("registers = new\nregisters 4294967295\nregisters.left = registers")
-  expect workload.register_count == 4_294_967_295 and workload.register_names == ["registers"]
+  expect workload.declared_registers == 4_294_967_295 and workload.register_names == ["registers"]
 }
 
 test "swaps are allowed by a line of their own, and its words are still names" {

@@ -20,9 +20,9 @@ pub type PlainUnit {
   unswept: List<Link> = [],
 }
 
-pub fn PlainUnit.new(capacity: Size, register_count: Size) -> PlainUnit {
+pub fn PlainUnit.new(capacity: Size, name_count: Size) -> PlainUnit {
   PlainUnit {
-    registers: List.filled(register_count + 1, nil),
+    registers: List.filled(name_count + 1, nil),
     links: List.filled(capacity + 1, [nil, nil]),
     shades: List.filled(capacity + 1, Shade.free),
     free_cells: List.filled_by(capacity, index => Link(capacity - index)),

@@ -7,8 +7,8 @@ pub type RegisterFile { pub readonly links: List<Link>, filled: Set<Size> }
   claim every register in @filled { register < @links.size }
   claim every register, link in @links { @filled.has(register) == (link != nil) }
 
-pub fn RegisterFile.new(register_count: Size) -> RegisterFile {
-  RegisterFile { links: List.filled(register_count + 1, nil), filled: Set() }
+pub fn RegisterFile.new(name_count: Size) -> RegisterFile {
+  RegisterFile { links: List.filled(name_count + 1, nil), filled: Set() }
 }
 
 pub inline fn RegisterFile.get(self, register: Register) -> Link { @links[register] }

@@ -105,13 +105,8 @@ fn recount(ticks: [Tick], heap: CellCount, halt: Halt?) -> Run {
   }
 }
 
-fn plain_run(
-  steps: [Step],
-  register_count: Size,
-  sizes: Sizes,
-  last_tick: Int,
-) -> (List<Tick>, Halt?) {
-  var unit = PlainUnit(sizes.heap, register_count), ticks = List<Tick>()
+fn plain_run(steps: [Step], name_count: Size, sizes: Sizes, last_tick: Int) -> (List<Tick>, Halt?) {
+  var unit = PlainUnit(sizes.heap, name_count), ticks = List<Tick>()
   for step in steps {
     for _ in 0..min(step.ticks, last_tick - ticks.size) {
       stall = Halt { tick: ticks.size + 1, line: step.line, cause: :stall }
@@ -131,11 +126,11 @@ fn plain_run(
 // Runs a drawn workload in a drawn heap, and compares each tick and each figure with a plain run's.
 fn checked_run(seed: u64, queues: QueueSizes = roomy, may_swap: Bool = false) -> Run {
   var rng = random.new(seed), seen = List<Tick>()
-  register_count = rng.between(1, 5)
-  steps = random_steps(edit rng, register_count, rng.below(300), may_swap)
+  name_count = rng.between(1, 5)
+  steps = random_steps(edit rng, name_count, rng.below(300), may_swap)
   sizes = Sizes { heap: rng.between(1, 40), queues }
   last_tick = if rng.chance(0.2) { rng.below(200) } else { Int.max_value() }
-  workload = workload_of(steps, register_count)
+  workload = workload_of(steps, name_count)
   figures = run(workload, sizes, last_tick, (number, step, activity, memory) => {
     seen.push(Tick {
       op: step.op,
@@ -148,7 +143,7 @@ fn checked_run(seed: u64, queues: QueueSizes = roomy, may_swap: Bool = false) ->
     expect number == seen.size
   })
 
-  (ticks, halt) = plain_run(steps, register_count, sizes, last_tick)
+  (ticks, halt) = plain_run(steps, name_count, sizes, last_tick)
   expect seen == ticks
   expect figures == recount(ticks, sizes.heap, halt)
   figures

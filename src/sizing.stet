@@ -11,6 +11,9 @@
 //
 // The second comes true at some point in the sweep and then stays true, since the engine sweeps
 // faster than the controller allocates. The heap is sized so that the first lasts until then.
+//
+// Here and elsewhere, `register_count` is how many registers the controller has, and `name_count`
+// is how many of them a workload names.
 import ./unit { CellCount, QueueSizes, max_cells }
 
 // At most `allocations` in any `ticks` consecutive ticks. No heap can sustain an allocation in
@@ -89,15 +92,15 @@ pub proof fn longer_allows_more(rate: Rate, shorter: Int, longer: Int) {
 }
 
 // `simulation.run` claims that a workload within these limits never stalls in such a heap.
-pub spec fn is_safe(limits: Limits, register_count: Int, cells: Int) -> Bool {
-  every swept in 0..=cells { has_free_cell(limits, register_count, cells, swept) }
+pub spec fn is_safe(limits: Limits, name_count: Int, cells: Int) -> Bool {
+  every swept in 0..=cells { has_free_cell(limits, name_count, cells, swept) }
 }
 
 // A heap of `fewest` cells is safe, and so is every larger one, for a workload that names any
 // number of the registers.
 pub spec fn is_safe_from(limits: Limits, register_count: Int, fewest: Int) -> Bool {
   every cells in fewest..=max_cells {
-    every named in 0..=register_count { is_safe(limits, named, cells) }
+    every name_count in 0..=register_count { is_safe(limits, name_count, cells) }
   }
 }
 
@@ -114,8 +117,8 @@ pub spec fn are_safe_queues(
 }
 
 // The two reasons at the top of this file. Each count includes the allocation that needs the cell.
-pub spec fn has_free_cell(limits: Limits, register_count: Int, cells: Int, swept: Int) -> Bool {
-  before_sweep = 1 + register_count + 2 * limits.live
+pub spec fn has_free_cell(limits: Limits, name_count: Int, cells: Int, swept: Int) -> Bool {
+  before_sweep = 1 + name_count + 2 * limits.live
   since_snapshot = before_sweep + swept + 1
   since_previous = before_sweep + cells + since_snapshot
   outlasts(limits, cells, since_previous) or outlasts(limits, swept, since_snapshot)

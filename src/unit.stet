@@ -59,18 +59,19 @@ pub data Activity { controller_cell: Link, engine_cell: Link, action: Action }
 
 type Job = snapshot | mark(Link) | sweep(Link)
 
-// All of the cells are free, and the first tick takes a snapshot.
-pub fn Unit.new(capacity: CellCount, register_count: Size) -> Unit {
+// All of the cells are free, and the first tick takes a snapshot. It has just the registers that a
+// workload names, since the controller's others would stay nil.
+pub fn Unit.new(capacity: CellCount, name_count: Size) -> Unit {
   claim result.is_sound(),
     result.keeps_pace(),
     result.has_short_queues(),
     result.capacity == capacity
-  claim result.graph() == Graph.empty(register_count)
-  claim result.history == History.empty(register_count)
+  claim result.graph() == Graph.empty(name_count)
+  claim result.history == History.empty(name_count)
 
   Unit {
     capacity,
-    registers: RegisterFile(register_count),
+    registers: RegisterFile(name_count),
     cells: Bank(),
     freed: [],
     mark_queue: Deque(),
@@ -78,7 +79,7 @@ pub fn Unit.new(capacity: CellCount, register_count: Size) -> Unit {
     black: :even,
     white: :odd,
     swept: capacity,
-    history: proof_only(History.empty(register_count)),
+    history: proof_only(History.empty(name_count)),
   }
 }
 

@@ -128,14 +128,12 @@ data State {
 
 data Findings { stalls: Bool = false, gives_way: Bool = false, longest_marking: Int = 0 }
 
-fn every_op(register_count: Size, may_swap: Bool) -> List<Op> {
+fn every_op(name_count: Size, may_swap: Bool) -> List<Op> {
   var ops: List<Op> = [:idle]
-  for named in Register(1)..=Register(register_count) {
-    for other in nil_register..=Register(register_count) {
+  for named in Register(1)..=Register(name_count) {
+    for other in nil_register..=Register(name_count) {
       ops.push(:move(named, other))
-      for right in nil_register..=Register(register_count) {
-        ops.push(:allocate(named, other, right))
-      }
+      for right in nil_register..=Register(name_count) { ops.push(:allocate(named, other, right)) }
 
       for side in Side.all {
         ops.push(:store(named, side, other))
@@ -222,8 +220,8 @@ fn Unit.checked_tick(edit self, op: Op) -> Activity {
   activity
 }
 
-fn Unit.expect_safe_depths(self, live: CellCount, register_count: Size, may_swap: Bool) {
-  safe = safe_queues(live, register_count, may_swap)
+fn Unit.expect_safe_depths(self, live: CellCount, name_count: Size, may_swap: Bool) {
+  safe = safe_queues(live, name_count, may_swap)
   expect @mark_queue.size <= safe.mark and @barrier_queue.size <= safe.barrier
 }
 
@@ -268,15 +266,15 @@ fn State.each_choice(self, ops: [Op], live: Int, rate: Rate?, visit: fn(Op, [Int
 fn explore(
   live: CellCount,
   rate: Rate?,
-  register_count: Size,
+  name_count: Size,
   capacity: CellCount,
   may_swap: Bool = false,
 ) -> Findings {
-  var start = Unit(capacity, register_count)
+  var start = Unit(capacity, name_count)
   for link in 1..=capacity { start.cells.write(:engine, Link(link), free_cell) }
   start.freed = List.filled_by(capacity, index => Link(index + 1))
 
-  ops = every_op(register_count, may_swap)
+  ops = every_op(name_count, may_swap)
   var findings = Findings {}, seen = Set<List<u8>>(), pending: List<State> = [State { unit: start }]
   while pending.pop() is some(state) {
     state.each_choice(ops, live, rate, (op, ages) => {
@@ -289,8 +287,8 @@ fn explore(
         if action is :mark | :skip | :give_way { next.marking_ticks = state.marking_ticks + 1 }
         if action == :give_way { findings.gives_way = true }
         findings.longest_marking = max(findings.longest_marking, next.marking_ticks)
-        expect next.marking_ticks <= max_marking_ticks(live, register_count)
-        next.unit.expect_safe_depths(live, register_count, may_swap)
+        expect next.marking_ticks <= max_marking_ticks(live, name_count)
+        next.unit.expect_safe_depths(live, name_count, may_swap)
 
         key = next.key()
         if not seen.has(key) {
@@ -326,10 +324,10 @@ test "no workload within small limits stalls at the safe size, and some do with 
 
 test "nor does any stall with a burst, with a second live cell or with a second register" {
   set_time_limit(300s)
-  (live, allocations, ticks, register_count) = each((1, 2, 16, 1), (2, 1, 20, 1), (1, 1, 14, 2))
+  (live, allocations, ticks, name_count) = each((1, 2, 16, 1), (2, 1, 20, 1), (1, 1, 14, 2))
   rate = Rate { allocations, ticks }
-  capacity = safe_heap(Limits { live, rate }, register_count) else panic("these limits are small")
-  expect not explore(live, rate, register_count, capacity, each(false, true)).stalls
+  capacity = safe_heap(Limits { live, rate }, name_count) else panic("these limits are small")
+  expect not explore(live, rate, name_count, capacity, each(false, true)).stalls
 }
 
 // Larger limits can only be sampled. This controller allocates whenever its limits let it, and
@@ -337,17 +335,15 @@ test "nor does any stall with a burst, with a second live cell or with a second 
 test "a greedy random workload loses no cell, and never stalls at the safe size" (seed: u64) {
   var rng = random.new(seed)
   may_swap = each(false, true)
-  register_count = rng.between(2, 5)
+  name_count = rng.between(2, 5)
   allocations = rng.between(1, 4)
   rate = Rate { allocations, ticks: allocations + rng.between(2, 12) }
   live = rng.between(2, 10)
-  capacity = safe_heap(Limits { live, rate }, register_count) else panic("these limits are small")
-  var state = State { unit: Unit(capacity, register_count) }
+  capacity = safe_heap(Limits { live, rate }, name_count) else panic("these limits are small")
+  var state = State { unit: Unit(capacity, name_count) }
   for _ in 0..400 {
     var candidates = List<Op>(), choice: (Op, List<Int>)? = none
-    for _ in 0..4 {
-      candidates.push(random_op(edit rng, register_count, may_swap))
-    }
+    for _ in 0..4 { candidates.push(random_op(edit rng, name_count, may_swap)) }
 
     state.each_choice(candidates + [:idle], live, rate, (op, ages) => {
       if choice is none or op is :allocate(_, _, _) { choice = (op, ages) }
@@ -363,7 +359,7 @@ test "a greedy random workload loses no cell, and never stalls at the safe size"
       0
     }
 
-    expect state.marking_ticks <= max_marking_ticks(live, register_count)
-    state.unit.expect_safe_depths(live, register_count, may_swap)
+    expect state.marking_ticks <= max_marking_ticks(live, name_count)
+    state.unit.expect_safe_depths(live, name_count, may_swap)
   }
 }

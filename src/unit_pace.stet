@@ -17,8 +17,8 @@ pub spec fn Collection.begun_at(snapshot: Graph) -> Collection {
   Collection { snapshot, ticks: 0, allocated: [], marked: [], has_swapped: false }
 }
 
-pub spec fn History.empty(register_count: Int) -> History {
-  nothing = Collection.begun_at(Graph.empty(register_count))
+pub spec fn History.empty(name_count: Int) -> History {
+  nothing = Collection.begun_at(Graph.empty(name_count))
   History { current: nothing, previous: nothing }
 }
 

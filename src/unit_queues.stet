@@ -6,18 +6,18 @@ part of unit
 pub spec fn Unit.has_short_queues(self) -> Bool {
   opaque
 
-  register_count = @registers.links.size - 1
+  name_count = @registers.links.size - 1
   marked = @history.current.marked.size
 
   // A link in the barrier queue counts as two thirds of one in the mark queue. Then marking a cell
   // adds at most four thirds, whichever port does it and whichever queue it came from.
-  3 * @mark_queue.size + 2 * @barrier_queue.size <= 3 * register_count + 4 * marked
+  3 * @mark_queue.size + 2 * @barrier_queue.size <= 3 * name_count + 4 * marked
     and @barrier_queue.size <= marked + 1
     and if @history.current.has_swapped {
       // A swap can run the barrier and pick up another white cell, so one register is enough.
-      register_count > 0
+      name_count > 0
     } else {
-      @barrier_queue.size + @white_root_count() <= register_count + 1
+      @barrier_queue.size + @white_root_count() <= name_count + 1
     }
 }
 

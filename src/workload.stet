@@ -16,7 +16,7 @@ pub type Instruction = step(Step) | repeat(Count) | end(Size)
 pub data Workload {
   live: CellCount? = none,
   rate: Rate? = none,
-  register_count: RegisterCount? = none,
+  declared_registers: RegisterCount? = none,
   allows_swap: Bool = false,
   // Register 1's name comes first.
   register_names: List<Text> = [],

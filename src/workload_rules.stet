@@ -63,9 +63,9 @@ pub spec fn has_no_swap(code: [Instruction]) -> Bool {
   }
 }
 
-pub spec fn steps_fit(code: [Instruction], register_count: Int) -> Bool {
+pub spec fn steps_fit(code: [Instruction], name_count: Int) -> Bool {
   every instruction in code {
-    if instruction is :step(step) { step.op.fits(register_count) }
+    if instruction is :step(step) { step.op.fits(name_count) }
   }
 }
 

@@ -6,12 +6,12 @@ part of unit
 pub proof fn depths_are_bounded(unit: Unit) {
   require unit.keeps_pace(), unit.has_short_queues()
 
-  spec register_count = unit.graph().registers.size - 1
+  spec name_count = unit.graph().registers.size - 1
   spec live = unit.history.current.snapshot.live_count()
-  claim unit.mark_queue.size <= register_count + live + live / 3
+  claim unit.mark_queue.size <= name_count + live + live / 3
   claim unit.barrier_queue.size <= live + 1
-  claim unit.barrier_queue.size <= register_count + 1
-    or (unit.history.current.has_swapped and register_count > 0)
+  claim unit.barrier_queue.size <= name_count + 1
+    or (unit.history.current.has_swapped and name_count > 0)
 
   current = unit.history.current
   pigeonhole(current.marked, cell => cell, current.snapshot.live_cells())
