@@ -20,12 +20,12 @@ pub type PlainUnit {
   unswept: List<Link> = [],
 }
 
-pub fn PlainUnit.new(capacity: Size, name_count: Size) -> PlainUnit {
+pub fn PlainUnit.new(heap_size: Size, name_count: Size) -> PlainUnit {
   PlainUnit {
     registers: List.filled(name_count + 1, nil),
-    links: List.filled(capacity + 1, [nil, nil]),
-    shades: List.filled(capacity + 1, Shade.free),
-    free_cells: List.filled_by(capacity, index => Link(capacity - index)),
+    links: List.filled(heap_size + 1, [nil, nil]),
+    shades: List.filled(heap_size + 1, Shade.free),
+    free_cells: List.filled_by(heap_size, index => Link(heap_size - index)),
   }
 }
 

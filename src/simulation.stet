@@ -127,7 +127,7 @@ pub inline fn run<E>(
   proof has_run_nothing(memory, workload)
   while cursor.next(workload) is some(step) {
     invariant cursor.is_in(workload) and totals.ticks == cursor.elapsed(workload)
-    invariant is_unit_at(memory, workload, totals.ticks) and memory.capacity == sizes.heap
+    invariant is_unit_at(memory, workload, totals.ticks) and memory.heap_size == sizes.heap
     invariant 0 <= totals.ticks <= max(last_tick, 0) and totals.halt is none
 
     for done in 0..step.ticks {
@@ -137,7 +137,7 @@ pub inline fn run<E>(
       invariant has_run(memory, workload, totals.ticks)
 
       // It's just the unit that it would be if its queues had no limit, so no link was dropped.
-      invariant is_unit_at(memory, workload, totals.ticks) and memory.capacity == sizes.heap
+      invariant is_unit_at(memory, workload, totals.ticks) and memory.heap_size == sizes.heap
 
       // Every tick so far has fitted, so an overflow here is the first.
       invariant totals.keeps_to_queues(workload, sizes)

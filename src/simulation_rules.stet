@@ -31,7 +31,7 @@ spec fn depths_at(workload: Workload, heap: CellCount, tick: Int) -> QueueSizes?
 }
 
 spec fn is_unit_at(memory: Unit, workload: Workload, tick: Int) -> Bool {
-  unit_at(workload, memory.capacity, tick) is some(unlimited) and identical(unlimited, memory)
+  unit_at(workload, memory.heap_size, tick) is some(unlimited) and identical(unlimited, memory)
 }
 
 // The unit at the end of a tick. It's none once a tick has stalled or gone through nil.

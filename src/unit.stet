@@ -33,7 +33,7 @@ pub inline fn QueueSizes.fit_in(self, room: QueueSizes) -> Bool {
 }
 
 pub type Unit {
-  pub readonly capacity: CellCount,
+  pub readonly heap_size: CellCount,
   registers: RegisterFile,
   cells: Bank,
   freed: List<Link>,
@@ -61,16 +61,16 @@ type Job = snapshot | mark(Link) | sweep(Link)
 
 // All of the cells are free, and the first tick takes a snapshot. It has just the registers that a
 // workload names, since the controller's others would stay nil.
-pub fn Unit.new(capacity: CellCount, name_count: Size) -> Unit {
+pub fn Unit.new(heap_size: CellCount, name_count: Size) -> Unit {
   claim result.is_sound(),
     result.keeps_pace(),
     result.has_short_queues(),
-    result.capacity == capacity
+    result.heap_size == heap_size
   claim result.graph() == Graph.empty(name_count)
   claim result.history == History.empty(name_count)
 
   Unit {
-    capacity,
+    heap_size,
     registers: RegisterFile(name_count),
     cells: Bank(),
     freed: [],
@@ -78,7 +78,7 @@ pub fn Unit.new(capacity: CellCount, name_count: Size) -> Unit {
     barrier_queue: Deque(),
     black: :even,
     white: :odd,
-    swept: capacity,
+    swept: heap_size,
     history: proof_only(History.empty(name_count)),
   }
 }
@@ -87,7 +87,7 @@ pub fn Unit.new(capacity: CellCount, name_count: Size) -> Unit {
 pub fn Unit.reserve(self) -> Int {
   claim if @is_well_formed() { result == @free_count() } by { counts_free_cells(self) }
 
-  @capacity + 1 - @cells.end() + @freed.size
+  @heap_size + 1 - @cells.end() + @freed.size
 }
 
 // The queues here take every link that they're given. It's the run that holds them to their sizes.
@@ -155,7 +155,7 @@ pub inline fn Unit.tick(edit self, op: Op) -> Activity {
 
 inline fn Unit.drive_ports(edit self, op: Op) -> Activity {
   proved require @is_sound(), not @would_stall(op)
-  claim recycles(old self, self, op, result), @capacity == old @capacity, @swept <= @capacity
+  claim recycles(old self, self, op, result), @heap_size == old @heap_size, @swept <= @heap_size
   claim does_as_asked(old self, self, op, result.controller_cell)
   claim keeps_to_phases(old self, self, result)
   claim every link: Link { changes_safely(old self, self, op, result, link) }
@@ -188,7 +188,7 @@ inline fn Unit.drive_ports(edit self, op: Op) -> Activity {
 inline fn Unit.next_job(edit self) -> Job {
   if @barrier_queue.pop_front() is some(cell) { return :mark(cell) }
   if @mark_queue.pop_front() is some(cell) { return :mark(cell) }
-  if @swept == @capacity { return :snapshot }
+  if @swept == @heap_size { return :snapshot }
   @swept += 1
   :sweep(Link(@swept))
 }

@@ -13,7 +13,7 @@ fn Unit.run(edit self, ops: [Op]) -> List<Action> {
 
 fn Unit.idle_until_snapshot(edit self) -> List<Action> {
   var actions = List<Action>()
-  while @swept < @capacity { actions.push(@tick(:idle).action) }
+  while @swept < @heap_size { actions.push(@tick(:idle).action) }
   actions
 }
 
@@ -198,7 +198,7 @@ fn Unit.checked_tick(edit self, op: Op) -> Activity {
   before = @view()
   activity = @tick(op)
   if op is :allocate(_, _, _) {
-    expect 1 <= activity.controller_cell <= @capacity
+    expect 1 <= activity.controller_cell <= @heap_size
     expect not before.reach(before.registers).has(activity.controller_cell)
   }
 
@@ -216,7 +216,7 @@ fn Unit.checked_tick(edit self, op: Op) -> Activity {
     }
   }
 
-  expect @reserve() == @capacity - cells.count(cell => cell.color != :free)
+  expect @reserve() == @heap_size - cells.count(cell => cell.color != :free)
   activity
 }
 
@@ -267,12 +267,12 @@ fn explore(
   live: CellCount,
   rate: Rate?,
   name_count: Size,
-  capacity: CellCount,
+  heap_size: CellCount,
   may_swap: Bool = false,
 ) -> Findings {
-  var start = Unit(capacity, name_count)
-  for link in 1..=capacity { start.cells.write(:engine, Link(link), free_cell) }
-  start.freed = List.filled_by(capacity, index => Link(index + 1))
+  var start = Unit(heap_size, name_count)
+  for link in 1..=heap_size { start.cells.write(:engine, Link(link), free_cell) }
+  start.freed = List.filled_by(heap_size, index => Link(index + 1))
 
   ops = every_op(name_count, may_swap)
   var findings = Findings {}, seen = Set<List<u8>>(), pending: List<State> = [State { unit: start }]
@@ -317,17 +317,17 @@ test "nor does any that swaps with fewer registers than cells, or overflow a saf
 test "no workload within small limits stalls at the safe size, and some do with a cell fewer" {
   set_time_limit(300s)
   rate = Rate { allocations: 1, ticks: 4 }
-  capacity = safe_heap(Limits { live: 1, rate }, 1) else panic("these limits are small")
-  expect not explore(1, rate, 1, capacity).stalls
-  expect explore(1, rate, 1, capacity - 1).stalls
+  heap_size = safe_heap(Limits { live: 1, rate }, 1) else panic("these limits are small")
+  expect not explore(1, rate, 1, heap_size).stalls
+  expect explore(1, rate, 1, heap_size - 1).stalls
 }
 
 test "nor does any stall with a burst, with a second live cell or with a second register" {
   set_time_limit(300s)
   (live, allocations, ticks, name_count) = each((1, 2, 16, 1), (2, 1, 20, 1), (1, 1, 14, 2))
   rate = Rate { allocations, ticks }
-  capacity = safe_heap(Limits { live, rate }, name_count) else panic("these limits are small")
-  expect not explore(live, rate, name_count, capacity, each(false, true)).stalls
+  heap_size = safe_heap(Limits { live, rate }, name_count) else panic("these limits are small")
+  expect not explore(live, rate, name_count, heap_size, each(false, true)).stalls
 }
 
 // Larger limits can only be sampled. This controller allocates whenever its limits let it, and
@@ -339,8 +339,8 @@ test "a greedy random workload loses no cell, and never stalls at the safe size"
   allocations = rng.between(1, 4)
   rate = Rate { allocations, ticks: allocations + rng.between(2, 12) }
   live = rng.between(2, 10)
-  capacity = safe_heap(Limits { live, rate }, name_count) else panic("these limits are small")
-  var state = State { unit: Unit(capacity, name_count) }
+  heap_size = safe_heap(Limits { live, rate }, name_count) else panic("these limits are small")
+  var state = State { unit: Unit(heap_size, name_count) }
   for _ in 0..400 {
     var candidates = List<Op>(), choice: (Op, List<Int>)? = none
     for _ in 0..4 { candidates.push(random_op(edit rng, name_count, may_swap)) }

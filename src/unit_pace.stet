@@ -100,7 +100,7 @@ spec fn Unit.is_on_time(self) -> Bool {
   current = @history.current
   previous = @history.previous
   current.ticks + @queued_count() <= @registers.links.size + 2 * current.marked.size + @swept
-    and previous.ticks <= @registers.links.size + 2 * previous.snapshot.live_count() + @capacity
+    and previous.ticks <= @registers.links.size + 2 * previous.snapshot.live_count() + @heap_size
 }
 
 spec fn Unit.queued_count(self) -> Int { @mark_queue.size + @barrier_queue.size }

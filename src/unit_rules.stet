@@ -18,8 +18,8 @@ spec fn Unit.is_well_formed(self) -> Bool {
   @black != :free
     and @white != :free
     and @black != @white
-    and 1 <= @cells.end() <= @capacity + 1
-    and @swept <= @capacity
+    and 1 <= @cells.end() <= @heap_size + 1
+    and @swept <= @heap_size
     and @cell(nil).color == :free
     and (every link in @freed { link != nil and link < @cells.end() and @is_free(link) })
     and (every link: Link {
@@ -76,7 +76,7 @@ spec fn Unit.links_into(self, group: [Bool], link: Link) -> Bool {
 }
 
 pub spec fn Unit.free_count(self) -> Int {
-  range_list(0, @capacity + 1).count(link => link != nil and @is_free(link))
+  range_list(0, @heap_size + 1).count(link => link != nil and @is_free(link))
 }
 
 // The operation names only the unit's registers, and doesn't go through nil.
@@ -153,7 +153,7 @@ spec fn stays_queued(before: Unit, after: Unit, link: Link) -> Bool {
 spec fn keeps_to_phases(before: Unit, after: Unit, activity: Activity) -> Bool {
   keeps_colors = after.black == before.black and after.white == before.white
   match activity.action {
-    :snapshot => before.swept == before.capacity
+    :snapshot => before.swept == before.heap_size
       and after.swept == 0
       and after.black == before.white
       and after.white == before.black
@@ -178,12 +178,13 @@ spec fn recycles(before: Unit, after: Unit, op: Op, activity: Activity) -> Bool 
     and after.cells.end() == before.cells.end() + Int(is_new)
     and (not is_reused or before.freed.last() == activity.controller_cell)
     and (not is_new
-      or (activity.controller_cell == before.cells.end() and before.cells.end() <= before.capacity))
+      or (activity.controller_cell == before.cells.end()
+        and before.cells.end() <= before.heap_size))
 }
 
 spec fn is_tick(before: Unit, after: Unit, op: Op, activity: Activity) -> Bool {
   after.is_well_formed()
-    and after.capacity == before.capacity
+    and after.heap_size == before.heap_size
     and after.cells.end() >= before.cells.end()
     and does_as_asked(before, after, op, activity.controller_cell)
     and keeps_to_phases(before, after, activity)

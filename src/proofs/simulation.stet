@@ -71,12 +71,12 @@ proof fn only_an_offense_stalls(memory: Unit, workload: Workload, ticks: Int, la
   require has_run(memory, workload, ticks), ticks < last_tick
   require op_at(workload, ticks + 1).allocates(), memory.free_count() == 0
   claim every limits: Limits {
-    not sizing.is_safe(limits, workload.register_names.size, memory.capacity)
+    not sizing.is_safe(limits, workload.register_names.size, memory.heap_size)
       or not keeps_to(workload, limits, last_tick)
   }
 
   prove every limits: Limits {
-    if sizing.is_safe(limits, workload.register_names.size, memory.capacity)
+    if sizing.is_safe(limits, workload.register_names.size, memory.heap_size)
         and keeps_to(workload, limits, last_tick) {
       memory.free_count() != 0
     }
@@ -89,7 +89,7 @@ proof fn only_an_offense_stalls(memory: Unit, workload: Workload, ticks: Int, la
 proof fn finds_a_free_cell(memory: Unit, workload: Workload, limits: Limits, ticks: Int) {
   require has_run(memory, workload, ticks), op_at(workload, ticks + 1).allocates()
   require keeps_to(workload, limits, ticks + 1)
-  require sizing.is_safe(limits, workload.register_names.size, memory.capacity)
+  require sizing.is_safe(limits, workload.register_names.size, memory.heap_size)
   claim memory.free_count() != 0
 
   if memory.free_count() == 0 {
@@ -102,7 +102,7 @@ proof fn finds_a_free_cell(memory: Unit, workload: Workload, limits: Limits, tic
     unit.collections_end_in_time(memory)
     before_sweep = 1 + workload.register_names.size + 2 * limits.live
     since_snapshot = before_sweep + memory.swept + 1
-    since_previous = before_sweep + memory.capacity + since_snapshot
+    since_previous = before_sweep + memory.heap_size + since_snapshot
     timeline.rate_limits_any_stretch(workload, limits, snapshot_at, ticks + 1)
     timeline.rate_limits_any_stretch(workload, limits, previous_at, ticks + 1)
     sizing.longer_allows_more(limits.rate, ticks + 1 - snapshot_at, since_snapshot)
@@ -111,7 +111,7 @@ proof fn finds_a_free_cell(memory: Unit, workload: Workload, limits: Limits, tic
     unit.a_full_heap_is_accounted_for(memory)
 
     // Yet in a safe heap, one of the two reasons holds at this point of the sweep.
-    prove sizing.has_free_cell(limits, workload.register_names.size, memory.capacity, memory.swept)
+    prove sizing.has_free_cell(limits, workload.register_names.size, memory.heap_size, memory.swept)
   }
 }
 

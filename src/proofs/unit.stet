@@ -18,7 +18,7 @@ proof fn tick_keeps_sound(before: Unit, after: Unit, op: Op, activity: Activity)
 
 proof fn tick_keeps_well_formed(before: Unit, after: Unit, op: Op, activity: Activity) {
   require before.is_well_formed(), recycles(before, after, op, activity)
-  require after.capacity == before.capacity, after.swept <= after.capacity
+  require after.heap_size == before.heap_size, after.swept <= after.heap_size
   require keeps_to_phases(before, after, activity)
   require every link: Link { changes_safely(before, after, op, activity, link) }
   claim after.is_well_formed()
@@ -126,7 +126,7 @@ pub proof fn no_path_leads_to_a_free_cell(unit: Unit, register: Register, path: 
 // The free cells are those that were freed, and those that have never been used.
 proof fn counts_free_cells(unit: Unit) {
   require unit.is_well_formed()
-  claim unit.free_count() == unit.freed.size + unit.capacity + 1 - unit.cells.end()
+  claim unit.free_count() == unit.freed.size + unit.heap_size + 1 - unit.cells.end()
 
   freed = unit.freed.map(link => Int(link))
   counting.count_by_listing(unit.cells.end(), link => link != nil and unit.is_free(link), freed)

@@ -18,7 +18,9 @@ pub proof fn collections_end_in_time(unit: Unit) {
   claim unit.history.current.ticks
     <= unit.graph().registers.size + 2 * unit.history.current.snapshot.live_count() + unit.swept
   claim unit.history.previous.ticks
-    <= unit.graph().registers.size + 2 * unit.history.previous.snapshot.live_count() + unit.capacity
+    <= unit.graph().registers.size
+      + 2 * unit.history.previous.snapshot.live_count()
+      + unit.heap_size
 
   marking_ends_in_time(unit)
 }
@@ -26,7 +28,7 @@ pub proof fn collections_end_in_time(unit: Unit) {
 // These are the two reasons at the top of sizing.stet, the other way round.
 pub proof fn a_full_heap_is_accounted_for(unit: Unit) {
   require unit.is_sound(), unit.keeps_pace(), unit.free_count() == 0
-  claim unit.capacity
+  claim unit.heap_size
     <= unit.history.previous.snapshot.live_count()
       + unit.history.previous.allocated.size
       + unit.history.current.allocated.size
@@ -35,13 +37,13 @@ pub proof fn a_full_heap_is_accounted_for(unit: Unit) {
 
   current = unit.history.current
   previous = unit.history.previous
-  prove every link in 1..=unit.capacity {
-    range_list(0, unit.capacity + 1)[link] == link and not unit.is_free(Link(link))
+  prove every link in 1..=unit.heap_size {
+    range_list(0, unit.heap_size + 1)[link] == link and not unit.is_free(Link(link))
   }
 
   in_heap = previous.snapshot.live_cells() + previous.allocated + current.allocated
-  prove every link in 1..=unit.capacity { in_heap.has(Link(link)) }
-  pigeonhole(range_list(1, unit.capacity + 1), link => link, in_heap)
+  prove every link in 1..=unit.heap_size { in_heap.has(Link(link)) }
+  pigeonhole(range_list(1, unit.heap_size + 1), link => link, in_heap)
 
   in_swept_part = current.snapshot.live_cells() + current.allocated
   prove every link in 1..=unit.swept { in_swept_part.has(Link(link)) }
