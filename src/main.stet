@@ -4,14 +4,13 @@
 import cli
 import io
 import system
-import ./audit { audit, is_first_offense }
 import ./controller { RegisterCount }
 import ./design { Design }
+import ./outcome { Outcome, simulate }
 import ./parser
 import ./report
-import ./simulation { Run, is_overflow, is_stall }
+import ./simulation { is_overflow, is_stall }
 import ./sizing { Limits, Rate, Sizes }
-import ./timeline { keeps_to }
 import ./trace { TickRange }
 import ./unit { CellCount, QueueSizes, max_cells }
 import ./verdict { Verdict }
@@ -126,15 +125,55 @@ fn Options.sizes_or(self, safe: Sizes) -> Sizes {
   }
 }
 
-fn run_with_trace(workload: Workload, design: Design, last_tick: Int, shown: TickRange) -> Run {
-  proved require simulation.can_run(workload, last_tick)
-  claim if succeeds { result.is_run_of(workload, design.in_use, last_tick) }
+// Prints each section of the report in turn.
+fn print_report(workload: Workload, design: Design, options: Options) -> Verdict {
+  proved require design.suits(workload)
 
-  claim if succeeds { result.keeps_to_queues(workload, design.in_use) }
-  claim if succeeds and result.halt is some(halt) { halt.tick <= last_tick }
+  // The figures and the verdict are the ones that `simulate` found, worded for the same design.
+  claim before report.describe_run(described, found) {
+    described == design and was_simulated(workload, design, found)
+  }
+
+  claim before report.describe_verdict(described, verdict) {
+    described == design
+      and last report.describe_run(_, found) returned _
+      and verdict == found.verdict
+  }
+
+  claim if succeeds { report.describe_verdict(_, result) called }
+
+  // A workload is refused here if it has no ticks, and only then. It gets no trace or verdict.
+  claim if fails Refusal(_) { workload.ends_by(0) }
+  claim if workload.ends_by(0) {
+    fails and simulate_with_trace never called and report.describe_verdict never called
+  }
+
+  claim if io.write_stdout failed _ { fails io.Error(_) }
+
+  io.write_stdout(report.describe_design(design, workload.allows_swap))
+  if options.memory { io.write_stdout(report.describe_memory(design)) }
+  if workload.has_no_ticks() {
+    fail Refusal { message: "nothing to run: the workload lasts for no ticks" }
+  }
+
+  found = if options.trace is some(shown) {
+    simulate_with_trace(workload, design, shown)
+  } else {
+    simulate(workload, design, (_, _, _, _) => {})
+  }
+
+  io.write_stdout(report.describe_run(design, found))
+  io.write_stdout(report.describe_verdict(design, found.verdict))
+  found.verdict
+}
+
+fn simulate_with_trace(workload: Workload, design: Design, shown: TickRange) -> Outcome {
+  proved require design.suits(workload), not workload.ends_by(0)
+  claim if succeeds { was_simulated(workload, design, result) }
+  claim if io.write_stdout failed _ { fails io.Error(_) }
 
   var buffer = trace.heading()
-  run = simulation.run(workload, design.in_use, last_tick, (tick, step, activity, memory) => {
+  found = simulate(workload, design, (tick, step, activity, memory) => {
     if shown.first <= tick <= shown.last {
       buffer.add(trace.line(workload.register_names, tick, step, activity, memory))
       if buffer.size >= trace_buffer_bytes or tick == shown.last {
@@ -145,112 +184,21 @@ fn run_with_trace(workload: Workload, design: Design, last_tick: Int, shown: Tic
   })
 
   io.write_stdout(buffer + "\n")
-  run
+  found
 }
 
-fn simulate_and_report(
-  workload: Workload,
-  design: Design,
-  shows_memory: Bool,
-  traced: TickRange?,
-) -> Exit {
-  proved require design.suits(workload)
-
-  // No stall is ever reported at the recommended size, or at a larger one.
-  claim before report.describe_verdict(_, verdict) {
-    design.in_use.heap < design.safe.heap or not is_stall(verdict.halt())
-  }
-
-  claim if succeeds and design.in_use.heap >= design.safe.heap { result != :stall }
-
-  // Nor is an overflow, with the recommended queues or larger ones, in any heap.
-  claim before report.describe_verdict(_, verdict) {
-    not design.safe.queues.fit_in(design.in_use.queues) or not is_overflow(verdict.halt())
-  }
-
-  claim if succeeds and design.safe.queues.fit_in(design.in_use.queues) { result != :overflow }
-
-  // Unless it halts, the run goes on to the workload's end or to its first offense.
-  claim before report.describe_run(_, run, _) {
-    if run.halt is none {
-      workload.ends_by(run.ticks) or not keeps_to(workload, design.limits, run.ticks + 1)
-    } else if is_stall(run.halt) {
-      design.in_use.heap < design.safe.heap
-    } else {
-      not design.safe.queues.fit_in(design.in_use.queues)
-    }
-  }
-
-  // The verdict has the first tick that would overflow, and never one that offends.
-  claim before report.describe_verdict(_, verdict) {
-    last report.describe_run(_, run, _) returned _
-      and verdict.halt() == run.halt
-      and run.keeps_to_queues(workload, design.in_use)
-  }
-
-  claim before report.describe_verdict(_, verdict) {
-    if verdict.halt() is some(found) { keeps_to(workload, design.limits, found.tick) }
-  }
-
-  // A workload is refused here if it has no ticks, and only then. It gets no trace or verdict.
-  claim if fails Refusal(_) { workload.ends_by(0) }
-  claim if workload.ends_by(0) {
-    fails and run_with_trace never called and report.describe_verdict never called
-  }
-
-  // "OK" is the verdict with no halt and no offense, and it always follows a tick that was run.
-  claim before report.describe_verdict(_, verdict) {
-    if verdict is :ok {
-      last report.describe_run(_, run, _) returned _ and run.ticks >= 1
-    }
-  }
-
-  // The verdict is worded for the sizes that were run, and for the safe ones above.
-  claim before report.describe_verdict(described, _) { described == design }
-
-  // The first offense is reported, and none is if the workload keeps to its limits.
-  claim before report.describe_verdict(_, verdict) {
-    if verdict.offense() is some(found) {
-      is_first_offense(workload, design.limits, found)
-    } else {
-      keeps_to(workload, design.limits, Int.max_value())
-    }
-  }
-
-  claim if succeeds {
-    (result == :offense) == not keeps_to(workload, design.limits, Int.max_value())
-  }
-
-  claim if io.write_stdout failed _ { fails io.Error(_) }
-
-  io.write_stdout(report.describe_design(design, workload.allows_swap))
-  if shows_memory { io.write_stdout(report.describe_memory(design)) }
-  if workload.has_no_ticks() {
-    fail Refusal { message: "nothing to run: the workload lasts for no ticks" }
-  }
-
-  // The unit promises nothing once a limit is broken, so the run ends just before that tick.
-  whole = audit(workload, design.limits)
-  last_tick = if whole.offense is some(offense) { offense.tick - 1 } else { Int.max_value() }
-  run = if traced is some(shown) {
-    run_with_trace(workload, design, last_tick, shown)
-  } else {
-    simulation.run(workload, design.in_use, last_tick, (_, _, _, _) => {})
-  }
-
-  most_live = if run.halt is none {
-    whole.most_live
-  } else {
-    audit(workload, design.limits, last_tick: run.ticks).most_live
-  }
-
-  io.write_stdout(report.describe_run(design, run, most_live))
-  verdict = Verdict(run.halt, whole.offense)
-  io.write_stdout(report.describe_verdict(design, verdict))
-  exit_for(verdict)
+spec fn was_simulated(workload: Workload, design: Design, found: Outcome) -> Bool {
+  last simulate(its_workload, its_design, _) returned its_outcome
+    and identical(its_workload, workload)
+    and its_design == design
+    and its_outcome == found
 }
 
 fn exit_for(verdict: Verdict) -> Exit {
+  claim (result == :offense) == (verdict.offense() is not none)
+  claim if result == :stall { is_stall(verdict.halt()) }
+  claim if result == :overflow { is_overflow(verdict.halt()) }
+
   match verdict {
     :ok => :clean
     :offended(_, _) => :offense
@@ -279,7 +227,7 @@ fn main() -> u8 {
 
     workload = read_workload(options.workload)
     design = choose_design(options, workload)
-    simulate_and_report(workload, design, options.memory, options.trace).code
+    exit_for(print_report(workload, design, options)).code
   } catch failure {
     match failure {
       Refusal(refusal) => complain(:refused, refusal.message)

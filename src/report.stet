@@ -1,7 +1,8 @@
 // Words the outcome of a run for the designer.
 import ./audit { Offense }
 import ./design { Design }
-import ./simulation { Halt, Run }
+import ./outcome { Outcome }
+import ./simulation { Halt }
 import ./sizing { Limits, link_bits, max_marking_ticks }
 import ./verdict { Verdict }
 
@@ -50,7 +51,8 @@ pub fn describe_memory(design: Design) -> Text {
   )
 }
 
-pub fn describe_run(design: Design, run: Run, most_live: Int) -> Text {
+pub fn describe_run(design: Design, found: Outcome) -> Text {
+  run = found.run
   marking_bound = max_marking_ticks(design.limits.live, design.register_count)
   conflicts = run.conflicts
   reserve_tick = run.smallest_reserve_tick
@@ -59,7 +61,7 @@ pub fn describe_run(design: Design, run: Run, most_live: Int) -> Text {
     ("ticks", run.ticks.with_commas()),
     ("allocated", cells(run.allocations)),
     ("freed", cells(run.freed)),
-    ("most live", cells(most_live)),
+    ("most live", cells(found.most_live)),
     ("collections begun", run.collections.with_commas()),
     (
       "longest marking",

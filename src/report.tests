@@ -1,4 +1,4 @@
-import ./simulation { Conflicts }
+import ./simulation { Conflicts, Run }
 import ./sizing { Rate, Sizes }
 import ./unit { QueueSizes }
 
@@ -24,7 +24,7 @@ test "each figure is shown under its own label" {
     smallest_reserve_tick: 8123,
   }
 
-  expect describe_run(sample_design, run, 999) == """
+  expect describe_run(sample_design, Outcome { run, most_live: 999, verdict: :ok }) == """
     Run with 1,300 cells
       ticks                  90,000
       allocated              5,000 cells
