@@ -31,6 +31,8 @@ pub data SyntaxError { line: Int, problem: Problem }
 // `registers`, `allow` and `swap` aren't among these, so a register may have those names.
 const keywords: List<Text> = ["nil", "new", "wait", "repeat", "end", "live", "rate"]
 
+const line_end_bytes = ascii_set("\n\r")
+
 // An editor may begin a new line at any of these, though a workload's lines don't end there.
 const other_line_breaks: List<Text> = ["\u{b}", "\u{c}", "\u{85}", "\u{2028}", "\u{2029}"]
 
@@ -73,49 +75,63 @@ pub fn parse(text: Str) -> Workload fails SyntaxError {
   }
 
   // No comment holds a line break.
-  claim if succeeds {
-    every lines in text.trim_prefix("\u{feff}").split('\n') { hides_no_line(lines) }
-  }
+  claim if succeeds { hides_no_line(text.trim_prefix("\u{feff}")) }
 
-  var parser = Parser {}, words = List<Str>()
+  var parser = Parser {}, unread = text.trim_prefix("\u{feff}"), words = List<Str>()
+  while not unread.is_empty() {
+    invariant parser.is_valid() and parser.has_true_lines() and parser.has_every_swap()
+    invariant hides_no_line(unread) == hides_no_line(text.trim_prefix("\u{feff}"))
 
-  // A line ends with LF, CR LF or CR.
-  for lines in text.trim_prefix("\u{feff}").split('\n') {
-    invariant parser.is_valid()
-    invariant parser.has_true_lines() and parser.has_every_swap()
-
-    for line in lines.trim_suffix("\r").split('\r') {
-      invariant parser.has_true_lines() and parser.has_every_swap()
-
-      parser.line += 1
-      (code, comment) = line.cut('#')
-      if comment is some(skipped) and other_line_breaks.any(mark => skipped.contains(mark)) {
-        fail SyntaxError { line: parser.line, problem: :hidden_line }
-      }
-
-      words.clear()
-      for word in code.words() { words.push(word) }
-      parser.add_line(words) catch problem { fail SyntaxError { line: parser.line, problem } }
+    (line, rest) = cut_line(unread)
+    unread = rest
+    parser.line += 1
+    parser.read_line(line, edit words) catch problem {
+      fail SyntaxError { line: parser.line, problem }
     }
   }
 
-  if parser.loops.last() is some(open) {
-    fail SyntaxError { line: open.line, problem: :missing_end }
+  parser.check_whole()
+  Workload { ..take parser.workload, register_names: parser.names.keys() }
+}
+
+// Returns the first line, and the text that follows it. A line ends with LF, CR LF or CR.
+inline fn cut_line(text: Str) -> (Str, Str) {
+  claim hides_no_line(text) == (not has_break_in_comment(result.0) and hides_no_line(result.1))
+
+  // A blank line is quicker to test for than to search.
+  is_blank = text.get(0) is some(first) and line_end_bytes.has(first)
+  end = if is_blank { 0 } else { text.find_in(line_end_bytes) else return (text, "") }
+  (text[..end], text[end..].strip_prefix("\r\n") else text[end + 1..])
+}
+
+// `words` is scratch space, which saves an allocation for each line.
+inline fn Parser.read_line(edit self, take line: Str, edit words: List<Str>) fails Problem {
+  words.clear()
+  for word in without_comment(line).words() { words.push(word) }
+  @add_line(words)
+}
+
+inline fn without_comment(line: Str) -> Str fails Problem {
+  (code, comment) = line.cut('#')
+  if comment is some(skipped) and other_line_breaks.any(mark => skipped.contains(mark)) {
+    fail Problem.hidden_line
   }
 
-  if parser.first_swap_line is some(line) and not parser.workload.allows_swap {
+  code
+}
+
+// Finds the mistakes that only show once every line has been read.
+fn Parser.check_whole(self) fails SyntaxError {
+  if @loops.last() is some(open) { fail SyntaxError { line: open.line, problem: :missing_end } }
+  if @first_swap_line is some(line) and not @workload.allows_swap {
     fail SyntaxError { line, problem: :swap_not_allowed }
   }
 
-  for text_of_name, name in parser.names {
+  for _, name in @names {
     if not name.is_set() {
       fail SyntaxError { line: name.first_line, problem: :never_set }
     }
-
-    parser.workload.register_names.push(text_of_name)
   }
-
-  take parser.workload
 }
 
 fn Parser.add_line(edit self, words: [Str]) fails Problem {

@@ -4,7 +4,6 @@ part of parser
 spec fn Parser.is_valid(self) -> Bool {
   steps_fit(@workload.code, @names.size)
     and (@first_swap_line is not none or has_no_swap(@workload.code))
-    and @workload.register_names.size == 0
     and every _, name in @names { 1 <= name.register <= @names.size }
 }
 
@@ -31,9 +30,10 @@ spec fn was_named_elsewhere(word: Str, line: Int) -> Bool {
   any Parser.register(parser, named) returned _ { named == word and parser.line != line }
 }
 
-// `lines` is the text up to an LF, in which a CR may end further lines.
-spec fn hides_no_line(lines: Str) -> Bool {
-  every line in lines.trim_suffix("\r").split('\r') { not has_break_in_comment(line) }
+// Each CR or LF ends a line here, since the empty one inside a CR LF has no comment.
+spec fn hides_no_line(text: [u8]) -> Bool {
+  end = text.find_where(byte => byte is '\n' | '\r') else return not has_break_in_comment(text)
+  not has_break_in_comment(text[..end]) and hides_no_line(text[end + 1..])
 }
 
 spec fn has_break_in_comment(line: [u8]) -> Bool {
