@@ -46,6 +46,8 @@ type Name {
 }
 
 // A swap reads its second register too, so one that no other line names is likely a typing mistake.
+// A swapped name needs no test of `is_assigned`: a swap's own line assigns nothing, so a line that
+// does is another line that names it.
 fn Name.is_set(self) -> Bool {
   if @is_swapped { @last_line != @first_line } else { @is_assigned }
 }
@@ -155,8 +157,8 @@ fn Parser.add_line(edit self, words: [Str]) fails Problem {
 
   match words {
     [] => {}
-    [target, "=", "new", ..] => @add_step(@allocation(target, words[3..]), 1)
-    [target, "=", source] => @add_step(@assignment(target, source), 1)
+    [target, "=", "new", ..] => @add_step(@read_allocation(target, words[3..]), 1)
+    [target, "=", source] => @add_step(@read_assignment(target, source), 1)
     ["swap", link, other] => @add_swap(link, other)
     ["wait", ticks] => if Count.of(parse_count(ticks)) is some(count) { @add_step(:idle, count) }
     ["repeat", passes] => @open_loop(parse_count(passes))
@@ -181,30 +183,31 @@ fn Parser.add_line(edit self, words: [Str]) fails Problem {
   }
 }
 
-fn Parser.allocation(edit self, target: Str, links: [Str]) -> Op fails Problem {
+fn Parser.read_allocation(edit self, target: Str, links: [Str]) -> Op fails Problem {
   if target.has('.') { fail Problem.bad_allocation }
   match links {
-    [] => :allocate(@target(target), nil_register, nil_register)
-    [left, right] => :allocate(@target(target), @source(left), @source(right))
+    [] => :allocate(@record_assigned(target), nil_register, nil_register)
+    [left, right] =>
+      :allocate(@record_assigned(target), @record_source(left), @record_source(right))
     else => fail Problem.bad_allocation
   }
 }
 
-fn Parser.assignment(edit self, target: Str, source: Str) -> Op fails Problem {
+fn Parser.read_assignment(edit self, target: Str, source: Str) -> Op fails Problem {
   if target.cut('.') is (holder, some(side)) {
-    return :store(@register(holder), parse_side(side), @source(source))
+    return :store(@record_name(holder), parse_side(side), @record_source(source))
   }
 
   if source.cut('.') is (holder, some(side)) {
-    return :load(@target(target), @register(holder), parse_side(side))
+    return :load(@record_assigned(target), @record_name(holder), parse_side(side))
   }
 
-  :move(@target(target), @source(source))
+  :move(@record_assigned(target), @record_source(source))
 }
 
 fn Parser.add_swap(edit self, link: Str, other: Str) fails Problem {
   (holder, some(side)) = link.cut('.') else fail Problem.bad_swap
-  @add_step(:swap(@register(holder), parse_side(side), @register(other)), 1)
+  @add_step(:swap(@record_name(holder), parse_side(side), @record_name(other)), 1)
   @names[other].is_swapped = true
   @first_swap_line = @first_swap_line else @line
 }
@@ -236,17 +239,21 @@ fn Parser.check_declaration(self, is_declared: Bool) fails Problem {
   if not @loops.is_empty() { fail Problem.limit_in_loop }
 }
 
-fn Parser.target(edit self, word: Str) -> Register fails Problem {
-  register = @register(word)
+// Records that this line sets the register.
+fn Parser.record_assigned(edit self, word: Str) -> Register fails Problem {
+  register = @record_name(word)
   @names[word].is_assigned = true
   register
 }
 
-fn Parser.source(edit self, word: Str) -> Register fails Problem {
-  if word == "nil" { nil_register } else { @register(word) }
+// A source may be `nil`, which isn't a name.
+fn Parser.record_source(edit self, word: Str) -> Register fails Problem {
+  if word == "nil" { nil_register } else { @record_name(word) }
 }
 
-fn Parser.register(edit self, word: Str) -> Register fails Problem {
+// Numbers a name that's new, and records that this line has it. `check_whole` goes by those lines,
+// and every name counts against the controller's registers.
+fn Parser.record_name(edit self, word: Str) -> Register fails Problem {
   if edit @names.get(word) is some(name) {
     name.last_line = @line
     return name.register

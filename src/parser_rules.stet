@@ -9,7 +9,7 @@ spec fn Parser.is_valid(self) -> Bool {
 
 // This goes by the calls that the reader has made, and not by what it has kept of them.
 spec fn was_named(word: Str, line: Int) -> Bool {
-  any Parser.register(parser, named) returned _ { named == word and parser.line == line }
+  any Parser.record_name(parser, named) returned _ { named == word and parser.line == line }
 }
 
 spec fn Parser.has_true_lines(self) -> Bool {
@@ -27,7 +27,7 @@ spec fn Parser.has_every_swap(self) -> Bool {
 }
 
 spec fn was_named_elsewhere(word: Str, line: Int) -> Bool {
-  any Parser.register(parser, named) returned _ { named == word and parser.line != line }
+  any Parser.record_name(parser, named) returned _ { named == word and parser.line != line }
 }
 
 // Each CR or LF ends a line here, since the empty one inside a CR LF has no comment.
