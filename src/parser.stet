@@ -2,19 +2,25 @@
 part parser_rules
 
 import ./controller { Op, Register, RegisterCount, Side, nil_register }
-import ./sizing { Rate }
+import ./sizing { Rate, rate_rule }
 import ./unit { CellCount }
 import ./workload { Count, Instruction, Step, Workload, has_no_swap, steps_fit }
 
+// `registers`, `allow` and `swap` aren't among these, so a register may have those names.
+const keywords: List<Text> = ["nil", "new", "wait", "repeat", "end", "live", "rate"]
+
+const keywords_in_words =
+  "{keywords[..keywords.size - 1].join(", ")} and {keywords[keywords.size - 1]}"
+
 pub table Problem  | message: Str {
   unknown_line     | "expected live, rate, registers, allow swap, swap, wait, repeat, end, or an assignment with spaces around ="
-  bad_name         | "a register's name is letters, digits and _, and isn't a number or one of nil, new, wait, repeat, end, live and rate"
+  bad_name         | "a register's name is letters, digits and _, and isn't a number or one of {keywords_in_words}"
   bad_allocation   | "an allocation is 'a = new' or 'a = new b c'"
   bad_swap         | "a swap is 'swap a.left b' or 'swap a.right b'"
   bad_side         | "a cell's links are .left and .right"
   bad_count        | "expected a whole number from 0 to 9223372036854775807"
   bad_live         | "the live limit must be from 1 to 4294967295 cells"
-  bad_rate         | "a rate is A/W, with A from 1 to 4294967295 allocations, and W > A ticks"
+  bad_rate         | "a rate is {rate_rule}"
   bad_registers    | "the number of registers must be from 1 to 4294967295"
   hidden_line      | "this comment holds a line break other than LF or CR, which could hide a line"
   limit_twice      | "that limit has already been declared"
@@ -27,9 +33,6 @@ pub table Problem  | message: Str {
 }
 
 pub data SyntaxError { line: Int, problem: Problem }
-
-// `registers`, `allow` and `swap` aren't among these, so a register may have those names.
-const keywords: List<Text> = ["nil", "new", "wait", "repeat", "end", "live", "rate"]
 
 const line_end_bytes = ascii_set("\n\r")
 

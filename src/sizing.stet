@@ -20,9 +20,11 @@ import ./unit { CellCount, QueueSizes, max_cells }
 // every tick, because the engine frees at most one cell in a tick and none while it's marking.
 pub data Rate { allocations: CellCount, ticks: Int } where allocations < ticks
 
-// A rate is written as A/W.
+// How a rate is written, in a workload or as an option.
+pub const rate_rule = "A/W, with A from 1 to 4294967295 allocations, and W > A ticks"
+
 pub Rate is Shown, FromText {
-  misfit = "must be A/W, with A from 1 to 4294967295 allocations, and W > A ticks"
+  misfit = "must be {rate_rule}"
 
   fn text(self) -> Text { "{@allocations}/{@ticks}" }
 
