@@ -1,10 +1,7 @@
 #!/bin/sh
 # Runs large workloads through the built program, $PROGRAM.
 set -e
-
-expect_line() {
-  grep -qxF -- "$1" out || { echo "expected '$1', but got:"; cat out; exit 1; }
-}
+. "$(dirname "$0")/helpers.sh"
 
 # A million live cells with two links each, at both limits. Marking takes all of its allowance.
 cat > dense <<'END'
@@ -23,41 +20,37 @@ repeat 6000000
   wait 3
 end
 END
-"$PROGRAM" dense > out
+expect_exit 0 "$PROGRAM" dense
 expect_line '  safe heap              3,333,336 cells'
 expect_line '  most live              1,000,000 cells'
 expect_line '  longest marking        2,000,002 ticks, of 2,000,002 allowed for'
 
 # The margin isn't lavish: the same workload stalls in a heap that's a tenth smaller.
-code=0
-"$PROGRAM" dense --heap 3000000 > out || code=$?
-[ "$code" = 3 ]
+expect_exit 3 "$PROGRAM" dense --heap 3000000
 
 # One cell too many, for one tick, after 28 million good ones.
 printf 'extra = new\nextra = nil\n' >> dense
-code=0
-"$PROGRAM" dense > out || code=$?
-[ "$code" = 1 ]
+expect_exit 1 "$PROGRAM" dense
 expect_line 'LIVE LIMIT EXCEEDED at tick 27,999,997, line 15: 1,000,001 cells are live.'
 
 # A recorded workload of a million lines, whose garbage is all cycles.
 awk 'BEGIN { for (i = 0; i < 250000; i++) print "b = nil\na = new\nb = new a a\na.left = b" }' |
-  "$PROGRAM" --live 2 --rate 2/4 > out
+  expect_exit 0 "$PROGRAM" --live 2 --rate 2/4
 expect_line '  ticks                  1,000,000'
 
 # The largest heap only takes the host's memory for the cells that are used.
-echo 'a = new' | "$PROGRAM" --live 4294967294 --rate 1/1000000000000 > out
+echo 'a = new' | expect_exit 0 "$PROGRAM" --live 4294967294 --rate 1/1000000000000
 expect_line '  smallest free reserve  4,294,967,294 cells, at tick 1'
 
 # Nor do the most registers take any memory or time, with a snapshot every few ticks.
 printf 'registers 4294967295\na = new\nwait 10000000\n' |
-  timeout 60 "$PROGRAM" --live 1 --rate 1/1000 --heap 1 > out
+  expect_exit 0 timeout 60 "$PROGRAM" --live 1 --rate 1/1000 --heap 1
 expect_line '  registers              4,294,967,295'
 expect_line '  longest marking        1 tick, of 4,294,967,297 allowed for'
 
 # A recorded workload that gives each of its records a name of its own takes seconds.
 awk 'BEGIN { for (i = 0; i < 50000; i++) print "r" i " = new\nwait 9998\nr" i " = nil" }' > named
-timeout 60 "$PROGRAM" named --live 10 --rate 1/10000 > out
+expect_exit 0 timeout 60 "$PROGRAM" named --live 10 --rate 1/10000
 expect_line '  ticks                  500,000,000'
 
 # A full binary tree of a million cells, whose leaves all link to one more, has a link in the mark
@@ -72,18 +65,16 @@ awk 'BEGIN {
   }
   print "wait 20000000"
 }' > tree
-"$PROGRAM" tree --mark-queue 1048576 > out
+expect_exit 0 "$PROGRAM" tree --mark-queue 1048576
 expect_line '  safe mark queue        1,398,141 links'
 expect_line '  deepest mark queue     1,048,576 links, of 1,048,576'
-code=0
-"$PROGRAM" tree --mark-queue 1048575 > out || code=$?
-[ "$code" = 5 ]
-grep -q '^OVERFLOW .* the mark queue needs 1,048,576 links' out
+expect_exit 5 "$PROGRAM" tree --mark-queue 1048575
+expect_match '^OVERFLOW .* the mark queue needs 1,048,576 links'
 
 # Room that isn't used takes no memory or time, and the most bits are still counted exactly.
 printf 'registers 4294967295\na = new\nwait 10000000\n' |
-  timeout 60 "$PROGRAM" --live 1 --rate 1/1000 --heap 4294967295 --memory \
-    --mark-queue 1000000000000 --barrier-queue 1000000000000 > out
+  expect_exit 0 timeout 60 "$PROGRAM" --live 1 --rate 1/1000 --heap 4294967295 --memory \
+    --mark-queue 1000000000000 --barrier-queue 1000000000000
 expect_line 'Memory with 32-bit links'
 expect_line '  total                  64,558,345,748,350 bits'
 
@@ -105,10 +96,8 @@ repeat 1000000
 end
 wait 10000000
 END
-"$PROGRAM" swaps > out
+expect_exit 0 "$PROGRAM" swaps
 expect_line '  safe heap              2,000,000 cells'
 expect_line '  deepest barrier queue  1,000,001 links, of 1,000,001'
-code=0
-"$PROGRAM" swaps --barrier-queue 1000000 > out || code=$?
-[ "$code" = 5 ]
-grep -q '^OVERFLOW at tick 3,000,001, line 12: the barrier queue needs 1,000,001 links' out
+expect_exit 5 "$PROGRAM" swaps --barrier-queue 1000000
+expect_match '^OVERFLOW at tick 3,000,001, line 12: the barrier queue needs 1,000,001 links'
