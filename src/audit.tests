@@ -1,6 +1,5 @@
 import random
-import ./controller { Op }
-import ./model { PlainMemory, random_op }
+import ./model { PlainMemory, random_steps, workload_of }
 import ./parser
 
 fn offense_in(text: Str) -> Offense? {
@@ -36,7 +35,7 @@ test "the last tick that can be counted can offend" {
     == Offense { tick: Int.max_value(), line: 2, fault: :through_nil }
 }
 
-// Judges each tick by itself, from the words in NOTES.md.
+// Judges each tick by itself, from the words in README.md and NOTES.md.
 fn plain_audit(steps: [Step], name_count: Size, limits: Limits) -> Audit {
   var memory = PlainMemory(name_count), allocated_at = List<Int>(), tick = 0, most_live = 0
   for step in steps {
@@ -60,21 +59,29 @@ fn plain_audit(steps: [Step], name_count: Size, limits: Limits) -> Audit {
   Audit { most_live, offense: none }
 }
 
-test "the audit agrees with judging every tick" (seed: u64) {
-  var rng = random.new(seed), memory = PlainMemory(3), steps = List<Step>()
-  may_swap = each(false, true)
-  for line in 1..=rng.below(120) {
-    op = random_op(edit rng, 3, may_swap)
-    if memory.apply(op) or rng.chance(0.02) {
-      steps.push(Step { op, ticks: if op == Op.idle { rng.between(1, 6) } else { 1 }, line })
-    }
-  }
-
+// Audits a drawn workload against drawn limits, and compares that with a plain audit.
+fn checked_audit(seed: u64, may_swap: Bool) -> Audit {
+  var rng = random.new(seed)
+  steps = random_steps(edit rng, 3, rng.below(120), may_swap, nil_chance: 0.02)
   allocations = rng.between(1, 8)
   rate = Rate { allocations, ticks: allocations + rng.between(1, 5) }
   limits = Limits { live: rng.between(1, 16), rate }
-  workload = Workload { register_names: ["a", "b", "c"], code: steps.map(step => :step(step)) }
-  expect audit(workload, limits, min_batch: rng.between(1, 50)) == plain_audit(steps, 3, limits)
+  found = audit(workload_of(steps, 3), limits, min_batch: rng.between(1, 50))
+  expect found == plain_audit(steps, 3, limits)
+  found
+}
+
+test "the audit agrees with judging every tick" (seed: u64) {
+  _ = checked_audit(seed, may_swap: each(false, true))
+}
+
+test "the drawn workloads have every kind of offense, and some have none" {
+  may_swap = each(false, true)
+  faults = List.filled_by(100, seed => checked_audit(u64(seed), may_swap).offense?.fault)
+  expect faults.any(fault => fault is some(:too_many_live))
+  expect faults.any(fault => fault is some(:too_fast(_)))
+  expect faults.any(fault => fault is some(:through_nil))
+  expect faults.any(fault => fault is none)
 }
 
 test "an audit can stop short of the end" {

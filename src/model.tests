@@ -63,18 +63,22 @@ pub fn random_op(edit rng: random.Rng, name_count: Size, may_swap: Bool = false)
   }
 }
 
-// Draws up to `length` lines, none of which goes through nil. Each is numbered by its position.
+// Draws `length` lines. One that goes through nil is kept with a chance of `nil_chance`, and
+// otherwise leaves a gap in the line numbers.
 pub fn random_steps(
   edit rng: random.Rng,
   name_count: Size,
   length: Int,
   may_swap: Bool = false,
+  nil_chance: F64 = 0.0,
 ) -> List<Step> {
   var memory = PlainMemory(name_count), steps = List<Step>()
-  for _ in 0..length {
+  for line in 1..=length {
     op = random_op(edit rng, name_count, may_swap)
     ticks = if op == Op.idle { rng.between(1, 12) } else { 1 }
-    if memory.apply(op) { steps.push(Step { op, ticks, line: steps.size + 1 }) }
+    if memory.apply(op) or (nil_chance > 0.0 and rng.chance(nil_chance)) {
+      steps.push(Step { op, ticks, line })
+    }
   }
 
   steps
