@@ -1,28 +1,108 @@
 # nostall
 
-A cycle-by-cycle simulator of an invented memory that collects its own garbage through a second port. Give it a workload, with limits on live data and allocation rate. It calculates a heap size at which allocation never waits and queue sizes that never overflow, runs the workload with those, and reports queue depths, port conflicts and the smallest free reserve. A workload that exceeds its limits is reported at the first tick in which it does.
+nostall is for the designer of a real-time controller, such as a flight simulator's motion controller, that needs linked records and can never pause. It simulates an invented memory with two ports, one for the controller and one for an engine that collects garbage.
 
-    stet build                                      # writes tmp/main
-    tmp/main examples/motion.load                   # a motion controller, within its limits
-    tmp/main examples/motion.load --memory          # counts the unit's bits too
-    tmp/main examples/leak.load                     # exceeds its live limit at tick 4,952
-    tmp/main examples/dense.load --heap 2900        # stalls, in less than its safe heap
-    tmp/main examples/motion.load --mark-queue 23   # overflows, in less than its safe queue
-    tmp/main examples/conflict.load --trace 8-11    # both ports touch one cell
-    tmp/main --live 5000 --rate 8/200 examples/motion.load    # tries other limits
-    tmp/main --registers 16 examples/motion.load              # sizes for 16 registers
+You give it a workload, with limits on how much data is live and how fast it's allocated. It calculates a heap size at which allocation never waits, and queue sizes that never overflow. Then it runs the workload with those sizes, one tick at a time, and reports what happened. A workload that exceeds its limits is reported at the first tick in which it does.
 
-It exits with 0 after a clean run, 1 if the workload exceeded a limit or went through nil, 2 if the run couldn't begin, 3 after a stall, 4 if output was lost and 5 after a queue overflowed. A workload that lasts for no ticks gets its safe sizes but no verdict, and exits with 2.
+## A first run
+This workload is in examples/first.load. It promises to keep at most three records live, and to allocate at most once in any four ticks. Each record takes one *cell* of the heap.
 
-An "OK" below the safe sizes holds for that run only: examples/motion.load passes with `--heap 1167`, yet stalls with 1168. So "OK" is followed by a WARNING for each size in use that's below its safe size: the heap, then the mark queue, then the barrier queue. The exit code is still 0, and no other verdict gets a warning.
+```
+# Each frame builds a list of three records, edits it, and drops it.
+live 3
+rate 1/4
+
+repeat 100
+  repeat 3
+    head = new head nil
+    wait 3
+  end
+  next = head.left
+  next.right = head
+  head = nil
+  next = nil
+  wait 5
+end
+```
+
+Build the program, and run the workload:
+
+```
+stet build
+tmp/main examples/first.load
+```
+
+The second command prints this report:
+
+```
+Design
+  live limit             3 cells
+  rate limit             1 allocation in any 4 ticks
+  registers              2, as named (more would need larger sizes)
+  safe heap              13 cells
+  safe mark queue        6 links
+  safe barrier queue     3 links
+
+Run with 13 cells
+  ticks                  2,100
+  allocated              300 cells
+  freed                  298 cells
+  most live              3 cells
+  collections begun      134
+  longest marking        5 ticks, of 8 allowed for
+  deepest mark queue     3 links, of 6
+  deepest barrier queue  1 link, of 3
+  port conflicts         38
+    store while marking  8
+    load while marking   8
+    while sweeping       22
+  smallest free reserve  7 cells, at tick 30
+
+OK: the workload kept to its limits, and never stalled.
+```
+
+## Reading the report
+**Design** repeats the limits, and gives the safe sizes. Those are enough for any workload that keeps to the same limits and has no more registers. Here the workload gave no register count, so the sizes cover only the two registers that it names, `head` and `next`. The two queues hold the links that the engine has yet to follow, and [The unit](#the-unit) describes them.
+
+**Run** says what happened at the sizes in use, which are the safe ones unless you give others.
+- **Longest marking** is the most ticks that one collection spent following links. The number that's "allowed for" is the worst case that the safe heap was sized for, which is one tick for each register and two for each cell of the live limit.
+- **The deepest queues** are the most links that each queue held, out of the room that it has.
+- **A port conflict** is a tick in which both ports access the same cell. It delays neither port, and there are three kinds. In a *store while marking*, the controller stores or swaps into the cell that the engine has followed a link to, and the old links are still followed. In a *load while marking*, the controller only reads that cell. In a conflict *while sweeping*, the controller uses the cell that the sweep has reached.
+- **The smallest free reserve** is the fewest cells that were ever free, with the first tick that left so few.
+
+**The verdict** comes last, and sets the exit code. A run ends just before the first tick that exceeds a limit, goes through nil, stalls or overflows a queue.
+
+| Verdict | Meaning | Exit code |
+|-|-|-|
+| OK | The workload kept to its limits, and ran to its end | 0 |
+| LIVE LIMIT EXCEEDED, RATE LIMIT EXCEEDED | The workload broke one of its limits | 1 |
+| NIL LINK | The workload used a link of a register that held nil | 1 |
+| STALL | An allocation found no free cell | 3 |
+| OVERFLOW | A queue needed more links than it has room for | 5 |
+
+The program exits with 2 if the run couldn't begin, and with 4 if its output was lost. A workload that lasts for no ticks gets its safe sizes but no verdict, and exits with 2.
+
+## Trying other sizes and limits
+The program reads standard input if you name no workload, and `--help` lists its options.
+
+| Option | What it does |
+|-|-|
+| `--live 5000`, `--rate 8/200`, `--registers 16` | Takes the place of the workload's own line |
+| `--heap 2900`, `--mark-queue 23`, `--barrier-queue 2` | Runs with that size in place of the safe one |
+| `--memory` | Counts the bits that the unit takes |
+| `--trace 8-10` | Shows what both ports do in those ticks |
+
+There are more workloads in examples/. motion.load is a motion controller that keeps to its limits, and it overflows with `--mark-queue 23`. dense.load stalls with `--heap 2900`, and leak.load exceeds its live limit at tick 4,952.
+
+An "OK" below the safe sizes holds for that run only: motion.load passes with `--heap 1167`, yet stalls with 1168. So "OK" is followed by a WARNING for each size in use that's below its safe size: the heap, then the mark queue, then the barrier queue. The exit code is still 0, and no other verdict gets a warning.
 
 ## Workloads
 A workload is the controller's program, in a file or on standard input. Each record is a cell with two links. Any name other than nil, new, wait, repeat, end, live and rate is a register, which starts as nil. Put spaces between words, and `#` before a comment. A comment that holds U+2028, U+2029, U+0085, a vertical tab or a form feed is refused, since an editor may show a line break there. It may hold anything else, even bytes that aren't UTF-8.
 
 | Line | Meaning | Ticks |
 |-|-|-|
-| `live 1000` | The registers never reach more than 1,000 cells | |
-| `rate 8/200` | There are at most 8 allocations in any 200 consecutive ticks | |
+| `live 1000` | At the end of every tick, the registers reach at most 1,000 cells. Those are the *live* cells | |
+| `rate 8/200` | There are at most 8 allocations in any 200 consecutive ticks, so they may come in a burst | |
 | `registers 16` | The controller has 16 registers, and the workload names no more. This line is optional | |
 | `allow swap` | The controller can swap. A workload that swaps is refused without this line | |
 | `a = new b c` | Allocates a cell whose links are b and c. Either may be `nil`, and `a = new` makes both nil | 1 |
@@ -33,21 +113,25 @@ A workload is the controller's program, in a file or on standard input. Each rec
 | `wait 50` | Leaves the memory alone | 50 |
 | `repeat 10` … `end` | Repeats the lines between, and may be nested | |
 
+A workload needs a live limit and a rate, from its own lines or from the options. There's no limit on how often it overwrites links.
+
 A line that reads a register which no line sets is refused, as a likely typo. A swap counts as setting its second register only if another line names that register too, even one in a `repeat 0`. So `swap a.left chidl` is refused, but a typo made twice isn't caught.
 
 ## The unit
-In a tick, each port reads one cell and may write to it. The engine's port collects without a break:
+In a tick, each port reads one cell, as it stood when the tick began, and may write to it. The engine's port collects without a break:
 
 1. **Snapshot,** in one tick. Every cell in use turns white, and the registers join the *mark queue*.
 2. **Mark,** one queued link in each tick. A white cell turns black, and its links are queued.
 3. **Sweep,** one cell in each tick. A cell that's still white is freed.
 
-New cells are black, and a swap counts as a store. If the controller stores into a white cell, it turns that cell black, and both of the old links join the *barrier queue*. If the engine was about to mark the same cell, it gives way, and then follows those links:
+New cells are black, and a swap counts as a store. If the controller stores into a white cell, it turns that cell black, and both of the old links join the *barrier queue*. If the engine was about to mark the same cell, it gives way, and then follows those links. `tmp/main examples/conflict.load --trace 8-10` shows that:
 
     tick  line  controller                 cell  engine           marks barrier   free
        8     9  child = parent.left           2  snapshot             1       0      4
        9    10  parent.left = nil             2  give way 2           0       1      4  conflict
       10    11  wait                          -  mark 1               0       0      4
+
+The last three columns are the depths of the two queues and the number of free cells, at the end of the tick.
 
 Each cell's links are queued once in a collection, so no number of stores can prolong marking. With L live cells, R registers and a rate of A/W, the safe heap is N:
 
@@ -118,5 +202,15 @@ A workload is judged on an ideal memory that has no collector and never reuses a
 
 Tests also check the proved rules without the claims' definitions: on every possible workload for several tiny sets of limits, with and without swaps, on greedy random workloads, and against a model that traces the heap at every tick.
 
-## Size and speed
-It simulates about 35 million ticks a second, those of a `wait` included, and takes about 50 MB for a million live cells in a heap of 3.3 million. A cell, or a place in a queue, takes the host's memory only once it has been used. So although a large register count takes none itself, its safe heap is large and seldom collected, and a long run uses more of its cells. Links have 32 bits, so a heap has at most 4,294,967,295 cells.
+## Limits
+- **The sizes are for this hardware.** They assume that the registers, the two queues and the list of free cells use neither port, and that a snapshot queues every register in one tick. Hardware that needs more ticks for any of that would need a larger heap. The report doesn't say so, and no option models it.
+- **A workload that's cut short can get "OK",** unless the cut leaves a bad line or an open repeat, since nothing marks a workload's end. If a program generates yours, check that it finished, or that the report has as many ticks as you expect.
+- **An early stall or overflow can take long to appear.** The whole workload is checked against its limits before the first tick is run.
+- **So can a late offense.** Every tick before it is simulated, even in a `wait`, and the verdict comes last. An offense after `wait 1000000000000` isn't printed for an hour or so.
+- **A large register count can use much of the host's memory,** with no warning. The registers take none themselves, but their safe heap is large and seldom collected, so a long run uses more of its cells. With `live 1`, `rate 1/2` and `registers 500000000`, 200 million allocations took 1.7 GB.
+- **A heap has at most 4,294,967,295 cells,** since links have 32 bits.
+
+The program simulates some tens of millions of ticks a second, and those of a `wait` several times as fast. It takes about 50 MB for a million live cells in a heap of 3.3 million. A cell, or a place in a queue, takes the host's memory only once it has been used.
+
+## Working on it
+`stet test --scripts` runs the tests, and `stet prove` checks the proofs. Start reading at src/main.stet, which reads a workload, chooses a design and prints the report. src/outcome.stet joins the check of the limits to the run. The tests of the whole command are in src/command/, with a file for each subject. NOTES.md has the rules that must always hold, and the finer points of behavior.

@@ -1,4 +1,4 @@
-// What it means for a workload to keep to its limits, in the words of NOTES.md. It's only for
+// What it means for a workload to keep to its limits, in the words of README.md. It's only for
 // claims, and it knows nothing of the collector, or of how the audit counts.
 import ./controller { Op }
 import ./graph { Graph }

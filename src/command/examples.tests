@@ -2,9 +2,19 @@
 import server/scenarios
 import /src/main { ok, report_of, verdict, warning, with_tool }
 
+const readme: Str = embed "../../README.md"
+const first: Str = embed "../../examples/first.load"
 const motion: Str = embed "../../examples/motion.load"
 const dense: Str = embed "../../examples/dense.load"
 const leak: Str = embed "../../examples/leak.load"
+
+test "README.md shows the first example and its whole report" with scenarios {
+  with_tool(() => {
+    report = report_of("", input: first)
+    expect report.exit_code == 0
+    expect readme.contains("```\n{first}```") and readme.contains("```\n{report.text}```")
+  })
+}
 
 test "the examples end as README.md says" with scenarios {
   with_tool(() => {
