@@ -163,44 +163,46 @@ Both queues are empty when a snapshot is taken. Only the cells that were live th
 ## What's proved and what's tested
 A workload is judged on an ideal memory that has no collector and never reuses a cell. An *offense* is a tick that exceeds the live limit or the rate there, or goes through nil. src/timeline.stet defines those, and src/graph.stet says which cells are live.
 
-**Proved,** for any workload that has been read, with or without swaps:
-- **No stall.** A workload that keeps to its limits never stalls in the recommended heap, or in a larger one. Marking ends within R + 2L ticks, and a cell survives a sweep only if it was live at that collection's snapshot or has been allocated since.
-- **No overflow.** A workload that keeps to its limits never overflows the recommended queues, or larger ones, in any heap.
-- **The sizes carry over.** Both of those hold for every other workload that keeps to the same limits and names at most R registers. If it swaps, the queues must have been sized with `allow swap`. A workload that names more than R registers isn't run.
-- **No early end.** Unless it stalls or overflows, a run goes on to the workload's end, or to just before its first offense.
-- **The first overflow.** No tick that's run leaves a queue over its size, and no link is dropped to make it fit. An overflow that's found is the first, and has the right tick, line and depths. That tick neither stalls nor offends.
-- **The first offense.** An offense that's found is real, is the first, and has the right tick, line and kind. If none is found, there is none. The live cells that are counted are as many as the unit's registers reach.
-- **No empty pass.** A workload passes only if at least one tick was run. It's refused as "nothing to run" only if it has no ticks, and such a workload never gets a trace or a verdict.
-- **No lucky pass without a warning.** An "OK" has a warning for each size in use that's below its safe size, and for no other. No other verdict has one.
-- **No lost cell.** No cell that the controller can reach is ever free. Each operation does what it would with no collector, and the collector changes no link of a cell that stays in use.
-- **No lost link.** When a store or a swap overwrites a link of an unmarked cell, both old links are queued, even if both ports touch that cell in that tick. A link stays queued while its cell is unmarked, and the sweep waits for both queues to empty.
-- **A swap** takes one tick, exchanges the link and the register, and changes no other register or link of a live cell. Every live cell stays live if its two registers differ. After `swap a.left a`, the old link's cell stays live, but the cell that `a` held may not.
-- **No swap unless it's allowed.** A swap is run only if a line was read as `allow swap`.
-- **No lone swap.** In a workload that's accepted, the second register of each line that was read as a swap was also read as a register on another line.
-- **No hidden line.** In a workload that's accepted, no comment holds U+2028, U+2029, U+0085, a vertical tab or a form feed.
-- **Lost output.** If writing the report, the trace or the help fails, the exit code is 4.
-- **One access.** In a tick, each port reads once and writes once at most, and only at the cell that's reported for it. Both reads come before any write, and the ports never write to the same cell.
-- **Every tick completes.** The unit never panics or hangs in a tick that a run gives it.
-- **The reserve** at the end of a tick is the number of free cells.
+### Proved
+These hold for any workload that has been read, with or without swaps.
 
-**Where the proofs stop:**
-- **Reading.** That the steps and limits which are run are the ones that you wrote is only tested. That includes decoding UTF-8, lines, skipping comments, line numbers and repeats, and refusing a swap in a `repeat 0`. The claims define a loop much as the code does, so loops are also tested against unrolling them.
-- **Printing.** The proofs cover the sizes and the verdict as they're worked out. That they're printed correctly, including the warnings' order and the sizes that they quote, and that the exit code matches the verdict, is only tested.
-- **Refusals and waste.** It's only tested that good workloads, limits and register counts are accepted, and that the recommended sizes are those of the formulas above and no larger.
-- **The queues' exact depths.** "The first overflow" takes them from the unit's own code. That they're the depths of the unit described above is tested against a second, plain unit.
-- **Other hardware.** "One access" covers the cells. The registers, the two queues and the list of free cells use neither port, and a snapshot takes one tick. The sizes aren't proved for hardware that needs more ticks for those.
-- **The simulator itself.** Nothing limits its time or memory. Outside the unit's tick, a panic or a hang isn't ruled out, and indexes and sums are checked at run time.
+**The safe sizes are enough.**
+- A workload that keeps to its limits never stalls in the safe heap, or in a larger one. Marking ends within R + 2L ticks, and a cell survives a sweep only if it was live at that collection's snapshot or has been allocated since.
+- Such a workload never overflows the safe queues, or larger ones, in any heap.
+- The same sizes hold for every other workload that keeps to the same limits and names at most R registers. If it swaps, the queues must have been sized with `allow swap`.
 
-**Only tested:**
-- The report's figures. On drawn workloads, each tick is compared with a plain unit, and the depths, conflicts and smallest reserve are recounted from those ticks. The printed report is also compared with the printed trace.
-- That the tick of an overflow is in no trace or figure.
-- The bits that `--memory` counts.
-- What a workload's text means, the options, the trace and the wording. That includes which line a refusal names, and when the register count is shown "as named".
-- That registers which hold nil don't slow a run, with half a million that are named, or four billion that are only declared. Those that aren't named also leave a given heap's trace and figures as they are.
-- That a workload with no ticks still gets its Design and Memory sections, and that other refusals come first.
-- That the recommended sizes aren't lavish. For one tiny set of limits, some workload stalls with one cell fewer, and at a million live cells, one stalls with a tenth fewer. With three live cells and three registers, each safe queue is filled by some workload. With swaps, one register fills the safe barrier queue, at 1 to 12 live cells and at a million.
+**The collector never harms your records.**
+- No cell that the controller can reach is ever free. Each operation does what it would with no collector, and the collector changes no link of a cell that stays in use.
+- When a store or a swap overwrites a link of an unmarked cell, both old links are queued, even if both ports touch that cell in that tick. A link stays queued while its cell is unmarked, and the sweep waits for both queues to empty.
+- A swap takes one tick, exchanges the link and the register, and changes no other register or link of a live cell. Every live cell stays live if its two registers differ. After `swap a.left a`, the old link's cell stays live, but the cell that `a` held may not.
+
+**Two ports are enough.**
+- In a tick, each port reads once and writes once at most, and only at the cell that's reported for it. Both reads come before any write, and the ports never write to the same cell.
+- The unit never panics or hangs in a tick that a run gives it, and its reserve at the end of a tick is the number of free cells.
+
+**The verdict is true.**
+- An offense that's found is real, is the first, and has the right tick, line and kind. If none is found, there is none. The live cells that are counted are as many as the unit's registers reach.
+- No tick that's run leaves a queue over its size, and no link is dropped to make it fit. An overflow that's found is the first, and has the right tick, line and depths. That tick neither stalls nor offends.
+- Unless it stalls or overflows, a run goes on to the workload's end, or to just before its first offense.
+- A workload gets "OK" only if at least one tick was run. It's refused as "nothing to run" only if it has no ticks, and such a workload never gets a trace or a verdict.
+- An "OK" has a warning for each size in use that's below its safe size, and for no other. No other verdict has one.
+
+**Some mistakes can't pass unnoticed.**
+- A workload isn't run if it names more than R registers, and a swap is run only if a line was read as `allow swap`.
+- In a workload that's accepted, each swap's second register was also read as a register on another line, and no comment holds U+2028, U+2029, U+0085, a vertical tab or a form feed.
+- If writing the report, the trace or the help fails, the exit code is 4.
+
+### Only tested
+- **Reading.** It's only tested that the steps and limits which are run are the ones that you wrote. That includes the options, decoding UTF-8, skipping comments, line numbers and repeats, and refusing a swap in a `repeat 0`. The claims define a loop much as the code does, so loops are also tested against unrolling them.
+- **Printing.** The proofs cover the sizes and the verdict as they're worked out. It's only tested that they're printed correctly, including the warnings' order and the sizes that they quote, and that the exit code matches the verdict. The same goes for the trace, the bits that `--memory` counts, and when the register count is shown "as named".
+- **The report's figures.** On drawn workloads, each tick is compared with a second, plain unit, and the depths, conflicts and smallest reserve are recounted from those ticks. The printed report is also compared with the printed trace, and the tick of an overflow is in neither. The proofs take a queue's depth from the unit's own code, so only these tests show that it's the depth of the unit described above.
+- **Refusals.** It's only tested that good workloads, limits and register counts are accepted, and which line a refusal names. Tests also show that a workload with no ticks still gets its Design and Memory sections, and that other refusals come first.
+- **Waste.** It's only tested that the safe sizes are those of the formulas above, and that they aren't lavish. For one tiny set of limits, some workload stalls with one cell fewer, and at a million live cells, one stalls with a tenth fewer. With three live cells and three registers, each safe queue is filled by some workload. With swaps, one register fills the safe barrier queue, at 1 to 12 live cells and at a million.
+- **Unused registers.** Registers that hold nil don't slow a run, with half a million that are named, or four billion that are only declared. Those that aren't named also leave a given heap's trace and figures as they are.
 
 Tests also check the proved rules without the claims' definitions: on every possible workload for several tiny sets of limits, with and without swaps, on greedy random workloads, and against a model that traces the heap at every tick.
+
+Nothing is proved about the simulator's own time or memory. Outside the unit's tick, a panic or a hang isn't ruled out, and indexes and sums are checked at run time.
 
 ## Limits
 - **The sizes are for this hardware.** They assume that the registers, the two queues and the list of free cells use neither port, and that a snapshot queues every register in one tick. Hardware that needs more ticks for any of that would need a larger heap. The report doesn't say so, and no option models it.
