@@ -39,6 +39,5 @@ None.
 - The Memory section comes straight after Design, before any trace.
 - The trace and the figures, `most live` included, cover only the ticks that ran. A workload that offends in its first tick is reported like any other.
 - An overflow is reported with the controller's line in that tick. If both queues overflow, each gets a line, the mark queue first.
-- The limits are judged as if nothing stalled or overflowed. So a run that does either also reports any later offense, on the last line, and then exits with 1.
 - If one tick exceeds both limits, it's the rate that's reported.
 - A workload that lasts for no ticks is refused with "nothing to run", after its Design section and any Memory section. Every other refusal comes first, and prints neither.

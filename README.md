@@ -62,13 +62,13 @@ OK: the workload kept to its limits, and never stalled.
 ```
 
 ## Reading the report
-**Design** repeats the limits, and gives the safe sizes. Those are enough for any workload that keeps to the same limits and has no more registers. Here the workload gave no register count, so the sizes cover only the two registers that it names, `head` and `next`. The two queues hold the links that the engine has yet to follow, and [The unit](#the-unit) describes them.
+**Design** repeats the limits, and gives the safe sizes. Those are enough for any workload that keeps to the same limits, has no more registers, and swaps only if this one allows that. Here the workload gave no register count, so the sizes cover only the two registers that it names, `head` and `next`. The two queues hold the links that the engine has yet to follow, and [The unit](#the-unit) describes them.
 
 **Run** says what happened at the sizes in use, which are the safe ones unless you give others.
 - **Longest marking** is the most ticks that one collection spent following links. The number that's "allowed for" is the worst case that the safe heap was sized for, which is one tick for each register and two for each cell of the live limit.
 - **The deepest queues** are the most links that each queue held, out of the room that it has.
 - **A port conflict** is a tick in which both ports access the same cell. It delays neither port, and there are three kinds. In a *store while marking*, the controller stores or swaps into the cell that the engine has followed a link to, and the old links are still followed. In a *load while marking*, the controller only reads that cell. In a conflict *while sweeping*, the controller uses the cell that the sweep has reached.
-- **The smallest free reserve** is the fewest cells that were ever free, with the first tick that left so few.
+- **The smallest free reserve** is the fewest cells that were free at the end of any tick, with the first tick that left so few.
 
 **The verdict** comes last, and sets the exit code. A run ends just before the first tick that exceeds a limit, goes through nil, stalls or overflows a queue.
 
@@ -79,6 +79,8 @@ OK: the workload kept to its limits, and never stalled.
 | NIL LINK | The workload used a link of a register that held nil | 1 |
 | STALL | An allocation found no free cell | 3 |
 | OVERFLOW | A queue needed more links than it has room for | 5 |
+
+The limits are judged as if nothing stalled or overflowed. So a run that does either also reports any later broken limit or NIL LINK, on its last line, and then exits with 1.
 
 The program exits with 2 if the run couldn't begin, and with 4 if its output was lost. A workload that lasts for no ticks gets its safe sizes but no verdict, and exits with 2.
 
